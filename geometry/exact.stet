@@ -106,3 +106,16 @@ pub fn Point.coordinates(self) -> [F64; 3] {
   weight = F64(@weight)
   [F64(@scaled[0]) / weight, F64(@scaled[1]) / weight, F64(@scaled[2]) / weight]
 }
+
+// Returns the point as a fraction in lowest terms, which is the same whichever walls gave it.
+pub fn Point.in_lowest_terms(self) -> Point {
+  var divisor: Int = @weight
+  for part in @scaled {
+    invariant 1 <= divisor <= @weight
+
+    divisor = divisor.gcd(Int(part % divisor))
+  }
+
+  [x, y, z] = @scaled
+  Point { scaled: [x / divisor, y / divisor, z / divisor], weight: @weight / divisor }
+}
