@@ -1,0 +1,106 @@
+// Remembers which conditions each part of a crystal grew under.
+//
+// A solid is described by its *reach*, which says how far out each form's faces stand. A point can
+// be described in the same way, by the least reach that takes it in. So whether a solid holds a
+// point, or another solid, is a comparison of whole numbers, and nothing here needs geometry.
+
+must only panic explicitly
+
+import ../geometry/exact { Reach }
+
+// The solid as it was when some conditions ended, less whatever has dissolved since. The band that
+// grew under those conditions is the part that no earlier layer holds.
+pub data Layer { label: Int, reach: List<Reach> }
+
+// The seed comes first, and the last layer is the whole crystal.
+pub type History { pub readonly layers: List<Layer> }
+  claim @layers.size > 0
+  claim every layer in @layers { holds(@layers[@layers.size - 1].reach, layer.reach) }
+
+pub spec fn holds(solid: [Reach], point: [Reach]) -> Bool {
+  solid.size == point.size and every form in 0..solid.size { point[form] <= solid[form] }
+}
+
+// Returns the label of the band that a point is in, or none if it's outside the crystal.
+pub spec fn History.label_at(self, point: [Reach]) -> Int? {
+  at = try @layers.find_where(layer => holds(layer.reach, point))
+  @layers[at].label
+}
+
+pub fn History.new(seed: Layer) -> History {
+  claim result.layers == [seed]
+
+  History { layers: [seed] }
+}
+
+pub fn History.reach(self) -> [Reach] { @layers[@layers.size - 1].reach }
+
+// Extends the crystal to a new reach, with material of one label.
+pub fn History.grow(edit self, grown: Layer) {
+  require grown.reach.size == @reach().size
+  require every form in 0..grown.reach.size { @reach()[form] <= grown.reach[form] }
+
+  claim @reach() == grown.reach
+  claim every point: List<Reach> {
+    @label_at(point) == match (old self).label_at(point) {
+      some(label) => some(label)
+      none => if holds(grown.reach, point) { some(grown.label) } else { none }
+    }
+  }
+
+  if grown.reach == @reach() { return }
+  if @layers[@layers.size - 1].label == grown.label {
+    @layers[@layers.size - 1] = grown
+  } else {
+    @layers.push(grown)
+  }
+}
+
+// Cuts the crystal back to a new reach, and forgets all that was outside it.
+pub fn History.dissolve(edit self, reach: [Reach]) {
+  require reach.size == @reach().size
+  require every form in 0..reach.size { reach[form] <= @reach()[form] }
+
+  claim @reach() == reach
+  claim every point: List<Reach> {
+    @label_at(point) == if holds(reach, point) { (old self).label_at(point) } else { none }
+  }
+
+  // Nothing is left of the bands outside the first layer that covers the new surface.
+  surface = @layers.find_where(layer => covers(layer.reach, reach)) else panic("the last one does")
+  spec before = @layers
+  @layers.truncate(surface + 1)
+  for at in 0..surface + 1 {
+    invariant @layers.size == surface + 1
+    invariant every done in 0..at { is_cut_from(@layers[done], before[done], reach) }
+    invariant every left in at..@layers.size { @layers[left] == before[left] }
+
+    @layers[at].cut_back(reach)
+  }
+}
+
+spec fn is_cut_from(cut: Layer, whole: Layer, reach: [Reach]) -> Bool {
+  cut.label == whole.label
+    and cut.reach.size == reach.size
+    and whole.reach.size == reach.size
+    and every form in 0..reach.size { cut.reach[form] == min(whole.reach[form], reach[form]) }
+}
+
+fn Layer.cut_back(edit self, reach: [Reach]) {
+  require @reach.size == reach.size
+
+  claim is_cut_from(self, old self, reach)
+
+  for form, limit in reach { @reach[form] = min(@reach[form], limit) }
+}
+
+fn covers(outer: [Reach], inner: [Reach]) -> Bool {
+  claim result == holds(outer, inner)
+
+  if outer.size != inner.size { return false }
+  for form in 0..outer.size {
+    if inner[form] > outer[form] { return false }
+  }
+
+  true
+}

@@ -1,0 +1,33 @@
+fn layer(label: Int, x: Reach, y: Reach) -> Layer { Layer { label, reach: [x, y] } }
+
+fn three_bands() -> History {
+  var history = History.new(layer(1, 2, 2))
+  history.grow(layer(2, 4, 6))
+  history.grow(layer(3, 8, 8))
+  history
+}
+
+test "growth under the same label widens the outer band" {
+  var history = three_bands()
+  history.grow(layer(3, 9, 8))
+  expect history.layers == [layer(1, 2, 2), layer(2, 4, 6), layer(3, 9, 8)]
+}
+
+test "conditions under which nothing grew leave no band" {
+  var history = three_bands()
+  history.grow(layer(4, 8, 8))
+  expect history.layers == three_bands().layers
+}
+
+test "dissolving cuts into each band that it reaches" {
+  var history = three_bands()
+  history.dissolve([7, 5])
+  expect history.layers == [layer(1, 2, 2), layer(2, 4, 5), layer(3, 7, 5)]
+}
+
+test "a band that has dissolved is forgotten" {
+  var history = three_bands()
+  history.dissolve([4, 5])
+  history.grow(layer(4, 8, 8))
+  expect history.layers == [layer(1, 2, 2), layer(2, 4, 5), layer(4, 8, 8)]
+}
