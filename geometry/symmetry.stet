@@ -85,6 +85,8 @@ fn Transform.apply(self, face: Indices) -> Indices? {
 // Returns a face, and then all the others that the transforms lead to. Returns none if one of them
 // has an index beyond max_index.
 pub fn equivalent_faces(face: Indices, transforms: [Transform]) -> List<Indices>? {
+  claim if result is some(faces) { faces.has(face) }
+
   var found = Set.of([face]), waiting: List<Indices> = [face]
   while waiting.pop() is some(next) {
     for transform in transforms {

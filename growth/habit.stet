@@ -1,0 +1,91 @@
+// The faces that a mineral can show, and where they stand for a given reach.
+
+must only panic explicitly
+
+import ../geometry/exact { Indices, Reach, Wall, max_index }
+import ../geometry/lattice { Cell, Lattice }
+import ../geometry/mesh
+import ../geometry/symmetry { Symmetry, Transform }
+
+pub data Mineral {
+  cell: Cell,
+  // Enough operations to generate the crystal class. Their combinations are found for you.
+  symmetry: List<Symmetry>,
+  // The Miller indices (hkl) of one face from each form. A form is a set of faces that symmetry
+  // makes alike. For a hexagonal (hkil), leave out the i.
+  forms: List<Indices>,
+}
+
+// Why a mineral was refused. A number is a position in its `symmetry` or its `forms`.
+pub type BadMineral =
+  | flat_cell
+  | misfit_symmetry(Size)
+  | no_direction(Size)
+  | index_too_large(Size)
+  | repeated_form(Size)
+  | open_shape
+
+pub BadMineral is Shown {
+  fn text(self) -> Text {
+    match self {
+      :flat_cell => "the cell's edges and angles don't enclose any volume"
+      :misfit_symmetry(at) => "symmetry[{at}] doesn't fit the cell"
+      :no_direction(at) => "forms[{at}] is (000), which isn't a face"
+      :index_too_large(at) => "forms[{at}] has a face with an index beyond {max_index}"
+      :repeated_form(at) => "forms[{at}] has the same faces as an earlier form"
+      :open_shape => "the faces don't enclose a solid"
+    }
+  }
+}
+
+// Exact coordinates count steps of about a picometer, which is finer than any atom.
+pub const steps_per_mm = 1_073_741_824.0
+
+// All of a form's faces share one reach, so rounding can never break the symmetry.
+pub data Form { faces: List<Indices>, reach_per_mm: F64 } where faces.size > 0
+
+pub type Habit { pub readonly lattice: Lattice, pub readonly forms: List<Form> }
+
+pub fn Habit.new(mineral: Mineral) -> Habit fails BadMineral {
+  lattice = Lattice.new(mineral.cell) else fail :flat_cell
+
+  var transforms = List<Transform>()
+  for at, operation in mineral.symmetry {
+    transforms.push(Transform.new(operation, lattice) else fail :misfit_symmetry(at))
+  }
+
+  var forms = List<Form>(), seen = Set<Indices>()
+  for at, given in mineral.forms {
+    face = in_lowest_terms(given) else fail :no_direction(at)
+    if seen.has(face) { fail :repeated_form(at) }
+    faces = symmetry.equivalent_faces(face, transforms) else fail :index_too_large(at)
+    seen.extend(faces)
+    forms.push(Form { faces, reach_per_mm: lattice.normal(face).length() * steps_per_mm })
+  }
+
+  // Whether a solid is closed doesn't depend on its size, and one this small is within the limits
+  // if it's closed at all.
+  habit = Habit { lattice, forms }
+  if not habit.is_within_limits(List.filled(forms.size, 1)) { fail :open_shape }
+  habit
+}
+
+fn in_lowest_terms(face: Indices) -> Indices? {
+  [h, k, l] = face
+  divisor = h.gcd(k).gcd(l)
+  if divisor == 0 { none } else { [h / divisor, k / divisor, l / divisor] }
+}
+
+// Returns a wall for each face, form by form.
+pub fn Habit.walls(self, reach: [Reach]) -> List<Wall> {
+  if reach.size != @forms.size { panic("each form has a reach") }
+
+  var walls = List<Wall>()
+  for at, form in @forms {
+    for indices in form.faces { walls.push(Wall { indices, reach: reach[at] }) }
+  }
+
+  walls
+}
+
+pub fn Habit.is_within_limits(self, reach: [Reach]) -> Bool { mesh.is_within_limits(@walls(reach)) }
