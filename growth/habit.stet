@@ -2,7 +2,7 @@
 
 must only panic explicitly
 
-import ../geometry/exact { Indices, Reach, Wall, max_index }
+import ../geometry/exact { Indices, Reach, Wall, max_index, max_reach }
 import ../geometry/lattice { Cell, Lattice }
 import ../geometry/mesh
 import ../geometry/symmetry { Symmetry, Transform }
@@ -89,3 +89,18 @@ pub fn Habit.walls(self, reach: [Reach]) -> List<Wall> {
 }
 
 pub fn Habit.is_within_limits(self, reach: [Reach]) -> Bool { mesh.is_within_limits(@walls(reach)) }
+
+pub fn Habit.form_of(self, face: Indices) -> Size? {
+  @forms.find_where(form => form.faces.has(face))
+}
+
+// Returns the reach of a solid whose faces all touch one sphere. Returns none if that's too small
+// to measure, or beyond the limits.
+pub fn Habit.around_sphere(self, radius: F64) -> List<Reach>? {
+  var reach = List<Reach>()
+  for form in @forms {
+    reach.push(try (radius * form.reach_per_mm).round().to_int(1, max_reach))
+  }
+
+  if @is_within_limits(reach) { reach } else { none }
+}

@@ -1,0 +1,3 @@
+//! A small stand-in for the museum's exhibit, which supplies the minerals and does the drawing.
+
+pub mod minerals;

@@ -1,0 +1,67 @@
+// Minerals and checks that the tests share.
+
+import ./geometry/exact { Indices }
+import ./geometry/lattice { Cell }
+import ./geometry/symmetry { Axis, Symmetry }
+import ./growth/habit { Mineral }
+import ./view/shape { Shape }
+
+fn axis(line: Indices, fold: Int) -> Symmetry { :rotation(Axis { line, fold }) }
+
+// Its forms are the cube and the octahedron.
+pub const fluorite = Mineral {
+  cell: Cell { a: 5.463, b: 5.463, c: 5.463 },
+  symmetry: [axis([0, 0, 1], 4), axis([1, 1, 1], 3), :center],
+  forms: [[1, 0, 0], [1, 1, 1]],
+}
+
+pub const quartz = Mineral {
+  cell: Cell { a: 4.913, b: 4.913, c: 5.405, gamma: 120.0 },
+  symmetry: [axis([0, 0, 1], 3), axis([1, 0, 0], 2)],
+  forms: [[1, 0, 0], [1, 0, 1], [0, 1, 1], [5, 1, 1]],
+}
+
+// Its two ends differ, so it can dissolve from one of them.
+pub const tourmaline = Mineral {
+  cell: Cell { a: 15.84, b: 15.84, c: 7.1, gamma: 120.0 },
+  symmetry: [axis([0, 0, 1], 3), :mirror([1, 1, 0])],
+  forms: [[1, 0, 0], [1, 1, 0], [1, 0, 1], [0, 0, -1]],
+}
+
+// It has no right angles, and its only symmetry is a center.
+pub const kyanite = Mineral {
+  cell: Cell { a: 7.126, b: 7.852, c: 5.572, alpha: 89.99, beta: 101.11, gamma: 106.03 },
+  symmetry: [:center],
+  forms: [[1, 0, 0], [0, 1, 0], [0, 0, 1], [1, -1, 0]],
+}
+
+pub fn counts(shape: Shape) -> (Int, Int, Int) {
+  (shape.faces.size, shape.edges.size, shape.corners.size)
+}
+
+fn has_side(corners: [Size], from: Size, to: Size) -> Bool {
+  corners.find(from) is some(at) and corners[(at + 1) % corners.size] == to
+}
+
+pub fn expect_closed_and_convex(shape: Shape) {
+  expect shape.corners.size - shape.edges.size + shape.faces.size == 2
+  expect shape.faces.sum(face => face.corners.size) == 2 * shape.edges.size
+  for edge in shape.edges {
+    (from, to) = (edge.from_corner, edge.to_corner)
+    expect shape.faces.count(face => face.corners.has(from) and face.corners.has(to)) == 2
+    expect has_side(shape.faces[edge.left_face].corners, from, to)
+    expect has_side(shape.faces[edge.right_face].corners, to, from)
+  }
+
+  for face in shape.faces {
+    expect shape.corners.all(corner => face.normal.dot(corner) < face.distance + 1e-9)
+
+    points = face.corners.map(corner => shape.corners[corner])
+    expect points.size >= 3
+    for at, point in points {
+      (next, after) = (points[(at + 1) % points.size], points[(at + 2) % points.size])
+      expect face.normal.dot(point).is_near(face.distance, 1e-9)
+      expect (next - point).cross(after - next).dot(face.normal) > -1e-9
+    }
+  }
+}
