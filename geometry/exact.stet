@@ -119,3 +119,13 @@ pub fn Point.in_lowest_terms(self) -> Point {
   [x, y, z] = @scaled
   Point { scaled: [x / divisor, y / divisor, z / divisor], weight: @weight / divisor }
 }
+
+// Returns the least reach at which a wall with these indices doesn't cut the point off.
+pub fn Point.reach_along(self, indices: Indices) -> i128 {
+  spec along = height(indices[0], indices[1], indices[2], self)
+
+  claim (result - 1) * @weight < along <= result * @weight
+
+  [x, y, z] = @scaled
+  -(-(x * indices[0] + y * indices[1] + z * indices[2])).floor_div(@weight)
+}

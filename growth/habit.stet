@@ -2,9 +2,10 @@
 
 must only panic explicitly
 
-import ../geometry/exact { Indices, Reach, Wall, max_index, max_reach }
+import ../geometry/exact { Indices, Point, Reach, Wall, max_index, max_reach }
 import ../geometry/lattice { Cell, Lattice }
 import ../geometry/mesh
+import ../geometry/polygon
 import ../geometry/symmetry { Symmetry, Transform }
 
 pub data Mineral {
@@ -103,4 +104,33 @@ pub fn Habit.around_sphere(self, radius: F64) -> List<Reach>? {
   }
 
   if @is_within_limits(reach) { reach } else { none }
+}
+
+// Returns the same solid, with each face that doesn't bound it pulled in to touch it. A face that
+// has vanished then waits at its corner or edge, and can come back as soon as it's slow enough.
+// Returns none if the solid has no volume.
+pub fn Habit.tighten(self, reach: [Reach]) -> List<Reach>? {
+  walls = @walls(reach)
+
+  // By symmetry, one face can stand for its form, and their corners for all of the solid's.
+  var corners = List<Point>(), hidden = List<Size>()
+  for at, form in @forms {
+    face = polygon.section(Wall { indices: form.faces[0], reach: reach[at] }.plane(), walls)
+    if face.is_empty() { hidden.push(at) } else { corners.append(face.points()) }
+  }
+
+  if corners.is_empty() { return none }
+
+  var tight = copy reach
+  for at in hidden { tight[at] = @forms[at].reach_around(corners) }
+  tight
+}
+
+fn Form.reach_around(self, corners: [Point]) -> Reach {
+  var farthest = i128.min_value()
+  for face in @faces {
+    for corner in corners { farthest = max(farthest, corner.reach_along(face)) }
+  }
+
+  Reach.of(farthest) else panic("the solid is within the limits")
 }

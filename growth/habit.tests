@@ -41,3 +41,27 @@ test "a refusal says which part is at fault" {
 
   expect Habit.new(hexagonal) fails :index_too_large(0)
 }
+
+test "a face that misses the solid is pulled in to touch it" {
+  habit = Habit.new(zircon([[1, 0, 0], [0, 0, 1], [1, 2, 3]]))
+  expect habit.tighten([10, 20, 1000]) == [10, 20, 90]
+  expect habit.tighten([10, 20, 89]) == [10, 20, 89]
+  expect habit.tighten([10, 0, 89]) is none
+}
+
+type Distance = Int where 0 <= it <= 40
+
+test "tightening keeps every corner, and goes as far as it can" (distances: [Distance; 4]) {
+  habit = Habit.new(zircon([[1, 0, 0], [1, 1, 0], [1, 0, 1], [3, 1, 2]]))
+  loose: List<Reach> = distances.map(distance => distance)
+  corners = Set.of(mesh.build(habit.walls(loose)).corners)
+  tight = habit.tighten(loose) else {
+    expect corners.is_empty()
+    return
+  }
+
+  expect Set.of(mesh.build(habit.walls(tight)).corners) == corners
+  for wall in habit.walls(tight.map(reach => reach - 1)) {
+    expect corners.any(corner => wall.side_of(corner) is :outside)
+  }
+}
