@@ -3,6 +3,7 @@
 
 must only panic explicitly
 
+import ./growth/fluid { BadStep, Fluid, Progress }
 import ./growth/habit { BadMineral, Habit, Mineral }
 import ./growth/history { History, Layer }
 import ./view/shape { Shape }
@@ -15,7 +16,13 @@ BadSeed is Shown {
 }
 
 // One crystal, with all of its bands.
-pub type Crystal { habit: Habit, history: History }
+pub type Crystal {
+  habit: Habit,
+  // This is none once the whole crystal has dissolved. Its reach is always tight, which is why a
+  // larger solid never has a smaller reach.
+  history: History?,
+  leftover: List<F64>,
+}
 
 // Starts a crystal from a seed whose faces are all `seed_radius` from its center. The seed is the
 // innermost band, and has `seed_label`.
@@ -23,8 +30,37 @@ export fn Crystal.new(mineral: Mineral, seed_radius: F64, seed_label: Int) -> Cr
     fails BadMineral | BadSeed {
   faces = Habit.new(mineral)
   reach = faces.around_sphere(seed_radius) else fail BadSeed { radius: seed_radius }
-  Crystal { habit: faces, history: History.new(Layer { label: seed_label, reach }) }
+  Crystal {
+    habit: faces,
+    history: History.new(Layer { label: seed_label, reach }),
+    leftover: List.filled(reach.size, 0.0),
+  }
 }
 
+// Leaves the crystal in a fluid for some time, during which it grows or dissolves. One long step
+// gives the same shape as many short ones. A step that's refused changes nothing.
+export fn Crystal.advance(edit self, fluid: Fluid, seconds: F64) fails BadStep {
+  fluid.check(@habit.forms.size, seconds)
+  if seconds == 0.0 or fluid.saturation == 1.0 { return }
+
+  edit bands = @history else return
+  start = Progress { reach: bands.reach(), leftover: @leftover }
+  moved = fluid.push(@habit.forms, start, seconds)
+  if fluid.saturation > 1.0 {
+    if not @habit.is_within_limits(moved.reach) { fail :too_large }
+    reach = @habit.tighten(moved.reach) else panic("a solid that grows keeps its volume")
+    bands.grow(Layer { label: fluid.label, reach })
+  } else if @habit.tighten(moved.reach) is some(reach) {
+    bands.dissolve(reach)
+  } else {
+    @history = none
+  }
+
+  @leftover = moved.leftover
+}
+
+// Returns whether the whole crystal has dissolved. Nothing grows after that.
+export fn Crystal.is_gone(self) -> Bool { @history is none }
+
 // Returns the corners, edges and faces that the crystal has now.
-export fn Crystal.shape(self) -> Shape { shape.build(@habit, @history) }
+export fn Crystal.shape(self) -> Shape { shape.build(@habit, @history else return Shape {}) }

@@ -95,15 +95,15 @@ pub fn Habit.form_of(self, face: Indices) -> Size? {
   @forms.find_where(form => form.faces.has(face))
 }
 
-// Returns the reach of a solid whose faces all touch one sphere. Returns none if that's too small
-// to measure, or beyond the limits.
+// Returns the tight reach of a solid whose faces all touch one sphere. Returns none if that's too
+// small to measure, or beyond the limits.
 pub fn Habit.around_sphere(self, radius: F64) -> List<Reach>? {
   var reach = List<Reach>()
   for form in @forms {
     reach.push(try (radius * form.reach_per_mm).round().to_int(1, max_reach))
   }
 
-  if @is_within_limits(reach) { reach } else { none }
+  if @is_within_limits(reach) { @tighten(reach) } else { none }
 }
 
 // Returns the same solid, with each face that doesn't bound it pulled in to touch it. A face that

@@ -37,9 +37,6 @@ pub fn History.reach(self) -> [Reach] { @layers[@layers.size - 1].reach }
 
 // Extends the crystal to a new reach, with material of one label.
 pub fn History.grow(edit self, grown: Layer) {
-  require grown.reach.size == @reach().size
-  require every form in 0..grown.reach.size { @reach()[form] <= grown.reach[form] }
-
   claim @reach() == grown.reach
   claim every point: List<Reach> {
     @label_at(point) == match (old self).label_at(point) {
@@ -48,6 +45,7 @@ pub fn History.grow(edit self, grown: Layer) {
     }
   }
 
+  if not covers(grown.reach, @reach()) { panic("growth never pulls a face in") }
   if grown.reach == @reach() { return }
   if @layers[@layers.size - 1].label == grown.label {
     @layers[@layers.size - 1] = grown
@@ -58,16 +56,14 @@ pub fn History.grow(edit self, grown: Layer) {
 
 // Cuts the crystal back to a new reach, and forgets all that was outside it.
 pub fn History.dissolve(edit self, reach: [Reach]) {
-  require reach.size == @reach().size
-  require every form in 0..reach.size { reach[form] <= @reach()[form] }
-
   claim @reach() == reach
   claim every point: List<Reach> {
     @label_at(point) == if holds(reach, point) { (old self).label_at(point) } else { none }
   }
 
   // Nothing is left of the bands outside the first layer that covers the new surface.
-  surface = @layers.find_where(layer => covers(layer.reach, reach)) else panic("the last one does")
+  surface = @layers.find_where(layer => covers(layer.reach, reach))
+    else panic("dissolving never pushes a face out")
   spec before = @layers
   @layers.truncate(surface + 1)
   for at in 0..surface + 1 {
