@@ -3,6 +3,7 @@
 
 must only panic explicitly
 
+import ./geometry/exact { Reach }
 import ./growth/fluid { BadStep, Fluid, Progress }
 import ./growth/habit { BadMineral, Habit, Mineral }
 import ./growth/history { History, Layer }
@@ -24,6 +25,10 @@ pub type Crystal {
   leftover: List<F64>,
 }
 
+// Returns the label of the band that a point is in, or none if it's outside the crystal.
+// growth/history.stet says how a point is described.
+spec fn Crystal.label_at(self, point: [Reach]) -> Int? { (try @history).label_at(point) }
+
 // Starts a crystal from a seed whose faces are all `seed_radius` from its center. The seed is the
 // innermost band, and has `seed_label`.
 export fn Crystal.new(mineral: Mineral, seed_radius: F64, seed_label: Int) -> Crystal
@@ -40,6 +45,23 @@ export fn Crystal.new(mineral: Mineral, seed_radius: F64, seed_label: Int) -> Cr
 // Leaves the crystal in a fluid for some time, during which it grows or dissolves. One long step
 // gives the same shape as many short ones. A step that's refused changes nothing.
 export fn Crystal.advance(edit self, fluid: Fluid, seconds: F64) fails BadStep {
+  // Whatever has grown keeps its label, and is only ever lost to a weak fluid.
+  claim every point: List<Reach> {
+    if (old self).label_at(point) is some(label) {
+      @label_at(point) == label or (fluid.saturation < 1.0 and @label_at(point) is none)
+    }
+  }
+
+  // Whatever is added has this fluid's label, even where some other band once was.
+  claim every point: List<Reach> {
+    if (old self).label_at(point) is none and @label_at(point) is some(label) {
+      fluid.saturation > 1.0 and label == fluid.label
+    }
+  }
+
+  claim identical(@habit, old @habit)
+  claim if fails or (old self).is_gone() { identical(self, old self) }
+
   fluid.check(@habit.forms.size, seconds)
   if seconds == 0.0 or fluid.saturation == 1.0 { return }
 
