@@ -4,10 +4,12 @@
 must only panic explicitly
 
 import ./geometry/exact { Reach }
+import ./geometry/lattice { Vector }
 import ./growth/fluid { BadStep, Fluid, Progress }
 import ./growth/habit { BadMineral, Habit, Mineral }
 import ./growth/history { History, Layer }
 import ./view/shape { Shape }
+import ./view/slice { BadPlane, Slice }
 
 // The seed's radius wasn't between about a picometer and the largest size that a crystal can have.
 pub data BadSeed { radius: F64 }
@@ -86,3 +88,9 @@ export fn Crystal.is_gone(self) -> Bool { @history is none }
 
 // Returns the corners, edges and faces that the crystal has now.
 export fn Crystal.shape(self) -> Shape { shape.build(@habit, @history else return Shape {}) }
+
+// Cuts along the plane that's `distance` from the seed's center in the direction of `normal`, whose
+// length doesn't matter. The crystal itself isn't changed.
+export fn Crystal.slice(self, normal: Vector, distance: F64) -> Slice fails BadPlane {
+  slice.cut(@habit, @history, normal, distance)
+}

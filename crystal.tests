@@ -1,5 +1,7 @@
-import vectors
+import random
+import vectors { vec3 }
 import ./samples { counts, expect_closed_and_convex, fluorite, kyanite, quartz, tourmaline }
+import ./view/bands { Band }
 
 test "a seed shows every face, at the same distance" {
   (mineral, face_count) = each((fluorite, 14), (quartz, 24), (tourmaline, 13), (kyanite, 8))
@@ -12,7 +14,7 @@ test "a seed shows every face, at the same distance" {
 test "a cube is square to the axes" {
   cube = Crystal.new(Mineral { ..fluorite, forms: [[1, 0, 0]] }, 2.0, 0).shape()
   expect counts(cube) == (6, 12, 8)
-  expect cube.corners.all(corner => corner.abs() == vectors.vec3(2.0, 2.0, 2.0))
+  expect cube.corners.all(corner => corner.abs() == vec3(2.0, 2.0, 2.0))
 }
 
 test "a seed of no size, or of too great a size, is refused" {
@@ -157,4 +159,113 @@ test "one long step gives the same shape as many short ones" (which: Quarter, st
   (expected, actual) = (coarse.shape().corners, fine.shape().corners)
   expect expected.all(corner => actual.any(other => (other - corner).length() < 1e-6))
   expect actual.all(corner => expected.any(other => (other - corner).length() < 1e-6))
+}
+
+const top = vec3(0.0, 0.0, 1.0)
+
+// Cubes that are 1, 2 and 3 mm from the center, with those numbers as their labels.
+fn nested_cubes() -> Crystal {
+  var crystal = Crystal.new(Mineral { ..fluorite, forms: [[1, 0, 0]] }, 1.0, 1)
+  for label in [2, 2, 3, 3] { crystal.advance(growing(label, [1.0]), 0.5) }
+  crystal
+}
+
+// Returns each band's label, and how far it goes along x.
+fn widths(bands: [Band]) -> List<(Int, F64)> {
+  bands.map(band => (band.label, band.outline.map(point => point.x).max() else F64.nan()))
+}
+
+test "a slice shows the bands that it passes through, from the outside in" {
+  crystal = nested_cubes()
+  expect widths(crystal.slice(top, 0.0).bands) == [(3, 3.0), (2, 2.0), (1, 1.0)]
+  expect widths(crystal.slice(top * each(1.0, 1e-300, 1e300), -1.5).bands) == [(3, 3.0), (2, 2.0)]
+  expect crystal.slice(top, each(3.5, -3.5, 1e300)).bands.is_empty()
+}
+
+test "a slice that lies in a face shows what's behind it" {
+  expect widths(nested_cubes().slice(top, 3.0).bands) == [(3, 3.0)]
+  expect nested_cubes().slice(top, -3.0).bands.is_empty()
+}
+
+test "a cube's diagonal slice is a hexagon, and its axes are upright" {
+  normal = vec3(1.0, 1.0, 1.0)
+  cut = nested_cubes().slice(normal, 0.0)
+  expect cut.bands.map(band => band.outline.size) == [6, 6, 6]
+  expect cut.right.z == 0.0 and cut.up.z > 0.0
+  expect (cut.right.cross(cut.up) - normal / 3.0.sqrt()).length() < 1e-12
+}
+
+test "what grows back over a dissolved band has the new label" {
+  var crystal = nested_cubes()
+  crystal.advance(dissolving([1.0]), 1.5)
+  expect widths(crystal.slice(top, 0.0).bands) == [(2, 1.5), (1, 1.0)]
+  crystal.advance(growing(4, [1.0]), 1.5)
+  expect widths(crystal.slice(top, 0.0).bands) == [(4, 3.0), (2, 1.5), (1, 1.0)]
+}
+
+test "a slice needs a real plane" {
+  crystal = nested_cubes()
+  expect crystal.slice(vec3(0.0, each(0.0, F64.nan(), F64.infinity()), 0.0), 0.0) fails :bad_normal
+  expect crystal.slice(vec3(1.0, F64.nan(), 0.0), 0.0) fails :bad_normal
+  expect crystal.slice(top, each(F64.nan(), F64.infinity())) fails :bad_distance
+}
+
+// Returns the label that painting the bands in order leaves at a point in their plane.
+fn painted(bands: [Band], normal: Vector, point: Vector) -> Int? {
+  var label: Int? = none
+  for band in bands {
+    var is_inside = true
+    for at, corner in band.outline {
+      side = band.outline[(at + 1) % band.outline.size] - corner
+      if side.length() > 1e-7 and side.cross(point - corner).dot(normal) < 0.0 { is_inside = false }
+    }
+
+    if is_inside { label = band.label }
+  }
+
+  label
+}
+
+// A speck of space, which knows nothing of layers. It takes the label of the fluid in which the
+// surface passes over it, and loses it when the surface passes back.
+data Speck { place: Vector, label: Int? = none }
+
+fn Speck.watch(edit self, now: Shape, label: Int) {
+  is_inside = now.faces.size > 0 and now.faces.all(face => face.normal.dot(@place) < face.distance)
+  @label = if is_inside { @label else label } else { none }
+}
+
+fn scatter(edit rng: random.Rng, size: F64) -> Vector {
+  vec3(rng.normal(), rng.normal(), rng.normal()) * size
+}
+
+test "a slice agrees with specks that watched the crystal grow" (
+  which: Quarter,
+  steps: Steps,
+  seed: Int,
+) {
+  var rng = random.new(seed), crystal = Crystal.new(minerals[which], 1.0, 0)
+  normal = scatter(edit rng, 1.0).normalize_or_zero()
+  distance = rng.normal()
+
+  var specks = List<Speck>()
+  for _ in 0..60 {
+    place = scatter(edit rng, 1.5)
+    specks.push(Speck { place: place + normal * (distance - normal.dot(place)) })
+  }
+
+  seed_shape = crystal.shape()
+  for edit speck in specks { speck.watch(seed_shape, 0) }
+  for step in steps {
+    crystal.advance(step.fluid(minerals[which]), 1.0)
+    (now, cut) = (crystal.shape(), crystal.slice(normal, distance))
+    for edit speck in specks {
+      speck.watch(now, step.label)
+      expect painted(cut.bands, normal, speck.place) == speck.label
+    }
+
+    for band in cut.bands {
+      expect band.outline.all(point => normal.dot(point).is_near(distance, 1e-7))
+    }
+  }
 }

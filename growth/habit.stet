@@ -3,7 +3,7 @@
 must only panic explicitly
 
 import ../geometry/exact { Indices, Point, Reach, Wall, max_index, max_reach }
-import ../geometry/lattice { Cell, Lattice }
+import ../geometry/lattice { Cell, Lattice, Vector }
 import ../geometry/mesh
 import ../geometry/polygon
 import ../geometry/symmetry { Symmetry, Transform }
@@ -90,6 +90,11 @@ pub fn Habit.walls(self, reach: [Reach]) -> List<Wall> {
 }
 
 pub fn Habit.is_within_limits(self, reach: [Reach]) -> Bool { mesh.is_within_limits(@walls(reach)) }
+
+// Returns where a point is in space, in millimeters.
+pub fn Habit.position(self, point: Point) -> Vector {
+  @lattice.position(point.coordinates()) / steps_per_mm
+}
 
 pub fn Habit.form_of(self, face: Indices) -> Size? {
   @forms.find_where(form => form.faces.has(face))

@@ -12,10 +12,11 @@ import ../geometry/exact { Reach }
 // grew under those conditions is the part that no earlier layer holds.
 pub data Layer { label: Int, reach: List<Reach> }
 
-// The seed comes first, and the last layer is the whole crystal.
+// The seed comes first, each layer holds those before it, and the last is the whole crystal.
 pub type History { pub readonly layers: List<Layer> }
   claim @layers.size > 0
   claim every layer in @layers { holds(@layers[@layers.size - 1].reach, layer.reach) }
+  claim every at in 1..@layers.size { holds(@layers[at].reach, @layers[at - 1].reach) }
 
 pub spec fn holds(solid: [Reach], point: [Reach]) -> Bool {
   solid.size == point.size and every form in 0..solid.size { point[form] <= solid[form] }

@@ -2,7 +2,7 @@
 
 must only panic explicitly
 
-import ../geometry/exact { Indices, Point }
+import ../geometry/exact { Indices }
 import ../geometry/lattice { Vector }
 import ../geometry/mesh { Edge }
 import ../growth/habit { Habit, steps_per_mm }
@@ -43,9 +43,5 @@ pub fn build(habit: Habit, history: History) -> Shape {
     })
   }
 
-  Shape { corners: solid.corners.map(point => position(habit, point)), edges: solid.edges, faces }
-}
-
-fn position(habit: Habit, point: Point) -> Vector {
-  habit.lattice.position(point.coordinates()) / steps_per_mm
+  Shape { corners: solid.corners.map(point => habit.position(point)), edges: solid.edges, faces }
 }
