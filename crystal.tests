@@ -15,6 +15,7 @@ test "a cube is square to the axes" {
   cube = Crystal.new(Mineral { ..fluorite, forms: [[1, 0, 0]] }, 2.0, 0).shape()
   expect counts(cube) == (6, 12, 8)
   expect cube.corners.all(corner => corner.abs() == vec3(2.0, 2.0, 2.0))
+  expect cube.faces.all(face => face.area == 16.0)
 }
 
 test "a seed of no size, or of too great a size, is refused" {
@@ -214,13 +215,14 @@ test "a slice needs a real plane" {
 fn painted(bands: [Band], normal: Vector, point: Vector) -> Int? {
   var label: Int? = none
   for band in bands {
-    var is_inside = true
+    // A side that's too short to have a direction in floats is left out.
+    var turns = List<F64>()
     for at, corner in band.outline {
       side = band.outline[(at + 1) % band.outline.size] - corner
-      if side.length() > 1e-7 and side.cross(point - corner).dot(normal) < 0.0 { is_inside = false }
+      if side.length() > 1e-7 { turns.push(side.cross(point - corner).dot(normal)) }
     }
 
-    if is_inside { label = band.label }
+    if turns.size >= 3 and turns.all(turn => turn >= 0.0) { label = band.label }
   }
 
   label
@@ -268,4 +270,52 @@ test "a slice agrees with specks that watched the crystal grow" (
       expect band.outline.all(point => normal.dot(point).is_near(distance, 1e-7))
     }
   }
+}
+
+fn surface_labels(crystal: Crystal, form: Size) -> List<List<Int>> {
+  faces = crystal.shape().faces.filter(face => face.form == form)
+  Set.of(faces.map(face => face.bands.map(band => band.label))).keys()
+}
+
+test "dissolving lays older bands bare on the faces" {
+  var crystal = fluorite_cube()
+  crystal.advance(growing(2, [1.0, 9.0]), 1.0)
+  expect surface_labels(crystal, 0) == [[2]]
+
+  crystal.advance(dissolving([0.1, 2.5]), 1.0)
+  expect surface_labels(crystal, 0) == [[2]] and surface_labels(crystal, 1) == [[2, 1]]
+}
+
+test "a face's bands agree with a slice just beneath it" (which: Quarter, steps: Steps, seed: Int) {
+  var rng = random.new(seed), crystal = Crystal.new(minerals[which], 1.0, 0)
+
+  // Uneven times keep one band's face from ending up within rounding of another's.
+  for step in steps {
+    crystal.advance(step.fluid(minerals[which]), 0.5 + rng.float())
+  }
+
+  now = crystal.shape()
+  for face in now.faces {
+    corners = face.corners.map(corner => now.corners[corner])
+    expect face.bands[0].outline.size == corners.size
+    if face.area < 1e-6 { continue }  // The slice would be deeper than the face is wide.
+
+    // Every corner gets a random weight, since a band's edge often runs along a diagonal.
+    weights = corners.map(_ => 0.01 + rng.float().powi(4))
+    var place = vec3(0.0, 0.0, 0.0)
+    for at, corner in corners { place += corner * (weights[at] / weights.sum()) }
+
+    beneath = crystal.slice(face.normal, face.distance - 1e-7)
+    expect painted(face.bands, face.normal, place) == painted(beneath.bands, face.normal, place)
+  }
+}
+
+test "a face that only just bounds the solid is tiny, and the solid is still closed" {
+  var rng = random.new(2), crystal = Crystal.new(quartz, 1.0, 0)
+  for rates in [[0.0, 0.0, 0.0, 0.0], [1.0, 0.25, 0.5, 1.25], [0.0, 0.0, 0.25, 0.0]] {
+    crystal.advance(Fluid { label: 1, saturation: 1.5, rates }, 0.5 + rng.float())
+  }
+
+  expect crystal.shape().faces.count(face => face.form == 3 and 0.0 < face.area < 1e-15) == 6
+  expect_closed_and_convex(crystal.shape())
 }

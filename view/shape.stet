@@ -7,6 +7,7 @@ import ../geometry/lattice { Vector }
 import ../geometry/mesh { Edge }
 import ../growth/habit { Habit, steps_per_mm }
 import ../growth/history { History }
+import ./bands { Band }
 
 pub data Face {
   // The position of its form in the mineral's list.
@@ -17,8 +18,13 @@ pub data Face {
   normal: Vector,
   // How far its plane is from the seed's center, along the normal, in millimeters.
   distance: F64,
+  // In square millimeters. A face that's on the point of vanishing may be too small to see.
+  area: F64,
   // Positions in the shape's list of corners. They run counterclockwise, seen from outside.
   corners: List<Size>,
+  // The first covers the whole face. There are more if it has dissolved into older bands, or stood
+  // still while its neighbors grew.
+  bands: List<Band>,
 }
 
 // A closed, convex solid. Corners are in millimeters from the seed's center. All three lists are
@@ -28,6 +34,7 @@ pub data Shape { corners: List<Vector> = [], edges: List<Edge> = [], faces: List
 pub fn build(habit: Habit, history: History) -> Shape {
   walls = habit.walls(history.reach())
   solid = mesh.build(walls)
+  corners = solid.corners.map(point => habit.position(point))
 
   var faces = List<Face>()
   for facet in solid.facets {
@@ -39,9 +46,20 @@ pub fn build(habit: Habit, history: History) -> Shape {
       indices: wall.indices,
       normal: normal / normal.length(),
       distance: F64(wall.reach) / (normal.length() * steps_per_mm),
+      area: area_of(facet.polygon.points().map(point => habit.position(point))),
       corners: facet.corners,
+      bands: bands.across(facet.polygon, habit, history),
     })
   }
 
-  Shape { corners: solid.corners.map(point => habit.position(point)), edges: solid.edges, faces }
+  Shape { corners, edges: solid.edges, faces }
+}
+
+fn area_of(outline: [Vector]) -> F64 {
+  var twice = 0.0
+  for at in 2..outline.size {
+    twice += (outline[at - 1] - outline[0]).cross(outline[at] - outline[0]).length()
+  }
+
+  twice / 2.0
 }
