@@ -1,5 +1,7 @@
 import random
 import vectors { vec3 }
+import ./geometry/exact { Indices }
+import ./geometry/lattice { Cell }
 import ./samples { counts, expect_closed_and_convex, fluorite, kyanite, quartz, tourmaline }
 import ./view/bands { Band }
 
@@ -318,4 +320,34 @@ test "a face that only just bounds the solid is tiny, and the solid is still clo
 
   expect crystal.shape().faces.count(face => face.form == 3 and 0.0 < face.area < 1e-15) == 6
   expect_closed_and_convex(crystal.shape())
+}
+
+type Scale = Int where -10 <= it <= 6
+type Stretch = Int where 0 <= it <= 2
+type Extras = List<Indices> where it.size <= 6
+
+test "the most awkward minerals and sizes stay closed, or are refused as too large" (
+  extras: Extras,
+  stretch: Stretch,
+  scales: List<Scale>,
+  seed: Int,
+) {
+  var rng = random.new(seed)
+  var forms: List<Indices> = [[1, 0, 0], [0, 1, 0], [0, 0, 1], [-999, -1000, -1]]
+  for [h, k, l] in extras {
+    if h.gcd(k).gcd(l) == 1 { forms.push_unique([h, k, l]) }
+  }
+
+  cell = Cell { ..kyanite.cell, b: kyanite.cell.b * 20.0.powi(stretch) }
+  var crystal = Crystal.new(Mineral { cell, symmetry: [], forms }, 1e-6, 0)
+  for label, scale in scales.first_items(8) {
+    fluid = Fluid { label, saturation: 3.0 * rng.float(), rates: forms.map(_ => rng.float()) }
+    crystal.advance(fluid, 10.0.powi(scale)) catch :too_large { continue }
+
+    (faces, edges, corners) = counts(crystal.shape())
+    expect corners - edges + faces == if crystal.is_gone() { 0 } else { 2 }
+    for band in crystal.slice(scatter(edit rng, 1.0), 0.0).bands {
+      expect band.outline.size >= 3 and band.outline.all(point => point.is_finite())
+    }
+  }
 }

@@ -1,7 +1,8 @@
 //! Calls the built library as the exhibit would.
 
 use exhibit::minerals::{fluorite, quartz};
-use stet_crystal::{stet, Axis, BadMineral, Crystal, CrystalNewFailure, Symmetry};
+use std::{sync::RwLock, thread};
+use stet_crystal::{stet, Axis, BadMineral, BadStep, Crystal, CrystalNewFailure, Fluid, Symmetry};
 
 fn counts(crystal: &Crystal) -> (usize, usize, usize) {
     let shape = crystal.shape().unwrap();
@@ -37,4 +38,50 @@ fn an_index_outside_its_range_is_rejected() {
     mineral.forms.push([1001, 1, 0]);
     let result = Crystal::new(&mineral, 0.1, 0);
     assert!(matches!(result, Err(stet::Error::Call(_))));
+}
+
+fn cube_fluid() -> Fluid {
+    Fluid {
+        label: 1,
+        saturation: 2.0,
+        rates: vec![1.0, 2.0, 2.0],
+    }
+}
+
+#[test]
+fn a_crystal_is_still_usable_after_a_refused_step() {
+    let mut crystal = Crystal::new(&fluorite(), 0.1, 0).unwrap();
+    let before = crystal.shape().unwrap();
+    let result = crystal.advance(&cube_fluid(), 1e9);
+    assert!(matches!(
+        result,
+        Err(stet::Error::Failed(BadStep::TooLarge))
+    ));
+    assert_eq!(crystal.shape().unwrap(), before);
+
+    crystal.advance(&cube_fluid(), 1.0).unwrap();
+    assert_eq!(counts(&crystal), (6, 12, 8));
+}
+
+#[test]
+fn several_threads_can_draw_while_one_grows() {
+    let crystal = RwLock::new(Crystal::new(&fluorite(), 0.1, 0).unwrap());
+    thread::scope(|scope| {
+        for _ in 0..3 {
+            scope.spawn(|| {
+                for _ in 0..100 {
+                    let (faces, edges, corners) = counts(&crystal.read().unwrap());
+                    assert_eq!(faces + corners, edges + 2);
+                }
+            });
+        }
+        for _ in 0..100 {
+            crystal
+                .write()
+                .unwrap()
+                .advance(&cube_fluid(), 0.01)
+                .unwrap();
+        }
+    });
+    assert_eq!(counts(&crystal.read().unwrap()), (6, 12, 8));
 }
