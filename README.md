@@ -1,4 +1,90 @@
 # crystal
 
-A library that grows a crystal by pushing its flat faces outward, for a Rust program to draw.
-SPEC.md says what it's for, and NOTES.md has the rules that it keeps.
+A library for Rust that grows a crystal by pushing its flat faces outward at different speeds. Fast
+faces vanish, a weak fluid dissolves it, and each change of conditions leaves a band inside. It
+returns the current shape and any slice through it, and your program does the drawing.
+
+## Try it
+This builds the crate, and runs a small exhibit that draws fluorite and quartz.
+
+    stet build --lib rust crystal.stet -o dist/rust
+    cargo run --manifest-path hosts/rust/Cargo.toml > dist/gallery.svg
+    cargo test --manifest-path hosts/rust/Cargo.toml
+
+To ship it, write `release` in place of `build`, which also checks the proofs.
+
+## Use it
+Add `stet_crystal = { path = "dist/rust" }` to your dependencies. Lengths are in millimeters, and
+times are in seconds. `cargo doc` describes every field.
+
+```rust
+use stet_crystal::{Axis, Cell, Crystal, Fluid, Mineral, Symmetry, Vector};
+
+fn main() -> Result<(), Box<dyn std::error::Error>> {
+    let fluorite = Mineral {
+        cell: Cell::with_defaults(5.463, 5.463, 5.463), // Its angles are 90 degrees.
+        symmetry: vec![
+            Symmetry::Rotation(Axis { line: [0, 0, 1], fold: 4 }),
+            Symmetry::Rotation(Axis { line: [1, 1, 1], fold: 3 }),
+            Symmetry::Center,
+        ],
+        // One face of the cube and one of the octahedron. Symmetry gives the other twelve.
+        forms: vec![[1, 0, 0], [1, 1, 1]],
+    };
+    let mut crystal = Crystal::new(&fluorite, 0.1, 0)?; // A seed of 0.1 mm, labeled 0.
+
+    // A face moves at its form's rate times (saturation - 1), so below 1 it dissolves.
+    crystal.advance(&Fluid { label: 1, saturation: 1.5, rates: vec![0.4, 0.2] }, 10.0)?;
+    println!("{} faces", crystal.shape()?.faces.len()); // 8, an octahedron
+    crystal.advance(&Fluid { label: 2, saturation: 1.5, rates: vec![0.1, 0.8] }, 10.0)?;
+    println!("{} faces", crystal.shape()?.faces.len()); // 6, a cube
+
+    // Bands come from the outside in, so paint each outline over the one before.
+    for band in crystal.slice(&Vector { x: 0.0, y: 0.0, z: 1.0 }, 0.0)?.bands {
+        println!("label {} has {} sides", band.label, band.outline.len());
+    }
+    Ok(())
+}
+```
+
+A new band begins whenever the label changes. For a slider, round its value to get the label, since
+a slice takes longer with every band. With 26 faces, a step takes about 0.02 ms, a shape 0.4 ms and
+a slice 0.01 ms for each band. With 986 faces, those are about 1.5 ms, 110 ms and 0.8 ms.
+
+Miller indices can go up to 1000. A crystal can reach about 500 m from its seed along the cell's
+longest edge, and proportionally less along a shorter one. Faces are placed to about a picometer.
+
+## What's proved
+These are about the record of bands that a crystal keeps. Turning it into outlines is only tested.
+- No step changes the label of any point in the crystal, and only a weak fluid removes a point.
+- A point is only added by a strong fluid, and gets that fluid's label. So a band that has dissolved
+  never comes back.
+- A refused step changes nothing, and nor does any step once the crystal is gone.
+
+Corners are worked out in whole numbers, and only rounded for drawing. It's proved that this
+arithmetic never overflows, that each corner lies exactly on the three planes that gave it, and that
+the test of which side of a face it's on is exact.
+
+## What's checked on every call
+A shape is only returned if every edge is shared by exactly two faces. A step is only kept if growth
+pulled no face in, and dissolving pushed none out. If one of these ever failed, the call would end
+with an error, and a failed step may close the crystal.
+
+## What's only tested
+- The solid is convex, and shows just the faces that bound it. This is compared with a slow model
+  that tries every three planes.
+- Slices have the right bands. They're compared with specks that record when the surface passed
+  them, and a face's bands are compared with a slice just beneath it.
+- Faces move at the right speeds, a vanished face comes back when it should, and one long step gives
+  the same shape as many short ones.
+- Symmetry gives the right faces at the right angles, and they stay alike.
+- Bad input is refused with the right reason, and the Rust caller works.
+
+## Where things are
+| Path | What it has |
+|-|-|
+| crystal.stet | The calls that Rust sees |
+| growth/ | A mineral's faces, how a fluid moves them, and the record of bands |
+| geometry/ | Exact polygons and meshes, the unit cell and symmetry |
+| view/ | Shapes and slices in floats, for drawing |
+| hosts/rust/ | The small exhibit and its tests, which test/hosts.sh runs |
