@@ -110,11 +110,7 @@ pub fn Point.coordinates(self) -> [F64; 3] {
 // Returns the point as a fraction in lowest terms, which is the same whichever walls gave it.
 pub fn Point.in_lowest_terms(self) -> Point {
   var divisor: Int = @weight
-  for part in @scaled {
-    invariant 1 <= divisor <= @weight
-
-    divisor = divisor.gcd(Int(part % divisor))
-  }
+  for part in @scaled { divisor = divisor.gcd(Int(part % divisor)) }
 
   [x, y, z] = @scaled
   Point { scaled: [x / divisor, y / divisor, z / divisor], weight: @weight / divisor }

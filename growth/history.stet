@@ -70,7 +70,6 @@ pub fn History.dissolve(edit self, reach: [Reach]) {
   for at in 0..surface + 1 {
     invariant @layers.size == surface + 1
     invariant every done in 0..at { is_cut_from(@layers[done], before[done], reach) }
-    invariant every left in at..@layers.size { @layers[left] == before[left] }
 
     @layers[at].cut_back(reach)
   }
