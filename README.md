@@ -55,11 +55,14 @@ Miller indices can go up to 1000. A crystal can reach about 500 m from its seed 
 longest edge, and proportionally less along a shorter one. Faces are placed to about a picometer.
 
 ## What's proved
-These are about the record of bands that a crystal keeps. Turning it into outlines is only tested.
+These are about the record of bands that a crystal keeps. How far a step moves the faces is only
+tested, and so is turning that record into outlines.
 - No step changes the label of any point in the crystal, and only a weak fluid removes a point.
 - A point is only added by a strong fluid, and gets that fluid's label. So a band that has dissolved
   never comes back.
 - A refused step changes nothing, and nor does any step once the crystal is gone.
+- A step with a missing, negative or non-finite number is always refused. Any other is only refused
+  as too large, and only in a strong fluid.
 
 Corners are worked out in whole numbers, and only rounded for drawing. It's proved that this
 arithmetic never overflows, that each corner lies exactly on the three planes that gave it, and that

@@ -61,6 +61,13 @@ export fn Crystal.advance(edit self, fluid: Fluid, seconds: F64) fails BadStep {
     }
   }
 
+  // Bad input is always refused, and good input only if it would grow the crystal too large.
+  claim if fluid.is_usable(@habit.forms.size, seconds) {
+    succeeds or (fluid.saturation > 1.0 and fails :too_large)
+  } else {
+    fails
+  }
+
   claim identical(@habit, old @habit)
   claim if fails or (old self).is_gone() { identical(self, old self) }
 

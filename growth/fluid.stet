@@ -37,6 +37,13 @@ pub BadStep is Shown {
   }
 }
 
+pub spec fn Fluid.is_usable(self, form_count: Int, seconds: F64) -> Bool {
+  @rates.size == form_count
+    and 0.0 <= @saturation < F64.infinity()
+    and 0.0 <= seconds < F64.infinity()
+    and every rate in @rates { 0.0 <= rate < F64.infinity() }
+}
+
 fn is_amount(number: F64) -> Bool { number.is_finite() and number >= 0.0 }
 
 pub fn Fluid.check(self, form_count: Size, seconds: F64) fails BadStep {
