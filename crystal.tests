@@ -2,7 +2,7 @@ import random
 import vectors { vec3 }
 import ./geometry/exact { Indices }
 import ./geometry/lattice { Cell }
-import ./samples { counts, expect_closed_and_convex, fluorite, kyanite, quartz, tourmaline }
+import ./samples { counts, cube, expect_closed_and_convex, fluorite, kyanite, quartz, tourmaline }
 import ./view/bands { Band }
 
 test "a seed shows every face, at the same distance" {
@@ -14,10 +14,10 @@ test "a seed shows every face, at the same distance" {
 }
 
 test "a cube is square to the axes" {
-  cube = Crystal.new(Mineral { ..fluorite, forms: [[1, 0, 0]] }, 2.0, 0).shape()
-  expect counts(cube) == (6, 12, 8)
-  expect cube.corners.all(corner => corner.abs() == vec3(2.0, 2.0, 2.0))
-  expect cube.faces.all(face => face.area == 16.0)
+  seed = Crystal.new(cube, 2.0, 0).shape()
+  expect counts(seed) == (6, 12, 8)
+  expect seed.corners.all(corner => corner.abs() == vec3(2.0, 2.0, 2.0))
+  expect seed.faces.all(face => face.area == 16.0)
 }
 
 test "a seed of no size, or of too great a size, is refused" {
@@ -168,7 +168,7 @@ const top = vec3(0.0, 0.0, 1.0)
 
 // Cubes that are 1, 2 and 3 mm from the center, with those numbers as their labels.
 fn nested_cubes() -> Crystal {
-  var crystal = Crystal.new(Mineral { ..fluorite, forms: [[1, 0, 0]] }, 1.0, 1)
+  var crystal = Crystal.new(cube, 1.0, 1)
   for label in [2, 2, 3, 3] { crystal.advance(growing(label, [1.0]), 0.5) }
   crystal
 }
@@ -350,4 +350,88 @@ test "the most awkward minerals and sizes stay closed, or are refused as too lar
       expect band.outline.size >= 3 and band.outline.all(point => point.is_finite())
     }
   }
+}
+
+fn Crystal.play(edit self, fluid: Fluid, seconds: F64, frames: Int) {
+  for _ in 0..frames { @advance(fluid, seconds / F64(frames)) }
+}
+
+fn labels(bands: [Band]) -> List<Int> { bands.map(band => band.label) }
+
+// Expects a form to have `count` faces at this distance, each with just the one band.
+fn expect_faces(crystal: Crystal, form: Size, count: Int, distance: F64, label: Int) {
+  faces = crystal.shape().faces.filter(face => face.form == form)
+  expect faces.size == count
+  for face in faces {
+    expect face.distance.is_near(distance, 1e-8)
+    expect labels(face.bands) == [label]
+  }
+}
+
+// A cube that grew band 1 out to 1.3 mm and band 2 for another second, and then dissolved as fast.
+fn etched_cube(seconds: F64, frames: Int) -> Crystal {
+  var crystal = Crystal.new(cube, 1.0, 0)
+  for label in [1, 2] {
+    crystal.play(Fluid { label, saturation: 1.5, rates: [0.6] }, 1.0, frames)
+  }
+
+  crystal.play(Fluid { label: -1, saturation: 0.5, rates: [0.6] }, seconds, frames)
+  crystal
+}
+
+test "a band that has just dissolved is on no face, and in no later slice" {
+  frames = each(1, 60)
+  var crystal = etched_cube(1.0, frames)
+  expect_faces(crystal, 0, 6, 1.3, 1)
+  expect labels(crystal.slice(top, 0.0).bands) == [1, 0]
+
+  crystal.play(Fluid { label: 3, saturation: 1.5, rates: [0.6] }, 1.0, frames)
+  cut = crystal.slice(top, 0.0)
+  expect labels(cut.bands) == [3, 1, 0]
+  for at, size in [1.6, 1.3, 1.0] {
+    outline = cut.bands[at].outline
+    expect outline.size == 4
+    expect outline.all(point => (point.abs() - vec3(size, size, 0.0)).max_abs_component() < 1e-8)
+  }
+}
+
+test "the frames don't decide whether a band has dissolved" {
+  frames = each(1, 60)
+  var crystal = Crystal.new(cube, 1.0, 0)
+  for fluid in [growing(1, [1.0]), growing(2, [1.0]), dissolving([1.0])] {
+    crystal.play(fluid, 1.0, frames)
+  }
+
+  expect_faces(crystal, 0, 6, 2.0, 1)
+}
+
+test "a band that has nearly dissolved is still shown" {
+  crystal = etched_cube(0.99999, each(1, 60))
+  expect_faces(crystal, 0, 6, 1.300003, 2)
+  expect labels(crystal.slice(top, 0.0).bands) == [2, 1, 0]
+}
+
+test "a band can grow and dissolve too slowly to see in one frame" {
+  var crystal = etched_cube(1.0, 1)
+  crystal.play(growing(3, [1e-10]), 20_000.0, 20_000)
+  expect_faces(crystal, 0, 6, 1.300002, 3)
+  crystal.play(dissolving([1e-10]), 20_000.0, 20_000)
+  expect_faces(crystal, 0, 6, 1.3, 1)
+}
+
+test "a band dissolves from one form while another cuts in deeper" {
+  var crystal = Crystal.new(fluorite, 0.1, 0)
+  for (label, saturation) in [(1, 1.5), (2, 1.5), (-1, 0.5)] {
+    crystal.play(Fluid { label, saturation, rates: [0.4, 0.2] }, 10.0, 600)
+  }
+
+  expect_faces(crystal, 0, 6, 1.63730670, 1)
+  expect_faces(crystal, 1, 8, 1.1, 1)
+}
+
+test "a seed that dissolves by its radius is gone" {
+  radius = each(0.3, 0.5, 0.7)
+  var crystal = Crystal.new(cube, radius, 0)
+  crystal.play(dissolving([radius]), 1.0, each(1, 60))
+  expect crystal.is_gone() and counts(crystal.shape()) == (0, 0, 0)
 }

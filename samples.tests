@@ -15,6 +15,8 @@ pub const fluorite = Mineral {
   forms: [[1, 0, 0], [1, 1, 1]],
 }
 
+pub const cube = Mineral { ..fluorite, forms: [[1, 0, 0]] }
+
 pub const quartz = Mineral {
   cell: Cell { a: 4.913, b: 4.913, c: 5.405, gamma: 120.0 },
   symmetry: [axis([0, 0, 1], 3), axis([1, 0, 0], 2)],
