@@ -435,3 +435,119 @@ test "a seed that dissolves by its radius is gone" {
   crystal.play(dissolving([radius]), 1.0, each(1, 60))
   expect crystal.is_gone() and counts(crystal.shape()) == (0, 0, 0)
 }
+
+type Third = Int where 0 <= it <= 2
+
+// How many steps a chapter is taken in.
+const frame_counts = [1, 7, 60]
+
+// Floats hold none of these lengths exactly.
+const round_lengths = [0.1, 0.35, 0.7, 123.4]
+
+data Chapter { rates: [Eighth; 4], frames: Third }
+type Chapters = List<Chapter> where 1 <= it.size <= 3
+
+fn Crystal.play_chapter(edit self, chapter: Chapter, label: Int, saturation: F64) {
+  rates = chapter.rates[..@habit.forms.size].map(rate => F64(rate) / 10.0)
+  @play(Fluid { label, saturation, rates }, 1.0, frame_counts[chapter.frames])
+}
+
+// Returns the labels on the faces, and in three slices through the center.
+fn Crystal.seen_labels(self) -> Set<Int> {
+  var seen = Set.of(@shape().faces.flat_map(face => labels(face.bands)))
+  for normal in [top, vec3(1.0, 0.0, 0.0), vec3(0.3, 0.5, 0.8)] {
+    seen.extend(labels(@slice(normal, 0.0).bands))
+  }
+
+  seen
+}
+
+test "whatever grows and then dissolves as far is never seen again" (
+  which: Quarter,
+  radius: Quarter,
+  kept: Chapter,
+  undone: Chapters,
+  frames: Third,
+) {
+  var crystal = Crystal.new(minerals[which], round_lengths[radius], 0)
+  crystal.play_chapter(kept, 1, 1.5)
+  for chapter in undone { crystal.play_chapter(chapter, 2, 1.1) }
+  for chapter in undone.reversed() { crystal.play_chapter(Chapter { ..chapter, frames }, -1, 0.9) }
+  expect not crystal.seen_labels().has(2)
+
+  crystal.play_chapter(Chapter { rates: [1, 1, 1, 1], frames }, 3, 1.5)
+  expect crystal.is_gone() or crystal.seen_labels().has(3)
+  expect not crystal.seen_labels().has(2)
+}
+
+// A model with no rounding. A box has six faces that move separately, by whole blocks, and each
+// block remembers the label that it grew with. Face n is opposite face n + 3.
+const box_faces: [Indices] = [[1, 0, 0], [0, 1, 0], [0, 0, 1], [-1, 0, 0], [0, -1, 0], [0, 0, -1]]
+
+type Block = [Int; 3]
+type BlockBox { sides: [Int; 6] = [0; 6], blocks: Map<Block, Int> = Map() }
+
+fn BlockBox.move_to(edit self, sides: [Int; 6], label: Int) {
+  var blocks = Map<Block, Int>()
+  for x in -sides[3]..sides[0] {
+    for y in -sides[4]..sides[1] {
+      for z in -sides[5]..sides[2] { blocks[[x, y, z]] = @blocks.get([x, y, z]) else label }
+    }
+  }
+
+  self = BlockBox { sides, blocks }
+}
+
+// Returns the labels in one sheet of blocks, from the newest to the oldest.
+fn BlockBox.sheet(self, axis: Int, level: Int) -> List<Int> {
+  found = @blocks.filter_map((block, label) => if block[axis] == level { label } else { none })
+  Set.of(found).keys().sorted().reversed()
+}
+
+data Move { is_growing: Bool, blocks: [Third; 6], frames: Third }
+type Moves = List<Move> where it.size <= 6
+
+fn expect_same_as_blocks(cell: Cell, block_size: F64, moves: [Move]) {
+  var crystal = Crystal.new(Mineral { cell, symmetry: [], forms: box_faces }, block_size, 0)
+  var model = BlockBox {}
+  model.move_to([1; 6], 0)
+  for at, move in moves {
+    (direction, saturation) = if move.is_growing { (1, 1.1) } else { (-1, 0.9) }
+    var sides = copy model.sides
+    for face in 0..6 { sides[face] += direction * move.blocks[face] }
+    model.move_to(sides, at + 1)
+
+    rates = move.blocks.map(count => F64(count) * block_size)
+    crystal.play(Fluid { label: at + 1, saturation, rates }, 10.0, frame_counts[move.frames])
+    expect crystal.is_gone() == model.blocks.is_empty()
+    if crystal.is_gone() { return }
+
+    for face in crystal.shape().faces {
+      (axis, side) = (face.form % 3, sides[face.form])
+      expect face.distance.is_near(F64(side) * block_size, 1e-8)
+      expect labels(face.bands) == model.sheet(axis, if face.form < 3 { side - 1 } else { -side })
+      if face.form >= 3 { continue }
+
+      for level in -sides[axis + 3]..side {
+        cut = crystal.slice(face.normal, (F64(level) + 0.5) * block_size)
+        expect labels(cut.bands) == model.sheet(axis, level)
+      }
+    }
+  }
+}
+
+test "a box shows the same bands as a model made of whole blocks" (
+  which: Quarter,
+  size: Quarter,
+  moves: Moves,
+) {
+  expect_same_as_blocks(minerals[which].cell, round_lengths[size], moves)
+}
+
+test "a face that dissolves to the far side of a band leaves none of it" {
+  (size, frames) = (round_lengths[each(0..4)], each(0..3))
+  grow_top = Move { is_growing: true, blocks: [0, 0, 1, 0, 0, 0], frames }
+  eat_bottom = Move { is_growing: false, blocks: [0, 0, 0, 0, 0, 1], frames }
+  moves = [grow_top, grow_top, eat_bottom, eat_bottom, eat_bottom, eat_bottom]
+  expect_same_as_blocks(minerals[each(0..4)].cell, size, moves)
+}
