@@ -8,13 +8,19 @@
   on every frame.
 - **What follows when the whole crystal dissolves?** It stays gone, since there's nothing left to
   grow on. The exhibit starts a new seed.
+- **Does a speck count as a band?** A band that grew on only some faces, and has since been covered,
+  can be cut away from the side until just its last edge is left. No face is then near where the
+  band began or ended, so a sliver about a picometer wide may still be listed. It's too small to
+  draw, and looking for one would slow every dissolving step.
 
 ## Rules that must always hold
 1. The solid is closed and convex, and every edge is shared by exactly two faces.
 2. A face is shown only while it bounds the solid. One that touches it along an edge or at a corner
    isn't shown.
 3. Growth never changes an inner band.
-4. A band that has dissolved never comes back. What grows in its place is banded by the new fluid.
+4. A band that has dissolved is never shown again, however the time was divided into steps. What
+   grows in its place is banded by the new fluid. A crystal that dissolves by its whole size is
+   gone.
 5. Faces that are alike by symmetry stay alike, however long the crystal grows.
 6. A step that's refused leaves the crystal as it was.
 

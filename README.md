@@ -54,11 +54,20 @@ a slice 0.01 ms for each band. With 986 faces, those are about 1.5 ms, 110 ms an
 Miller indices can go up to 1000. A crystal can reach about 500 m from its seed along the cell's
 longest edge, and proportionally less along a shorter one. Faces are placed to about a picometer.
 
+## Very near misses
+A miss by up to 0.00000001 mm, which is called the margin, counts as a tie. Anything more is real.
+- A dissolving face that comes within the margin of a band's end, on its near or its far side, takes
+  the rest of that band. So a crystal that's left with no more than that is gone.
+- Growth has no margin, and what the margin takes isn't counted as progress. So growing and
+  dissolving still add up, however slow they are.
+- The margin doesn't cover a buried band that's cut away from the side, down to its last edge. A
+  sliver of that, about a picometer wide, may still be listed.
+
 ## What's proved
 These are about the record of bands that a crystal keeps. How far a step moves the faces is only
-tested, and so is turning that record into outlines.
+tested, and so are the margin and turning that record into outlines.
 - No step changes the label of any point in the crystal, and only a weak fluid removes a point.
-- A point is only added by a strong fluid, and gets that fluid's label. So a band that has dissolved
+- A point is only added by a strong fluid, and gets that fluid's label. So what has dissolved
   never comes back.
 - A refused step changes nothing, and nor does any step once the crystal is gone.
 - A step with a missing, negative or non-finite number is always refused. Any other is only refused
@@ -78,6 +87,8 @@ with an error, and a failed step may close the crystal.
   that tries every three planes.
 - Slices have the right bands. They're compared with specks that record when the surface passed
   them, and a face's bands are compared with a slice just beneath it.
+- A face that dissolves just to a band's end leaves none of it, in any number of steps. This is
+  compared with a box of whole blocks, and tried on either side of the margin.
 - Faces move at the right speeds, a vanished face comes back when it should, and one long step gives
   the same shape as many short ones.
 - Symmetry gives the right faces at the right angles, and they stay alike.

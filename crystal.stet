@@ -8,6 +8,7 @@ import ./geometry/lattice { Vector }
 import ./growth/fluid { BadStep, Fluid, Progress }
 import ./growth/habit { BadMineral, Habit, Mineral }
 import ./growth/history { History, Layer }
+import ./growth/surface { Travel }
 import ./view/shape { Shape }
 import ./view/slice { BadPlane, Slice }
 
@@ -24,7 +25,8 @@ pub type Crystal {
   // This is none once the whole crystal has dissolved. Its reach is always tight, which is why a
   // larger solid never has a smaller reach.
   history: History?,
-  leftover: List<F64>,
+  // This is a little outside the history's surface where the last film of a band has been taken.
+  progress: Progress,
 }
 
 // Returns the label of the band that a point is in, or none if it's outside the crystal.
@@ -40,7 +42,7 @@ export fn Crystal.new(mineral: Mineral, seed_radius: F64, seed_label: Int) -> Cr
   Crystal {
     habit: faces,
     history: History.new(Layer { label: seed_label, reach }),
-    leftover: List.filled(reach.size, 0.0),
+    progress: Progress { reach, leftover: List.filled(reach.size, 0.0) },
   }
 }
 
@@ -75,19 +77,26 @@ export fn Crystal.advance(edit self, fluid: Fluid, seconds: F64) fails BadStep {
   if seconds == 0.0 or fluid.saturation == 1.0 { return }
 
   edit bands = @history else return
-  start = Progress { reach: bands.reach(), leftover: @leftover }
-  moved = fluid.push(@habit.forms, start, seconds)
+  moved = fluid.push(@habit.forms, @progress, seconds)
+  if fluid.saturation > 1.0 and not @habit.is_within_limits(moved.reach) { fail :too_large }
+
+  tight = @habit.tighten(moved.reach) else {
+    if fluid.saturation > 1.0 { panic("a solid that grows keeps its volume") }
+    @history = none
+    return
+  }
+
+  travel = Travel { from: @progress.reach, to: tight }
   if fluid.saturation > 1.0 {
-    if not @habit.is_within_limits(moved.reach) { fail :too_large }
-    reach = @habit.tighten(moved.reach) else panic("a solid that grows keeps its volume")
-    bands.grow(Layer { label: fluid.label, reach })
-  } else if @habit.tighten(moved.reach) is some(reach) {
+    bands.grow(Layer { label: fluid.label, reach: travel.grown(@habit, bands.reach()) })
+  } else if travel.dissolved(@habit, bands) is some(reach) {
     bands.dissolve(reach)
   } else {
     @history = none
+    return
   }
 
-  @leftover = moved.leftover
+  @progress = Progress { reach: travel.next_start(@habit, bands.reach()), leftover: moved.leftover }
 }
 
 // Returns whether the whole crystal has dissolved. Nothing grows after that.

@@ -2,6 +2,8 @@ import random
 import vectors { vec3 }
 import ./geometry/exact { Indices }
 import ./geometry/lattice { Cell }
+import ./geometry/symmetry { Axis }
+import ./growth/habit { steps_per_mm }
 import ./samples { counts, cube, expect_closed_and_convex, fluorite, kyanite, quartz, tourmaline }
 import ./view/bands { Band }
 
@@ -550,4 +552,94 @@ test "a face that dissolves to the far side of a band leaves none of it" {
   eat_bottom = Move { is_growing: false, blocks: [0, 0, 0, 0, 0, 1], frames }
   moves = [grow_top, grow_top, eat_bottom, eat_bottom, eat_bottom, eat_bottom]
   expect_same_as_blocks(minerals[each(0..4)].cell, size, moves)
+}
+
+test "a band dissolves away even if it began between two steps" {
+  half_step = 0.5 / steps_per_mm
+  var crystal = Crystal.new(cube, 1.0, 0)
+  crystal.advance(growing(1, [0.25 + half_step]), 1.0)
+  rate = F64(each(1..10)) / 10.0
+  crystal.play(growing(2, [rate]), 1.0, each(1, 7, 60))
+  crystal.play(dissolving([rate]), 1.0, each(1, 7, 60))
+  expect_faces(crystal, 0, 6, 1.25, 1)
+}
+
+// How much of a band is left, in millimeters, and whether that's enough to keep.
+const remnants = [(1e-6, true), (1.2e-8, true), (0.8e-8, false), (2e-9, false), (0.0, false)]
+
+test "dissolving takes what's left of a band within the margin, and no more" {
+  (left, is_kept) = remnants[each(0..remnants.size)]
+  frames = each(1, 60)
+  mineral = minerals[each(0..4)]
+  var crystal = Crystal.new(mineral, 0.7, 0)
+  crystal.play(growing(1, mineral.forms.map(_ => 0.3)), 1.0, frames)
+  crystal.play(dissolving(mineral.forms.map(_ => 0.3 - left)), 1.0, frames)
+  expect crystal.shape().faces.all(face => labels(face.bands) == [if is_kept { 1 } else { 0 }])
+
+  crystal.play(dissolving(mineral.forms.map(_ => 0.7)), 1.0, frames)
+  expect crystal.is_gone() == not is_kept
+}
+
+test "the same margin holds at the far side of a band, and of the crystal" {
+  (left, is_kept) = remnants[each(0..remnants.size)]
+  var crystal = Crystal.new(Mineral { ..kyanite, symmetry: [], forms: box_faces }, 0.7, 0)
+  crystal.advance(growing(1, [0.0, 0.0, 0.3, 0.0, 0.0, 0.0]), 1.0)
+  from_below = dissolving([0.0, 0.0, 0.0, 0.0, 0.0, 1.0])
+  crystal.play(from_below, 1.4 - left, each(1, 60))
+  expect_faces(crystal, 5, 1, left - 0.7, if is_kept { 0 } else { 1 })
+
+  crystal.play(from_below, 0.3, each(1, 60))
+  expect crystal.is_gone() == not is_kept
+}
+
+test "a band whose last tip has dissolved is gone" {
+  // Each form is a tetrahedron, whose tips are three times as far out as its faces.
+  sphalerite = Mineral {
+    ..fluorite,
+    symmetry: [:rotoinversion(Axis { line: [0, 0, 1], fold: 4 }), fluorite.symmetry[1]],
+    forms: [[1, 1, 1], [-1, -1, -1]],
+  }
+
+  size = F64(each(1..10)) / 10.0
+  var crystal = Crystal.new(sphalerite, 3.0 * size, 0)
+  crystal.advance(growing(1, [size, 0.0]), 1.0)
+  crystal.play(dissolving([0.0, 2.0 * size]), 1.0, each(1, 60))
+  expect crystal.seen_labels() == Set.of([0])
+}
+
+test "steps that are far smaller than the margin add up, through bands and back and forth" {
+  var crystal = etched_cube(1.0, 1)
+  for label in 3..1003 {
+    crystal.advance(growing(label, [3e-10]), 1.0)
+    crystal.advance(dissolving([1e-10]), 1.0)
+  }
+
+  expect distance_of(crystal, 0).is_near(1.3 + 2e-7, 1e-8)
+  crystal.play(dissolving([1e-10]), 1000.0, 1000)
+  expect distance_of(crystal, 0).is_near(1.3 + 1e-7, 1e-8)
+  crystal.play(dissolving([1e-10]), 1000.0, 1000)
+  expect_faces(crystal, 0, 6, 1.3, 1)
+}
+
+// A cube that has dissolved to within some picometers of where band 2 began.
+fn near_miss(picometers: Int) -> Crystal {
+  var crystal = fluorite_cube()
+  crystal.advance(growing(2, [1.0, 9.0]), 1.0)
+  crystal.advance(dissolving([1.0 - F64(picometers) * 1e-9, 0.0]), 1.0)
+  crystal
+}
+
+test "a face with a rate of 0 stays still after a near miss" {
+  var crystal = near_miss(each(0..15))
+  before = crystal.shape()
+  crystal.advance(each(growing(3, [0.0, 1.0]), dissolving([0.0, 0.0])), 1.0)
+  expect crystal.shape() == before
+}
+
+test "a near miss doesn't keep a later band from dissolving" {
+  var crystal = near_miss(each(0..15))
+  crystal.advance(growing(3, [each(0.0, 0.6), 0.0]), 1.0)
+  crystal.advance(growing(4, [0.3, 0.1]), 1.0)
+  crystal.advance(dissolving([0.3, 0.1]), 1.0)
+  expect not crystal.seen_labels().has(4)
 }

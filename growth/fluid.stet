@@ -53,8 +53,8 @@ pub fn Fluid.check(self, form_count: Size, seconds: F64) fails BadStep {
   if not is_amount(seconds) { fail :bad_duration }
 }
 
-// Where each form's faces have got to. `leftover` has the fraction of a step that each is still
-// owed, without which a slow face would never move in short frames.
+// Where each form's faces have got to, to the nearest step. `leftover` has the fraction of a step
+// that each is still owed, without which a slow face would never move in short frames.
 pub data Progress { reach: List<Reach>, leftover: List<F64> }
 
 // Moves each form's faces, whether or not they'd still bound the solid. The fluid has to have
@@ -68,11 +68,14 @@ pub fn Fluid.push(self, forms: [Form], take progress: Progress, seconds: F64) ->
     rate = @rates.get(at) else panic("the fluid was checked")
     owed = rate * (@saturation - 1.0) * seconds * form.reach_per_mm + progress.leftover[at]
 
+    // A half goes to the even number, so that a leftover never moves a face by itself.
+    whole = owed.round_half_even()
+
     // Beyond max_reach, a face misses the whole solid or cuts all of it off. So going no further
     // changes no shape, and a face can be as fast as the caller likes.
-    steps = owed.to_int_clamped(-2 * max_reach, 2 * max_reach)
+    steps = whole.to_int_clamped(-2 * max_reach, 2 * max_reach)
     progress.reach[at] = (progress.reach[at] + steps).clamp(-max_reach, max_reach)
-    progress.leftover[at] = if owed.is_finite() { owed - owed.trunc() } else { 0.0 }
+    progress.leftover[at] = if owed.is_finite() { owed - whole } else { 0.0 }
   }
 
   progress

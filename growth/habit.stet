@@ -5,7 +5,7 @@ must only panic explicitly
 import ../geometry/exact { Indices, Point, Reach, Wall, max_index, max_reach }
 import ../geometry/lattice { Cell, Lattice, Vector }
 import ../geometry/mesh
-import ../geometry/polygon
+import ../geometry/polygon { Polygon }
 import ../geometry/symmetry { Symmetry, Transform }
 
 pub data Mineral {
@@ -41,6 +41,9 @@ pub BadMineral is Shown {
 
 // Exact coordinates count steps of about a picometer, which is finer than any atom.
 pub const steps_per_mm = 1_073_741_824.0
+
+// A miss by no more than this many millimeters is put down to rounding, and counts as a tie.
+pub const margin = 1e-8
 
 // All of a form's faces share one reach, so rounding can never break the symmetry.
 pub data Form { faces: List<Indices>, reach_per_mm: F64 } where faces.size > 0
@@ -120,7 +123,7 @@ pub fn Habit.tighten(self, reach: [Reach]) -> List<Reach>? {
   // By symmetry, one face can stand for its form, and their corners for all of the solid's.
   var corners = List<Point>(), hidden = List<Size>()
   for at, form in @forms {
-    face = polygon.section(Wall { indices: form.faces[0], reach: reach[at] }.plane(), walls)
+    face = form.first_face(reach[at], walls)
     if face.is_empty() { hidden.push(at) } else { corners.append(face.points()) }
   }
 
@@ -129,6 +132,21 @@ pub fn Habit.tighten(self, reach: [Reach]) -> List<Reach>? {
   var tight = copy reach
   for at in hidden { tight[at] = @forms[at].reach_around(corners) }
   tight
+}
+
+pub fn Habit.has_volume(self, reach: [Reach]) -> Bool {
+  if reach.all(each => each > 0) { return true }  // The seed's center is inside it.
+
+  walls = @walls(reach)
+  for at, form in @forms {
+    if not form.first_face(reach[at], walls).is_empty() { return true }
+  }
+
+  false
+}
+
+fn Form.first_face(self, reach: Reach, walls: [Wall]) -> Polygon {
+  polygon.section(Wall { indices: @faces[0], reach }.plane(), walls)
 }
 
 fn Form.reach_around(self, corners: [Point]) -> Reach {

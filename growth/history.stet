@@ -36,6 +36,16 @@ pub fn History.new(seed: Layer) -> History {
 
 pub fn History.reach(self) -> [Reach] { @layers[@layers.size - 1].reach }
 
+// Returns the least reach from `lowest` on at which some layer has this form's faces.
+pub fn History.boundary_from(self, form: Size, lowest: Reach) -> Reach? {
+  at = @layers.partition_point(layer => layer.reach_of(form) < lowest)
+  @layers.get(at)?.reach_of(form)
+}
+
+pub fn Layer.reach_of(self, form: Size) -> Reach {
+  @reach.get(form) else panic("each form has a reach")
+}
+
 // Extends the crystal to a new reach, with material of one label.
 pub fn History.grow(edit self, grown: Layer) {
   claim @reach() == grown.reach
