@@ -4,7 +4,9 @@ import ./geometry/exact { Indices }
 import ./geometry/lattice { Cell }
 import ./geometry/symmetry { Axis }
 import ./growth/habit { steps_per_mm }
-import ./samples { counts, cube, expect_closed_and_convex, fluorite, kyanite, quartz, tourmaline }
+import ./samples {
+  calcite, counts, cube, expect_closed_and_convex, fluorite, kyanite, pyrite, quartz, tourmaline,
+}
 import ./view/bands { Band }
 
 test "a seed shows every face, at the same distance" {
@@ -642,4 +644,28 @@ test "a near miss doesn't keep a later band from dissolving" {
   crystal.advance(growing(4, [0.3, 0.1]), 1.0)
   crystal.advance(dissolving([0.3, 0.1]), 1.0)
   expect not crystal.seen_labels().has(4)
+}
+
+fn area(outline: [Vector]) -> F64 {
+  var twice = vec3(0.0, 0.0, 0.0)
+  for at, point in outline { twice += point.cross(outline[(at + 1) % outline.size]) }
+  twice.length() / 2.0
+}
+
+test "a slice in a slanted face shows it from outside, and nothing from inside" {
+  (mineral, form, face_count, corner_count, expected_area, places) =
+    each((pyrite, 0, 12, 5, 1.3975, 4), (calcite, 0, 6, 4, 4.384, 3), (quartz, 3, 6, 5, 0.3525, 4))
+
+  seed = Crystal.new(mineral, 1.0, 0)
+  faces = seed.shape().faces.filter(face => face.form == form)
+  expect faces.size == face_count
+  for face in faces {
+    cut = seed.slice(face.normal, face.distance)
+    expect labels(cut.bands) == [0]
+    expect cut.bands[0].outline.size == corner_count
+    expect area(cut.bands[0].outline).round_to(places) == expected_area
+    expect seed.slice(-face.normal, -face.distance).bands.is_empty()
+    expect seed.slice(face.normal, face.distance + 1e-6).bands.is_empty()
+    expect labels(seed.slice(face.normal, face.distance - 1e-6).bands) == [0]
+  }
 }

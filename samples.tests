@@ -23,6 +23,18 @@ pub const quartz = Mineral {
   forms: [[1, 0, 0], [1, 0, 1], [0, 1, 1], [5, 1, 1]],
 }
 
+pub const pyrite = Mineral {
+  cell: Cell { a: 5.417, b: 5.417, c: 5.417 },
+  symmetry: [axis([0, 0, 1], 2), axis([1, 1, 1], 3), :center],
+  forms: [[2, 1, 0]],
+}
+
+pub const calcite = Mineral {
+  cell: Cell { a: 4.99, b: 4.99, c: 17.06, gamma: 120.0 },
+  symmetry: [axis([0, 0, 1], 3), axis([1, 0, 0], 2), :center],
+  forms: [[1, 0, 4]],
+}
+
 // Its two ends differ, so it can dissolve from one of them.
 pub const tourmaline = Mineral {
   cell: Cell { a: 15.84, b: 15.84, c: 7.1, gamma: 120.0 },
