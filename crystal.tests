@@ -330,22 +330,27 @@ type Scale = Int where -10 <= it <= 6
 type Stretch = Int where 0 <= it <= 2
 type Extras = List<Indices> where it.size <= 6
 
-test "the most awkward minerals and sizes stay closed, or are refused as too large" (
-  extras: Extras,
-  stretch: Stretch,
-  scales: List<Scale>,
-  seed: Int,
-) {
-  var rng = random.new(seed)
+fn awkward_mineral(extras: Extras, stretch: Stretch) -> Mineral {
   var forms: List<Indices> = [[1, 0, 0], [0, 1, 0], [0, 0, 1], [-999, -1000, -1]]
   for [h, k, l] in extras {
     if h.gcd(k).gcd(l) == 1 { forms.push_unique([h, k, l]) }
   }
 
   cell = Cell { ..kyanite.cell, b: kyanite.cell.b * 20.0.powi(stretch) }
-  var crystal = Crystal.new(Mineral { cell, symmetry: [], forms }, 1e-6, 0)
+  Mineral { cell, symmetry: [], forms }
+}
+
+test "the most awkward minerals and sizes stay closed, or are refused as too large" (
+  extras: Extras,
+  stretch: Stretch,
+  scales: List<Scale>,
+  seed: Int,
+) {
+  mineral = awkward_mineral(extras, stretch)
+  var rng = random.new(seed), crystal = Crystal.new(mineral, 1e-6, 0)
   for label, scale in scales.first_items(8) {
-    fluid = Fluid { label, saturation: 3.0 * rng.float(), rates: forms.map(_ => rng.float()) }
+    saturation = 3.0 * rng.float()
+    fluid = Fluid { label, saturation, rates: mineral.forms.map(_ => rng.float()) }
     crystal.advance(fluid, 10.0.powi(scale)) catch :too_large { continue }
 
     (faces, edges, corners) = counts(crystal.shape())
@@ -668,4 +673,50 @@ test "a slice in a slanted face shows it from outside, and nothing from inside" 
     expect seed.slice(face.normal, face.distance + 1e-6).bands.is_empty()
     expect labels(seed.slice(face.normal, face.distance - 1e-6).bands) == [0]
   }
+}
+
+fn expect_each_face_is_a_slice(crystal: Crystal) {
+  for face in crystal.shape().faces {
+    expect crystal.slice(face.normal, face.distance).bands == face.bands
+    expect crystal.slice(-face.normal, -face.distance).bands.is_empty()
+    expect crystal.slice(face.normal, face.distance + 1e-6).bands.is_empty()
+  }
+}
+
+test "a slice in any face has its bands, even once it's been buried" (
+  which: Quarter,
+  steps: Steps,
+) {
+  var crystal = Crystal.new(minerals[which], 0.7, 0)
+  for step in steps { crystal.advance(step.fluid(minerals[which]), 0.9) }
+  expect_each_face_is_a_slice(crystal)
+
+  faces = crystal.shape().faces
+  crystal.advance(growing(9, minerals[which].forms.map(_ => 0.3)), 1.0)
+  for face in faces {
+    cut = crystal.slice(face.normal, face.distance)
+    expect labels(cut.bands) == [9] + labels(face.bands)
+    for at, band in face.bands {
+      expect area(cut.bands[at + 1].outline).is_near(area(band.outline), 1e-9)
+    }
+
+    expect labels(crystal.slice(-face.normal, -face.distance).bands) == [9]
+  }
+}
+
+test "a slice in any face has its bands, in the most awkward minerals and sizes" (
+  extras: Extras,
+  stretch: Stretch,
+  scale: Scale,
+) {
+  mineral = awkward_mineral(extras, stretch)
+  var crystal = Crystal.new(mineral, 1e-6, 0)
+  crystal.advance(growing(1, mineral.forms.map(_ => 0.07)), 10.0.powi(scale)) catch :too_large {}
+  expect_each_face_is_a_slice(crystal)
+}
+
+test "a slice tells a face from the band beneath it, on the largest crystal" {
+  var crystal = Crystal.new(Mineral { ..fluorite, forms: [[1000, 999, 998]] }, 250_000.0, 0)
+  crystal.advance(growing(1, [each(1e-12, 1e-10, 1e-6)]), 1.0)
+  expect_each_face_is_a_slice(crystal)
 }
