@@ -23,6 +23,7 @@
    gone.
 5. Faces that are alike by symmetry stay alike, however long the crystal grows.
 6. A step that's refused leaves the crystal as it was.
+7. A slice that lies in a face shows that face from outside, and nothing from inside.
 
 ## Other rules that a user would notice
 - A face that has vanished waits at its corner or edge, and comes back as soon as it's slow enough.
@@ -30,7 +31,6 @@
 - A face is shown however small it is. One that's on the point of vanishing may be picometers wide,
   so a list of faces for visitors should go by `area`.
 - A rate of 0 holds a face still. No rate is negative, so one step never both grows and dissolves.
-- A slice that lies exactly in a face shows that face from outside, and nothing from inside.
 - Neighboring bands with the same label are shown as one. A band has one label all the way round, so
   there's no zoning by sector.
 - Miller indices are reduced, so (200) is (100). Two forms with the same faces are refused.

@@ -60,6 +60,9 @@ A miss by up to 0.00000001 mm, which is called the margin, counts as a tie. Anyt
   the rest of that band. So a crystal that's left with no more than that is gone.
 - Growth has no margin, and what the margin takes isn't counted as progress. So growing and
   dissolving still add up, however slow they are.
+- A cut that's within the margin of a face, or of where one stood when a band ended, lies in the
+  nearest such face. It has to be parallel to that face, to within a billionth of a radian. It then
+  shows what's just behind it, so a face is seen from outside and not from inside.
 - The margin doesn't cover a buried band that's cut away from the side, down to its last edge. A
   sliver of that, about a picometer wide, may still be listed.
 
@@ -89,6 +92,7 @@ with an error, and a failed step may close the crystal.
   them, and a face's bands are compared with a slice just beneath it.
 - A face that dissolves just to a band's end leaves none of it, in any number of steps. This is
   compared with a box of whole blocks, and tried on either side of the margin.
+- A slice at a face's normal and distance has just that face's bands, and is empty from inside.
 - Faces move at the right speeds, a vanished face comes back when it should, and one long step gives
   the same shape as many short ones.
 - Symmetry gives the right faces at the right angles, and they stay alike.

@@ -106,7 +106,8 @@ export fn Crystal.is_gone(self) -> Bool { @history is none }
 export fn Crystal.shape(self) -> Shape { shape.build(@habit, @history else return Shape {}) }
 
 // Cuts along the plane that's `distance` from the seed's center in the direction of `normal`, whose
-// length doesn't matter. The crystal itself isn't changed.
+// length doesn't matter. The crystal itself isn't changed. A cut at a face's own normal and
+// distance has that face's bands.
 export fn Crystal.slice(self, normal: Vector, distance: F64) -> Slice fails BadPlane {
   slice.cut(@habit, @history, normal, distance)
 }

@@ -720,3 +720,18 @@ test "a slice tells a face from the band beneath it, on the largest crystal" {
   crystal.advance(growing(1, [each(1e-12, 1e-10, 1e-6)]), 1.0)
   expect_each_face_is_a_slice(crystal)
 }
+
+test "a cut within the margin of a face lies in it, and one any farther doesn't" {
+  (gap, is_apart) = remnants[each(0..remnants.size)]
+  seed = Crystal.new(each(pyrite, tourmaline), 1.0, 0)
+  for face in seed.shape().faces {
+    outside = seed.slice(face.normal * 3.0, face.distance + gap)
+    expect outside.bands == if is_apart { [] } else { face.bands }
+    expect seed.slice(-face.normal, gap - face.distance).bands.is_empty() == not is_apart
+  }
+}
+
+test "a cut that's tilted from a face by more than rounding stays tilted" {
+  (tilt, width) = each((1e-10, 3.0), (1e-8, 0.0))
+  expect widths(nested_cubes().slice(vec3(-tilt, 0.0, 1.0), 3.0).bands) == [(3, width)]
+}

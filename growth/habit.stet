@@ -99,6 +99,19 @@ pub fn Habit.position(self, point: Point) -> Vector {
   @lattice.position(point.coordinates()) / steps_per_mm
 }
 
+// Returns the outward direction of a face, with a length of 1.
+pub fn Habit.normal(self, face: Indices) -> Vector {
+  normal = @lattice.normal(face)
+  normal / normal.length()
+}
+
+// Returns how far a wall is from the seed's center, in millimeters.
+pub fn Habit.distance(self, wall: Wall) -> F64 { F64(wall.reach) / @reach_per_mm(wall.indices) }
+
+pub fn Habit.reach_per_mm(self, face: Indices) -> F64 {
+  @lattice.normal(face).length() * steps_per_mm
+}
+
 pub fn Habit.form_of(self, face: Indices) -> Size? {
   @forms.find_where(form => form.faces.has(face))
 }

@@ -5,7 +5,7 @@ must only panic explicitly
 import ../geometry/exact { Indices }
 import ../geometry/lattice { Vector }
 import ../geometry/mesh { Edge }
-import ../growth/habit { Habit, steps_per_mm }
+import ../growth/habit { Habit }
 import ../growth/history { History }
 import ./bands { Band }
 
@@ -40,12 +40,11 @@ pub fn build(habit: Habit, history: History) -> Shape {
   for facet in solid.facets {
     wall = walls.get(facet.wall) else panic("a facet is part of a wall")
     form = habit.form_of(wall.indices) else panic("a wall is a face of some form")
-    normal = habit.lattice.normal(wall.indices)
     faces.push(Face {
       form,
       indices: wall.indices,
-      normal: normal / normal.length(),
-      distance: F64(wall.reach) / (normal.length() * steps_per_mm),
+      normal: habit.normal(wall.indices),
+      distance: habit.distance(wall),
       area: area_of(facet.polygon.points().map(point => habit.position(point))),
       corners: facet.corners,
       bands: bands.across(facet.polygon, habit, history),

@@ -3,10 +3,10 @@
 must only panic explicitly
 
 import vectors { vec3 }
-import ../geometry/exact { Component, Plane, max_coordinate, max_normal }
+import ../geometry/exact { Component, Indices, Plane, Wall, max_coordinate, max_normal, max_reach }
 import ../geometry/lattice { Lattice, Vector }
 import ../geometry/polygon
-import ../growth/habit { Habit, steps_per_mm }
+import ../growth/habit { Habit, margin, steps_per_mm }
 import ../growth/history { History }
 import ./bands { Band }
 
@@ -43,12 +43,66 @@ pub fn cut(habit: Habit, history: History?, normal: Vector, distance: F64) -> Sl
   }
 
   var slice = Slice { right, up: unit.cross(right), bands: [] }
-  if history is some(grown) and nearest_plane(habit.lattice, unit, distance) is some(plane) {
+  if history is some(grown) and exact_plane(habit, grown, unit, distance) is some(plane) {
     slice.bands = bands.across(polygon.section(plane, habit.walls(grown.reach())), habit, grown)
   }
 
   slice
 }
+
+// Returns the exact plane that a cut stands for, or none if it's so far out that it misses every
+// crystal. Rounding one that's parallel to a face would tilt it, or move it to the wrong side.
+fn exact_plane(habit: Habit, history: History, unit: Vector, distance: F64) -> Plane? {
+  indices = parallel_indices(habit, unit) else return nearest_plane(habit.lattice, unit, distance)
+  wall = boundary_near(habit, history, indices, distance) else Wall {
+    indices,
+    reach: try (distance * habit.reach_per_mm(indices)).round().to_int(-max_reach, max_reach),
+  }
+
+  wall.plane()
+}
+
+// In radians. A normal in any other direction is rounded by about this much.
+const max_tilt = 1e-9
+
+// Returns the indices of a direction that's straight out of a face, or straight into one.
+fn parallel_indices(habit: Habit, unit: Vector) -> Indices? {
+  var nearest: Indices? = none, least_tilt = max_tilt
+  for form in habit.forms {
+    for face in form.faces {
+      normal = habit.normal(face)
+      tilt = normal.cross(unit).length()
+      if tilt > least_tilt { continue }
+
+      least_tilt = tilt
+      nearest = if normal.dot(unit) > 0.0 { face } else { opposite(face) }
+    }
+  }
+
+  nearest
+}
+
+// Returns the nearest face of any layer that's within the margin of a cut, turned to face its way.
+fn boundary_near(habit: Habit, history: History, indices: Indices, distance: F64) -> Wall? {
+  var nearby = List<Wall>()
+  for (face, is_turned) in [(indices, false), (opposite(indices), true)] {
+    form = habit.form_of(face) else continue
+    beyond = history.layers.partition_point(layer => {
+      wall = Wall { indices: face, reach: layer.reach_of(form) }
+      habit.distance(wall) <= if is_turned { -distance } else { distance }
+    })
+
+    for at in [beyond - 1, beyond] {
+      reach = history.layers.get(at)?.reach_of(form) else continue
+      nearby.push(Wall { indices, reach: if is_turned { -reach } else { reach } })
+    }
+  }
+
+  nearest = try nearby.min_by(wall => (habit.distance(wall) - distance).abs())
+  if habit.distance(nearest).is_near(distance, margin) { nearest } else { none }
+}
+
+fn opposite(face: Indices) -> Indices { [-face[0], -face[1], -face[2]] }
 
 // Rounds a plane to an exact one. Returns none if it's so far out that it misses every crystal.
 fn nearest_plane(lattice: Lattice, unit: Vector, distance: F64) -> Plane? {
