@@ -45,7 +45,12 @@ fn run(name: &str, mineral: &Mineral, frames: i64) -> (usize, usize) {
         crystal.advance(&fluid, frames as f64 / 60_000.0).unwrap()
     });
     let etched = timed(&format!("{name}, etched shape"), || crystal.shape());
-    assert!(etched.unwrap().faces.iter().any(|f| f.bands.len() > 1));
+    let faces = etched.unwrap().faces;
+    let face = faces.iter().find(|f| f.bands.len() > 1).unwrap();
+    let along = timed(&format!("{name}, slice in a face"), || {
+        crystal.slice(&face.normal, face.distance).unwrap()
+    });
+    assert_eq!(along.bands, face.bands);
 
     (shape.faces.len(), slice.unwrap().bands.len())
 }
