@@ -72,7 +72,25 @@ fn determinant(rows: [Indices; 3]) -> Int {
     + a[2] * (b[0] * c[1] - b[1] * c[0])
 }
 
+// Returns one index of a face's image.
+pub spec fn Transform.index(self, face: Indices, axis: Int) -> Int {
+  require 0 <= axis < 3
+
+  face[0] * @images[0][axis] + face[1] * @images[1][axis] + face[2] * @images[2][axis]
+}
+
+pub spec fn Transform.takes(self, face: Indices, image: Indices) -> Bool {
+  opaque
+
+  image[0] == @index(face, 0) and image[1] == @index(face, 1) and image[2] == @index(face, 2)
+}
+
 fn Transform.apply(self, face: Indices) -> Indices? {
+  claim if result is some(image) { @takes(face, image) }
+  claim every image: Indices {
+    if @takes(face, image) { result == image }
+  }
+
   [a, b, c] = @images
   var image: Indices = [0, 0, 0]
   for axis in 0..3 {
@@ -82,18 +100,94 @@ fn Transform.apply(self, face: Indices) -> Indices? {
   image
 }
 
+// Whether every transform takes each of these faces to one of them.
+pub spec fn is_closed(faces: [Indices], transforms: [Transform]) -> Bool {
+  every face in faces { is_explored(face, transforms, faces) }
+}
+
+// Whether all of one face's images are among the faces.
+pub spec fn is_explored(face: Indices, transforms: [Transform], faces: [Indices]) -> Bool {
+  every transform in transforms {
+    any image in faces { transform.takes(face, image) }
+  }
+}
+
+// Whether each face but the first is the image of an earlier one.
+pub spec fn is_connected(faces: [Indices], transforms: [Transform]) -> Bool {
+  every at in 1..faces.size { is_image_of_earlier(faces, at, transforms) }
+}
+
+pub spec fn is_image_of_earlier(faces: [Indices], at: Int, transforms: [Transform]) -> Bool {
+  require 0 <= at < faces.size
+
+  any earlier in 0..at {
+    any transform in transforms { transform.takes(faces[earlier], faces[at]) }
+  }
+}
+
 // Returns a face, and then all the others that the transforms lead to. Returns none if one of them
 // has an index beyond max_index.
 pub fn equivalent_faces(face: Indices, transforms: [Transform]) -> List<Indices>? {
-  claim if result is some(faces) { faces.has(face) }
+  claim if result is some(faces) { faces.has(face) and faces[0] == face }
+
+  // No face is missing, none is there without a reason, and none is listed twice.
+  claim if result is some(faces) { is_closed(faces, transforms) }
+  claim if result is some(faces) { is_connected(faces, transforms) }
+  claim if result is some(faces) { faces.all_distinct(each => each) }
+
+  // It only gives up if there's no answer within max_index.
+  claim every faces: List<Indices> {
+    if faces.has(face) and is_closed(faces, transforms) { result is not none }
+  }
 
   var found = Set.of([face]), waiting: List<Indices> = [face]
   while waiting.pop() is some(next) {
-    for transform in transforms {
+    invariant is_search_from(face, found.keys(), waiting, transforms)
+    invariant every each in found.keys() {
+      waiting.has(each) or is_explored(each, transforms, found.keys())
+    }
+
+    for done, transform in transforms {
+      invariant is_search_from(face, found.keys(), waiting, transforms) and found.keys().has(next)
+      invariant is_explored(next, transforms[..done], found.keys())
+      invariant every each in found.keys() {
+        each == next or waiting.has(each) or is_explored(each, transforms, found.keys())
+      }
+
+      proof image_stays_within(next, transform, transforms)
       image = try transform.apply(next)
+      spec before = found.keys()
       if found.add(image) { waiting.push(image) }
+      prove found.keys() == if before.has(image) { before } else { before + [image] }
     }
   }
 
   found.keys()
+}
+
+spec fn is_search_from(
+  face: Indices,
+  found: [Indices],
+  waiting: [Indices],
+  transforms: [Transform],
+) -> Bool {
+  found.size > 0
+    and found[0] == face
+    and is_connected(found, transforms)
+    and (every each in waiting { found.has(each) })
+    and every faces: List<Indices> {
+      if faces.has(face) and is_closed(faces, transforms) {
+        every each in found { faces.has(each) }
+      }
+    }
+}
+
+proof fn image_stays_within(face: Indices, transform: Transform, transforms: [Transform]) {
+  require transforms.has(transform)
+
+  claim every faces: List<Indices> {
+    if faces.has(face) and is_closed(faces, transforms) {
+      transform.apply(face) is some(image) and faces.has(image)
+    }
+  }
 }
