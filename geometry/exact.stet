@@ -6,6 +6,8 @@
 
 must only panic explicitly
 
+part spots, proofs/turns
+
 pub const max_index = 1000
 pub const max_coordinate = 1 << 49
 pub const max_normal = 1 << 30
@@ -36,22 +38,13 @@ pub data Point { scaled: [Scaled; 3], weight: Weight }
 
 pub type Side = inside | on | outside
 
-// Returns how far the point lies along a direction, times its weight.
-spec fn height(x: Int, y: Int, z: Int, point: Point) -> Int {
-  x * point.scaled[0] + y * point.scaled[1] + z * point.scaled[2]
-}
-
-spec fn Wall.excess(self, point: Point) -> Int {
-  height(@indices[0], @indices[1], @indices[2], point) - @reach * point.weight
-}
-
 pub fn Wall.plane(self) -> Plane {
   Plane { normal: [@indices[0], @indices[1], @indices[2]], offset: @reach }
 }
 
 pub fn Wall.side_of(self, point: Point) -> Side {
-  claim (result is :inside) == (@excess(point) < 0)
-  claim (result is :outside) == (@excess(point) > 0)
+  claim (result is :inside) == (@excess(point.spot()) < 0)
+  claim (result is :outside) == (@excess(point.spot()) > 0)
 
   [x, y, z] = point.scaled
   along = x * @indices[0] + y * @indices[1] + z * @indices[2]
@@ -67,8 +60,11 @@ pub fn Plane.faces_same_way(self, wall: Wall) -> Bool {
 // Returns the point where two walls meet on this plane. Seen from the front of the plane, the
 // second has to be a left turn from the first.
 pub fn Plane.corner(self, first: Wall, second: Wall) -> Point {
-  claim height(@normal[0], @normal[1], @normal[2], result) == @offset * result.weight
-  claim first.excess(result) == 0 and second.excess(result) == 0
+  proved require @turn(first, second) > 0
+
+  claim @has(result.spot())
+  claim first.excess(result.spot()) == 0 and second.excess(result.spot()) == 0
+  claim never panics
 
   // This is Cramer's rule.
   a = first.plane().normal
@@ -118,7 +114,7 @@ pub fn Point.in_lowest_terms(self) -> Point {
 
 // Returns the least reach at which a wall with these indices doesn't cut the point off.
 pub fn Point.reach_along(self, indices: Indices) -> i128 {
-  spec along = height(indices[0], indices[1], indices[2], self)
+  spec along = height(indices, @spot())
 
   claim (result - 1) * @weight < along <= result * @weight
 
