@@ -6,7 +6,7 @@
 
 must only panic explicitly
 
-part spots, proofs/turns
+part spots, proofs/turns, proofs/fractions
 
 pub const max_index = 1000
 pub const max_coordinate = 1 << 49
@@ -39,6 +39,9 @@ pub data Point { scaled: [Scaled; 3], weight: Weight }
 pub type Side = inside | on | outside
 
 pub fn Wall.plane(self) -> Plane {
+  claim result.normal == @indices and result.offset == @reach
+  claim every spot: Spot { result.has(spot) == (@excess(spot) == 0) }
+
   Plane { normal: [@indices[0], @indices[1], @indices[2]], offset: @reach }
 }
 
@@ -105,11 +108,26 @@ pub fn Point.coordinates(self) -> [F64; 3] {
 
 // Returns the point as a fraction in lowest terms, which is the same whichever walls gave it.
 pub fn Point.in_lowest_terms(self) -> Point {
+  claim result.spot().is_at(@spot())
+
   var divisor: Int = @weight
-  for part in @scaled { divisor = divisor.gcd(Int(part % divisor)) }
+  for done, part in @scaled {
+    invariant 0 < divisor <= @weight and @weight % divisor == 0
+    invariant every at in 0..done { @scaled[at] % divisor == 0 }
+
+    spec larger = divisor
+    divisor = divisor.gcd(Int(part % divisor))
+    proof divides_too(divisor, larger, @weight)
+    proof divides_too(divisor, larger, part)
+    prove every at in 0..done { @scaled[at] % divisor == 0 } by {
+      divides_too(divisor, larger, @scaled[at])
+    }
+  }
 
   [x, y, z] = @scaled
-  Point { scaled: [x / divisor, y / divisor, z / divisor], weight: @weight / divisor }
+  lowest = Point { scaled: [x / divisor, y / divisor, z / divisor], weight: @weight / divisor }
+  proof scaled_is_same(lowest.spot(), divisor, @spot())
+  lowest
 }
 
 // Returns the least reach at which a wall with these indices doesn't cut the point off.

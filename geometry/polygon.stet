@@ -4,7 +4,7 @@ must only panic explicitly
 
 part proofs/corners, proofs/clipping
 
-import ./exact { Plane, Point, Spot, Wall, are_parallel, is_backed, is_bare, mix }
+import ./exact { Plane, Point, Spot, Wall, are_parallel, is_backed, is_bare, mix, sign }
 
 // A corner, and the wall that the next side runs along. A new corner is always worked out from two
 // walls and never from other corners, so its numbers don't grow with each cut.
@@ -58,24 +58,25 @@ pub spec fn Polygon.has(self, spot: Spot) -> Bool {
   @corners.size > 0 and @plane.has(spot) and is_inside_sides(@corners, spot)
 }
 
+// Whether the polygon has nothing that a wall cuts off, and all that no wall touches. It's never
+// just a line or a point where the plane touches the solid.
+pub spec fn Polygon.is_section(self, plane: Plane, walls: [Wall]) -> Bool {
+  @plane == plane
+    and (every spot: Spot {
+      if @has(spot) { not is_bare(plane, spot, walls) }
+    })
+    and (every spot: Spot {
+      if plane.has(spot) and spot.is_within_limits() and is_backed(plane, spot, walls) {
+        @has(spot)
+      }
+    })
+    and (@is_empty() or any spot: Spot { @has(spot) and is_backed(plane, spot, walls) })
+}
+
 // Returns the part of the plane that's inside all the walls. The solid that they bound has to be
 // within max_coordinate.
 pub fn section(plane: Plane, walls: [Wall]) -> Polygon {
-  claim result.plane == plane
-
-  // It has nothing that a wall cuts off, and all that no wall touches.
-  claim every spot: Spot {
-    if result.has(spot) { not is_bare(plane, spot, walls) }
-  }
-
-  claim every spot: Spot {
-    if plane.has(spot) and spot.is_within_limits() and is_backed(plane, spot, walls) {
-      result.has(spot)
-    }
-  }
-
-  // It's never just a line or a point where the plane touches the solid.
-  claim result.is_empty() or any spot: Spot { result.has(spot) and is_backed(plane, spot, walls) }
+  claim result.is_section(plane, walls)
 
   var polygon = whole(plane)
   _ = polygon.clip_all(walls)
@@ -115,7 +116,10 @@ fn corner_between(plane: Plane, side: Wall, next_side: Wall) -> Corner {
 
 pub fn Polygon.is_empty(self) -> Bool { @corners.is_empty() }
 
+pub spec fn Polygon.outline(self) -> [Point] { @corners.map(corner => corner.point) }
+
 pub fn Polygon.points(self) -> List<Point> {
+  claim result == @outline()
   claim if @is_empty() { result.size == 0 } else { result.size >= 3 }
 
   // They span it. Each is in it, and a wall that cuts off any of it cuts off one of them.

@@ -49,6 +49,15 @@ pub spec fn Wall.excess(self, spot: Spot) -> Int {
   height(@indices, spot) - @reach * spot.weight
 }
 
+pub spec fn sign(n: Int) -> Int {
+  if n > 0 { 1 } else if n < 0 { -1 } else { 0 }
+}
+
+// Whether two spots are on the same side of every wall, as they are if they're in one place.
+pub spec fn Spot.is_at(self, other: Spot) -> Bool {
+  every wall: Wall { sign(wall.excess(self)) == sign(wall.excess(other)) }
+}
+
 // Returns the wall whose inside is this one's outside.
 pub spec fn Wall.reversed(self) -> Wall {
   claim every spot: Spot { result.excess(spot) == -@excess(spot) }

@@ -24,10 +24,6 @@ proof fn sign_of_product(a: Int, b: Int) {
   claim (a * b == 0) == (a == 0 or b == 0)
 }
 
-spec fn sign(n: Int) -> Int {
-  if n > 0 { 1 } else if n < 0 { -1 } else { 0 }
-}
-
 // Returns the sign of a product, without multiplying.
 spec fn sign_of(a: Int, b: Int) -> Int {
   if a == 0 or b == 0 { 0 } else if (a > 0) == (b > 0) { 1 } else { -1 }
