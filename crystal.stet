@@ -3,12 +3,12 @@
 
 must only panic explicitly
 
-import ./geometry/exact { Reach }
 import ./geometry/lattice { Vector }
 import ./growth/fluid { BadStep, Fluid, Progress }
 import ./growth/habit { BadMineral, Habit, Mineral }
 import ./growth/history { History, Layer }
 import ./growth/surface { Travel }
+import ./view/bands { shows }
 import ./view/shape { Shape }
 import ./view/slice { BadPlane, Slice }
 
@@ -31,7 +31,7 @@ pub type Crystal {
 
 // Returns the label of the band that a point is in, or none if it's outside the crystal.
 // growth/history.stet says how a point is described.
-spec fn Crystal.label_at(self, point: [Reach]) -> Int? { (try @history).label_at(point) }
+spec fn Crystal.label_at(self, point: [Int]) -> Int? { (try @history).label_at(point) }
 
 // Starts a crystal from a seed whose faces are all `seed_radius` from its center. The seed is the
 // innermost band, and has `seed_label`.
@@ -50,14 +50,14 @@ export fn Crystal.new(mineral: Mineral, seed_radius: F64, seed_label: Int) -> Cr
 // gives the same shape as many short ones. A step that's refused changes nothing.
 export fn Crystal.advance(edit self, fluid: Fluid, seconds: F64) fails BadStep {
   // Whatever has grown keeps its label, and is only ever lost to a weak fluid.
-  claim every point: List<Reach> {
+  claim every point: List<Int> {
     if (old self).label_at(point) is some(label) {
       @label_at(point) == label or (fluid.saturation < 1.0 and @label_at(point) is none)
     }
   }
 
   // Whatever is added has this fluid's label, even where some other band once was.
-  claim every point: List<Reach> {
+  claim every point: List<Int> {
     if (old self).label_at(point) is none and @label_at(point) is some(label) {
       fluid.saturation > 1.0 and label == fluid.label
     }
@@ -103,11 +103,25 @@ export fn Crystal.advance(edit self, fluid: Fluid, seconds: F64) fails BadStep {
 export fn Crystal.is_gone(self) -> Bool { @history is none }
 
 // Returns the corners, edges and faces that the crystal has now.
-export fn Crystal.shape(self) -> Shape { shape.build(@habit, @history else return Shape {}) }
+export fn Crystal.shape(self) -> Shape {
+  // It's closed and convex, and has just the faces that bound it, with the history's bands on them.
+  claim if @history is some(grown) { result.shows(@habit, grown) } else { result == Shape {} }
+
+  shape.build(@habit, @history else return Shape {})
+}
 
 // Cuts along the plane that's `distance` from the seed's center in the direction of `normal`, whose
 // length doesn't matter. The crystal itself isn't changed. A cut at a face's own normal and
 // distance has that face's bands.
 export fn Crystal.slice(self, normal: Vector, distance: F64) -> Slice fails BadPlane {
+  // Painting its bands in order gives each point the label that `advance` speaks of.
+  claim if succeeds {
+    if @history is some(grown) and slice.plane_of(@habit, grown, normal, distance) is some(plane) {
+      shows(result.bands, @habit, grown, plane)
+    } else {
+      result.bands.is_empty()
+    }
+  }
+
   slice.cut(@habit, @history, normal, distance)
 }

@@ -140,15 +140,18 @@ pub fn Polygon.points(self) -> List<Point> {
 pub fn Polygon.clip_all(edit self, walls: [Wall]) -> Bool {
   claim is_cut_from(self, old self, walls)
   claim result or self == old self
+  claim if result { is_partly_bare(old self, walls) }
 
   var was_cut = false
   for done, wall in walls {
     invariant is_cut_from(self, old self, walls[..done])
     invariant was_cut or self == old self
+    invariant not was_cut or is_partly_bare(old self, walls)
 
     if @is_empty() { break }
     proof corners_decide(self, wall)
     if @is_within(wall) { continue }
+    proof some_corner_is_bare(self, wall)
     @clip(wall)
     was_cut = true
   }
@@ -165,6 +168,10 @@ pub spec fn is_cut_from(cut: Polygon, whole: Polygon, walls: [Wall]) -> Bool {
     and every spot: Spot {
       if whole.has(spot) and is_backed(whole.plane, spot, walls) { cut.has(spot) }
     }
+}
+
+pub spec fn is_partly_bare(polygon: Polygon, walls: [Wall]) -> Bool {
+  any spot: Spot { polygon.has(spot) and is_bare(polygon.plane, spot, walls) }
 }
 
 // A polygon shows the material that's just behind it. So one that lies in a wall is only within it

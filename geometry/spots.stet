@@ -106,3 +106,31 @@ pub spec fn is_backed(plane: Plane, spot: Spot, walls: [Wall]) -> Bool {
 pub spec fn is_bare(plane: Plane, spot: Spot, walls: [Wall]) -> Bool {
   any wall in walls { wall.side_behind(plane, spot) is :outside }
 }
+
+// Returns the least reach at which none of these faces cuts off what's just behind a spot.
+pub spec fn least_reach_behind(faces: [Indices], plane: Plane, spot: Spot) -> Int {
+  require faces.size > 0
+
+  claim every reach: Reach {
+    (result <= reach) == every indices in faces {
+      Wall { indices, reach }.side_behind(plane, spot) is not :outside
+    }
+  }
+
+  last = least_reach_of_face(faces[faces.size - 1], plane, spot)
+  if faces.size == 1 { return last }
+  max(least_reach_behind(faces[..faces.size - 1], plane, spot), last)
+}
+
+spec fn least_reach_of_face(indices: Indices, plane: Plane, spot: Spot) -> Int {
+  opaque
+
+  claim every reach: Reach {
+    (result <= reach) == (Wall { indices, reach }.side_behind(plane, spot) is not :outside)
+  }
+
+  along = height(indices, spot)
+  faces_away =
+    are_parallel(plane.normal, indices) and not plane.faces_same_way(Wall { indices, reach: 0 })
+  if faces_away { along.floor_div(spot.weight) + 1 } else { along.ceil_div(spot.weight) }
+}

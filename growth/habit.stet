@@ -2,11 +2,14 @@
 
 must only panic explicitly
 
-import ../geometry/exact { Indices, Point, Reach, Wall, max_index, max_reach }
+part solids
+
+import ../geometry/exact { Indices, Plane, Point, Reach, Spot, Wall, is_bare, max_index, max_reach }
 import ../geometry/lattice { Cell, Lattice, Vector }
 import ../geometry/mesh
 import ../geometry/polygon { Polygon }
 import ../geometry/symmetry { Symmetry, Transform }
+import ./history { holds }
 
 pub data Mineral {
   cell: Cell,
@@ -82,11 +85,19 @@ fn in_lowest_terms(face: Indices) -> Indices? {
 
 // Returns a wall for each face, form by form.
 pub fn Habit.walls(self, reach: [Reach]) -> List<Wall> {
+  claim reach.size == @forms.size and result == @walls_at(reach)
+
   if reach.size != @forms.size { panic("each form has a reach") }
 
   var walls = List<Wall>()
   for at, form in @forms {
-    for indices in form.faces { walls.push(Wall { indices, reach: reach[at] }) }
+    invariant walls == walls_of(@forms, reach, at)
+
+    for done, indices in form.faces {
+      invariant walls == walls_of(@forms, reach, at) + form.walls_at(reach[at])[..done]
+
+      walls.push(Wall { indices, reach: reach[at] })
+    }
   }
 
   walls

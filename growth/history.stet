@@ -18,14 +18,37 @@ pub type History { pub readonly layers: List<Layer> }
   claim every layer in @layers { holds(@layers[@layers.size - 1].reach, layer.reach) }
   claim every at in 1..@layers.size { holds(@layers[at].reach, @layers[at - 1].reach) }
 
-pub spec fn holds(solid: [Reach], point: [Reach]) -> Bool {
+pub spec fn holds(solid: [Reach], point: [Int]) -> Bool {
   solid.size == point.size and every form in 0..solid.size { point[form] <= solid[form] }
 }
 
 // Returns the label of the band that a point is in, or none if it's outside the crystal.
-pub spec fn History.label_at(self, point: [Reach]) -> Int? {
+pub spec fn History.label_at(self, point: [Int]) -> Int? {
   at = try @layers.find_where(layer => holds(layer.reach, point))
   @layers[at].label
+}
+
+// A point is in the band of the layer that holds it, if the layer before doesn't.
+pub proof fn label_between(history: History, at: Int, point: [Int]) {
+  require 0 <= at < history.layers.size, holds(history.layers[at].reach, point)
+  require at == 0 or not holds(history.layers[at - 1].reach, point)
+
+  claim history.label_at(point) == history.layers[at].label
+
+  prove every inner in 0..at {
+    holds(history.layers[at - 1].reach, history.layers[inner].reach)
+  } by {
+    layers_nest(history, inner, at - 1)
+  }
+}
+
+pub proof fn layers_nest(history: History, inner: Int, outer: Int) {
+  require 0 <= inner <= outer < history.layers.size
+  decreases outer
+
+  claim holds(history.layers[outer].reach, history.layers[inner].reach)
+
+  if inner < outer { layers_nest(history, inner, outer - 1) }
 }
 
 pub fn History.new(seed: Layer) -> History {
@@ -49,7 +72,7 @@ pub fn Layer.reach_of(self, form: Size) -> Reach {
 // Extends the crystal to a new reach, with material of one label.
 pub fn History.grow(edit self, grown: Layer) {
   claim @reach() == grown.reach
-  claim every point: List<Reach> {
+  claim every point: List<Int> {
     @label_at(point) == match (old self).label_at(point) {
       some(label) => some(label)
       none => if holds(grown.reach, point) { some(grown.label) } else { none }
@@ -68,7 +91,7 @@ pub fn History.grow(edit self, grown: Layer) {
 // Cuts the crystal back to a new reach, and forgets all that was outside it.
 pub fn History.dissolve(edit self, reach: [Reach]) {
   claim @reach() == reach
-  claim every point: List<Reach> {
+  claim every point: List<Int> {
     @label_at(point) == if holds(reach, point) { (old self).label_at(point) } else { none }
   }
 

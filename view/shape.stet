@@ -2,9 +2,9 @@
 
 must only panic explicitly
 
-import ../geometry/exact { Indices }
+import ../geometry/exact { Indices, Wall }
 import ../geometry/lattice { Vector }
-import ../geometry/mesh { Edge }
+import ../geometry/mesh { Edge, Facet, Mesh }
 import ../growth/habit { Habit }
 import ../growth/history { History }
 import ./bands { Band }
@@ -31,13 +31,41 @@ pub data Face {
 // empty once the crystal has dissolved away.
 pub data Shape { corners: List<Vector> = [], edges: List<Edge> = [], faces: List<Face> = [] }
 
+// Whether the shape is the crystal's exact surface, but for rounding to floats.
+pub spec fn Shape.shows(self, habit: Habit, history: History) -> Bool {
+  walls = habit.walls_at(history.reach())
+  any solid: Mesh {
+    solid.is_surface_of(walls)
+      and identical(@corners, solid.corners.map(point => habit.position(point)))
+      and @edges == solid.edges
+      and @faces.size == solid.facets.size
+      and every at, face in @faces { face.shows(solid.facets[at], walls, habit, history) }
+  }
+}
+
+pub spec fn Face.shows(self, facet: Facet, walls: [Wall], habit: Habit, history: History) -> Bool {
+  wall = walls.get(facet.wall) else return false
+  @indices == wall.indices
+    and @form < habit.forms.size
+    and habit.forms[@form].faces.has(@indices)
+    and identical(@normal, habit.normal(@indices))
+    and identical(@distance, habit.distance(wall))
+    and @corners == facet.corners
+    and bands.shows(@bands, habit, history, wall.plane())
+}
+
 pub fn build(habit: Habit, history: History) -> Shape {
+  claim result.shows(habit, history)
+
   walls = habit.walls(history.reach())
   solid = mesh.build(walls)
   corners = solid.corners.map(point => habit.position(point))
 
   var faces = List<Face>()
-  for facet in solid.facets {
+  for done, facet in solid.facets {
+    invariant faces.size == done
+    invariant every at, face in faces { face.shows(solid.facets[at], walls, habit, history) }
+
     wall = walls.get(facet.wall) else panic("a facet is part of a wall")
     form = habit.form_of(wall.indices) else panic("a wall is a face of some form")
     faces.push(Face {

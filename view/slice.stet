@@ -32,8 +32,16 @@ pub BadPlane is Shown {
 }
 
 pub fn cut(habit: Habit, history: History?, normal: Vector, distance: F64) -> Slice fails BadPlane {
-  // Dividing first keeps a very long or very short normal from overflowing as it's measured.
-  unit = (normal / normal.max_abs_component()).normalize() else fail :bad_normal
+  claim succeeds == (unit_along(normal) is not none and distance.is_finite())
+  claim if succeeds {
+    if history is some(grown) and plane_of(habit, grown, normal, distance) is some(plane) {
+      bands.shows(result.bands, habit, grown, plane)
+    } else {
+      result.bands.is_empty()
+    }
+  }
+
+  unit = unit_along(normal) else fail :bad_normal
   if not distance.is_finite() { fail :bad_distance }
 
   right = if unit.xy().length() < 1e-9 {
@@ -43,16 +51,20 @@ pub fn cut(habit: Habit, history: History?, normal: Vector, distance: F64) -> Sl
   }
 
   var slice = Slice { right, up: unit.cross(right), bands: [] }
-  if history is some(grown) and exact_plane(habit, grown, unit, distance) is some(plane) {
+  if history is some(grown) and plane_of(habit, grown, normal, distance) is some(plane) {
     slice.bands = bands.across(polygon.section(plane, habit.walls(grown.reach())), habit, grown)
   }
 
   slice
 }
 
+// Dividing first keeps a very long or very short normal from overflowing as it's measured.
+fn unit_along(normal: Vector) -> Vector? { (normal / normal.max_abs_component()).normalize() }
+
 // Returns the exact plane that a cut stands for, or none if it's so far out that it misses every
 // crystal. Rounding one that's parallel to a face would tilt it, or move it to the wrong side.
-fn exact_plane(habit: Habit, history: History, unit: Vector, distance: F64) -> Plane? {
+pub fn plane_of(habit: Habit, history: History, normal: Vector, distance: F64) -> Plane? {
+  unit = try unit_along(normal)
   indices = parallel_indices(habit, unit) else return nearest_plane(habit.lattice, unit, distance)
   wall = boundary_near(habit, history, indices, distance) else Wall {
     indices,

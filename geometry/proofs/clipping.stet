@@ -346,3 +346,23 @@ proof fn corners_decide(polygon: Polygon, wall: Wall) {
     }
   }
 }
+
+proof fn some_corner_is_bare(polygon: Polygon, wall: Wall) {
+  require polygon.corners.size > 0, not polygon.stays_within(wall)
+
+  claim any corner in polygon.corners {
+    polygon.has(corner.spot()) and wall.side_behind(polygon.plane, corner.spot()) is :outside
+  }
+
+  (plane, corners) = (polygon.plane, polygon.corners)
+  corners_span(polygon)
+  if every corner in corners { wall.excess(corner.spot()) == 0 } {
+    last = corners[before(0, corners.size)]
+    around_corner(plane, corners, 0)
+    rise_to_neighbors(plane, corners, 0, wall)
+    rise_across(wall, corners[0].spot(), last.spot())
+    rise_across(wall, corners[0].spot(), corners[after(0, corners.size)].spot())
+    exact.parallel_if_no_turn(plane, last.next_side, corners[0].next_side, wall)
+    prove wall.side_behind(plane, corners[0].spot()) is :outside
+  }
+}

@@ -1,0 +1,52 @@
+// The words that claims use to connect a reach with the solid that it describes. Nothing here runs.
+
+part of habit
+
+pub spec fn Habit.walls_at(self, reach: [Reach]) -> [Wall] {
+  if reach.size == @forms.size { walls_of(@forms, reach, reach.size) } else { [] }
+}
+
+// Returns the walls of the first few forms.
+spec fn walls_of(forms: [Form], reach: [Reach], count: Int) -> [Wall] {
+  require 0 <= count <= forms.size, count <= reach.size
+
+  claim every form in 0..count {
+    every face in forms[form].faces { result.has(Wall { indices: face, reach: reach[form] }) }
+  }
+
+  claim every wall in result {
+    any form in 0..count {
+      wall.reach == reach[form] and forms[form].faces.has(wall.indices)
+    }
+  }
+
+  if count == 0 { return [] }
+  walls_of(forms, reach, count - 1) + forms[count - 1].walls_at(reach[count - 1])
+}
+
+spec fn Form.walls_at(self, reach: Reach) -> [Wall] {
+  @faces.map(indices => Wall { indices, reach })
+}
+
+// Describes the material that's just behind a spot on a plane as a history does, by the least reach
+// that takes it in.
+pub spec fn Habit.place_behind(self, plane: Plane, spot: Spot) -> [Int] {
+  opaque
+
+  @forms.map(form => exact.least_reach_behind(form.faces, plane, spot))
+}
+
+// Comparing reaches gives the same answer as looking at the walls.
+pub proof fn place_agrees_with_walls(habit: Habit, reach: [Reach], plane: Plane, spot: Spot) {
+  require reach.size == habit.forms.size
+
+  claim holds(reach, habit.place_behind(plane, spot))
+    == not is_bare(plane, spot, habit.walls_at(reach))
+
+  unfold habit.place_behind(plane, spot)
+  prove every at, form in habit.forms {
+    (habit.place_behind(plane, spot)[at] <= reach[at]) == every face in form.faces {
+      Wall { indices: face, reach: reach[at] }.side_behind(plane, spot) is not :outside
+    }
+  }
+}
