@@ -4,6 +4,7 @@ must only panic explicitly
 
 import ./exact { Point, Spot, Wall, is_backed }
 import ./polygon { Polygon }
+import ./solid { contains, encloses, is_bounded, limits, misses, reaches_limit }
 
 // Where two faces meet. Seen from outside, and going from one corner to the other, one face is on
 // the left and one is on the right.
@@ -17,7 +18,7 @@ pub data Mesh { corners: List<Point>, facets: List<Facet>, edges: List<Edge> }
 
 // Whether the mesh is the whole outside of the solid that some walls bound.
 pub spec fn Mesh.is_surface_of(self, walls: [Wall]) -> Bool {
-  is_convex = every corner in @corners { is_inside(corner, walls) }
+  is_convex = every corner in @corners { contains(walls, corner.spot()) }
   has_only_faces = every facet in @facets { facet.is_face_of(walls, @corners) }
   has_all_faces = every at, wall in walls {
     not has_area(wall, walls) or any facet in @facets { facet.wall == at }
@@ -27,10 +28,6 @@ pub spec fn Mesh.is_surface_of(self, walls: [Wall]) -> Bool {
     and has_only_faces
     and has_all_faces
     and is_closed(@facets.map(facet => facet.corners), @edges)
-}
-
-pub spec fn is_inside(point: Point, walls: [Wall]) -> Bool {
-  every wall in walls { wall.excess(point.spot()) <= 0 }
 }
 
 // Whether the facet is all that the other walls leave of its own, and has some area.
@@ -85,14 +82,31 @@ pub spec fn has_side(corners: [Size], side: (Size, Size)) -> Bool {
 // Returns whether the solid is within max_coordinate, which one with an open side never is. Some of
 // the solid has to be known to be within it.
 pub fn is_within_limits(walls: [Wall]) -> Bool {
-  for axis in 0..3 {
-    for is_upper in [true, false] {
-      limit = exact.limit_wall(axis, is_upper).plane()
-      if not polygon.section(limit, walls).is_empty() { return false }
-    }
+  claim result or reaches_limit(walls)
+  claim every inner: Spot {
+    if result and encloses(walls, inner) and encloses(limits(), inner) { is_bounded(walls) }
   }
 
+  for axis in 0..3 {
+    invariant every done in 0..axis {
+      misses(walls, exact.limit_wall(done, true)) and misses(walls, exact.limit_wall(done, false))
+    }
+
+    if crosses(walls, exact.limit_wall(axis, true)) { return false }
+    if crosses(walls, exact.limit_wall(axis, false)) { return false }
+  }
+
+  proof solid.stays_within_limits(walls)
   true
+}
+
+fn crosses(walls: [Wall], limit: Wall) -> Bool {
+  claim result or misses(walls, limit)
+  claim if result {
+    any spot: Spot { contains(walls, spot) and limit.excess(spot) == 0 }
+  }
+
+  not polygon.section(limit.plane(), walls).is_empty()
 }
 
 // No two walls may face the same direction, and the solid has to be within the limits. If it has no
@@ -131,7 +145,9 @@ pub fn build(walls: [Wall]) -> Mesh {
 }
 
 spec fn are_numbered(numbers: Map<Point, Size>, walls: [Wall]) -> Bool {
-  every at, entry in numbers.entry_list() { entry.value == at and is_inside(entry.key, walls) }
+  every at, entry in numbers.entry_list() {
+    entry.value == at and contains(walls, entry.key.spot())
+  }
 }
 
 // Joins each side of a face to the side of another face that runs the opposite way. Returns none

@@ -9,10 +9,10 @@ pub spec fn Point.spot(self) -> Spot {
   Spot { x: @scaled[0], y: @scaled[1], z: @scaled[2], weight: @weight }
 }
 
-// Whether each coordinate is less than max_coordinate from 0.
+// Whether each coordinate is within max_coordinate of 0.
 pub spec fn Spot.is_within_limits(self) -> Bool {
   limit = max_coordinate * @weight
-  -limit < @x < limit and -limit < @y < limit and -limit < @z < limit
+  -limit <= @x <= limit and -limit <= @y <= limit and -limit <= @z <= limit
 }
 
 // Returns a spot between two others. It's nearer to the one with the larger share.
