@@ -2,8 +2,10 @@
 
 must only panic explicitly
 
+part proofs/symmetry
+
 import math { tau }
-import ./exact { Index, Indices, max_index }
+import ./exact { Index, Indices, Spot, Wall, are_parallel, height, max_index }
 import ./lattice { Lattice, Vector }
 
 // A line [uvw] through the center, and how many equal turns about it make a full one.
@@ -22,6 +24,8 @@ pub type Symmetry =
 
 // What an operation does to Miller indices. It has the images of (100), (010) and (001).
 pub type Transform { images: [Indices; 3] }
+  // It can be undone.
+  claim determinant(@images).abs() == 1
 
 // This forgives a cell whose angles were rounded, such as 109.471 degrees.
 const tolerance = 1e-4
@@ -100,6 +104,14 @@ fn Transform.apply(self, face: Indices) -> Indices? {
   image
 }
 
+// Whether the faces are one whole form. None is missing, none is there without a reason, and none
+// is listed twice.
+pub spec fn are_alike(faces: [Indices], transforms: [Transform]) -> Bool {
+  is_closed(faces, transforms)
+    and is_connected(faces, transforms)
+    and faces.all_distinct(face => face)
+}
+
 // Whether every transform takes each of these faces to one of them.
 pub spec fn is_closed(faces: [Indices], transforms: [Transform]) -> Bool {
   every face in faces { is_explored(face, transforms, faces) }
@@ -130,10 +142,7 @@ pub spec fn is_image_of_earlier(faces: [Indices], at: Int, transforms: [Transfor
 pub fn equivalent_faces(face: Indices, transforms: [Transform]) -> List<Indices>? {
   claim if result is some(faces) { faces.has(face) and faces[0] == face }
 
-  // No face is missing, none is there without a reason, and none is listed twice.
-  claim if result is some(faces) { is_closed(faces, transforms) }
-  claim if result is some(faces) { is_connected(faces, transforms) }
-  claim if result is some(faces) { faces.all_distinct(each => each) }
+  claim if result is some(faces) { are_alike(faces, transforms) }
 
   // It only gives up if there's no answer within max_index.
   claim every faces: List<Indices> {
@@ -163,31 +172,4 @@ pub fn equivalent_faces(face: Indices, transforms: [Transform]) -> List<Indices>
   }
 
   found.keys()
-}
-
-spec fn is_search_from(
-  face: Indices,
-  found: [Indices],
-  waiting: [Indices],
-  transforms: [Transform],
-) -> Bool {
-  found.size > 0
-    and found[0] == face
-    and is_connected(found, transforms)
-    and (every each in waiting { found.has(each) })
-    and every faces: List<Indices> {
-      if faces.has(face) and is_closed(faces, transforms) {
-        every each in found { faces.has(each) }
-      }
-    }
-}
-
-proof fn image_stays_within(face: Indices, transform: Transform, transforms: [Transform]) {
-  require transforms.has(transform)
-
-  claim every faces: List<Indices> {
-    if faces.has(face) and is_closed(faces, transforms) {
-      transform.apply(face) is some(image) and faces.has(image)
-    }
-  }
 }

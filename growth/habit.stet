@@ -2,13 +2,16 @@
 
 must only panic explicitly
 
-part solids
+part solids, proofs/alike
 
-import ../geometry/exact { Indices, Plane, Point, Reach, Spot, Wall, is_bare, max_index, max_reach }
+import ../geometry/exact {
+  Indices, Plane, Point, Reach, Spot, Wall, are_parallel, height, is_bare, max_index, max_reach,
+}
 import ../geometry/lattice { Cell, Lattice, Vector }
 import ../geometry/mesh
 import ../geometry/polygon { Polygon }
-import ../geometry/symmetry { Symmetry, Transform }
+import ../geometry/solid { Foothold }
+import ../geometry/symmetry { Symmetry, Transform, are_alike }
 import ./history { holds }
 
 pub data Mineral {
@@ -52,6 +55,13 @@ pub const margin = 1e-8
 pub data Form { faces: List<Indices>, reach_per_mm: F64 } where faces.size > 0
 
 pub type Habit { pub readonly lattice: Lattice, pub readonly forms: List<Form> }
+  // One symmetry gives each form all of its faces.
+  claim any transforms: List<Transform> {
+    every form in @forms { are_alike(form.faces, transforms) }
+  }
+  claim every form in @forms {
+    every face in form.faces { face != [0, 0, 0] }
+  }
 
 pub fn Habit.new(mineral: Mineral) -> Habit fails BadMineral {
   lattice = Lattice.new(mineral.cell) else fail :flat_cell
@@ -63,9 +73,18 @@ pub fn Habit.new(mineral: Mineral) -> Habit fails BadMineral {
 
   var forms = List<Form>(), seen = Set<Indices>()
   for at, given in mineral.forms {
+    invariant every form in forms { are_alike(form.faces, transforms) }
+    invariant every form in forms {
+      every face in form.faces { face != [0, 0, 0] }
+    }
+
     face = in_lowest_terms(given) else fail :no_direction(at)
     if seen.has(face) { fail :repeated_form(at) }
     faces = symmetry.equivalent_faces(face, transforms) else fail :index_too_large(at)
+    prove every k in 0..faces.size { faces[k] != [0, 0, 0] } by {
+      symmetry.each_has_a_direction(faces, transforms, k)
+    }
+
     seen.extend(faces)
     forms.push(Form { faces, reach_per_mm: lattice.normal(face).length() * steps_per_mm })
   }
@@ -78,6 +97,8 @@ pub fn Habit.new(mineral: Mineral) -> Habit fails BadMineral {
 }
 
 fn in_lowest_terms(face: Indices) -> Indices? {
+  claim result != [0, 0, 0]
+
   [h, k, l] = face
   divisor = h.gcd(k).gcd(l)
   if divisor == 0 { none } else { [h / divisor, k / divisor, l / divisor] }
