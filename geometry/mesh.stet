@@ -101,6 +101,9 @@ pub fn is_within_limits(walls: [Wall]) -> Bool {
 }
 
 fn crosses(walls: [Wall], limit: Wall) -> Bool {
+  proved require limit.indices != [0, 0, 0]
+
+  claim never panics
   claim result or misses(walls, limit)
   claim if result {
     any spot: Spot { contains(walls, spot) and limit.excess(spot) == 0 }
@@ -112,6 +115,8 @@ fn crosses(walls: [Wall], limit: Wall) -> Bool {
 // No two walls may face the same direction, and the solid has to be within the limits. If it has no
 // volume, the mesh is empty.
 pub fn build(walls: [Wall]) -> Mesh {
+  proved require every wall in walls { wall.indices != [0, 0, 0] }
+
   claim result.is_surface_of(walls)
 
   var numbers = Map<Point, Size>(), facets = List<Facet>()

@@ -76,7 +76,10 @@ pub spec fn Polygon.is_section(self, plane: Plane, walls: [Wall]) -> Bool {
 // Returns the part of the plane that's inside all the walls. The solid that they bound has to be
 // within max_coordinate.
 pub fn section(plane: Plane, walls: [Wall]) -> Polygon {
+  proved require plane.normal != [0, 0, 0]
+
   claim result.is_section(plane, walls)
+  claim never panics
 
   var polygon = whole(plane)
   _ = polygon.clip_all(walls)
@@ -86,6 +89,9 @@ pub fn section(plane: Plane, walls: [Wall]) -> Polygon {
 
 // Returns a parallelogram that covers all of the plane that's within max_coordinate.
 fn whole(plane: Plane) -> Polygon {
+  proved require plane.normal != [0, 0, 0]
+
+  claim never panics
   claim result.plane == plane
   claim every spot: Spot {
     if plane.has(spot) and spot.is_within_limits() { result.has(spot) }

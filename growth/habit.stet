@@ -2,15 +2,16 @@
 
 must only panic explicitly
 
-part solids, proofs/alike
+part solids, proofs/alike, proofs/tighten
 
 import ../geometry/exact {
-  Indices, Plane, Point, Reach, Spot, Wall, are_parallel, height, is_bare, max_index, max_reach,
+  Indices, Plane, Point, Reach, Spot, Wall, are_parallel, height, is_backed, is_bare, max_index,
+  max_reach,
 }
 import ../geometry/lattice { Cell, Lattice, Vector }
 import ../geometry/mesh
 import ../geometry/polygon { Polygon }
-import ../geometry/solid { Foothold }
+import ../geometry/solid { Foothold, encloses }
 import ../geometry/symmetry { Symmetry, Transform, are_alike }
 import ./history { holds }
 
@@ -106,7 +107,10 @@ fn in_lowest_terms(face: Indices) -> Indices? {
 
 // Returns a wall for each face, form by form.
 pub fn Habit.walls(self, reach: [Reach]) -> List<Wall> {
-  claim reach.size == @forms.size and result == @walls_at(reach)
+  proved require reach.size == @forms.size
+
+  claim result == @walls_at(reach)
+  claim never panics
 
   if reach.size != @forms.size { panic("each form has a reach") }
 
@@ -124,7 +128,11 @@ pub fn Habit.walls(self, reach: [Reach]) -> List<Wall> {
   walls
 }
 
-pub fn Habit.is_within_limits(self, reach: [Reach]) -> Bool { mesh.is_within_limits(@walls(reach)) }
+pub fn Habit.is_within_limits(self, reach: [Reach]) -> Bool {
+  proved require reach.size == @forms.size
+
+  mesh.is_within_limits(@walls(reach))
+}
 
 // Returns where a point is in space, in millimeters.
 pub fn Habit.position(self, point: Point) -> Vector {
@@ -151,11 +159,16 @@ pub fn Habit.form_of(self, face: Indices) -> Size? {
 // Returns the tight reach of a solid whose faces all touch one sphere. Returns none if that's too
 // small to measure, or beyond the limits.
 pub fn Habit.around_sphere(self, radius: F64) -> List<Reach>? {
+  claim if result is some(reach) { @is_tight(reach) }
+
   var reach = List<Reach>()
-  for form in @forms {
+  for at, form in @forms {
+    invariant reach.size == at and every each in reach { each > 0 }
+
     reach.push(try (radius * form.reach_per_mm).round().to_int(1, max_reach))
   }
 
+  proof center_is_inside(self, reach)
   if @is_within_limits(reach) { @tighten(reach) } else { none }
 }
 
@@ -163,42 +176,108 @@ pub fn Habit.around_sphere(self, radius: F64) -> List<Reach>? {
 // has vanished then waits at its corner or edge, and can come back as soon as it's slow enough.
 // Returns none if the solid has no volume.
 pub fn Habit.tighten(self, reach: [Reach]) -> List<Reach>? {
+  proved require @is_bounded(reach)
+
+  claim (result is not none) == @has_inside(reach)
+  claim if result is some(tight) { @is_tightened(reach, tight) }
+  claim never panics
+
   walls = @walls(reach)
 
   // By symmetry, one face can stand for its form, and their corners for all of the solid's.
   var corners = List<Point>(), hidden = List<Size>()
   for at, form in @forms {
+    invariant corners.is_empty() or @has_inside(reach)
+    invariant every corner in corners { @contains(reach, corner.spot()) }
+    invariant every done in hidden { done < at }
+    invariant every done in 0..at { @spans_first_face(corners, reach, done) }
+    invariant every done in 0..at {
+      hidden.has(done) or @forms[done].fits_around(reach[done], corners)
+    }
+
     face = form.first_face(reach[at], walls)
+    spec earlier = corners
     if face.is_empty() { hidden.push(at) } else { corners.append(face.points()) }
+    proof adds_first_face(self, reach, at, face, earlier, corners)
   }
 
+  proof if @has_inside(reach) { some_first_face_shows(self, reach) }
   if corners.is_empty() { return none }
 
   var tight = copy reach
-  for at in hidden { tight[at] = @forms[at].reach_around(corners) }
+  for done, at in hidden {
+    invariant tight.size == reach.size
+    invariant every which, form in @forms {
+      hidden[done..].has(which) or form.fits_around(tight[which], corners)
+    }
+
+    tight[at] = @forms[at].reach_around(corners)
+  }
+
+  proof fitting_is_tight(self, reach, corners, tight)
   tight
 }
 
 pub fn Habit.has_volume(self, reach: [Reach]) -> Bool {
-  if reach.all(each => each > 0) { return true }  // The seed's center is inside it.
+  proved require @is_bounded(reach)
+
+  claim result == @has_inside(reach)
+  claim never panics
+
+  if reach.all(each => each > 0) {
+    proof center_is_inside(self, reach)
+    return true
+  }
 
   walls = @walls(reach)
   for at, form in @forms {
+    invariant every done in 0..at { not @shows_first_face(reach, done) }
+
     if not form.first_face(reach[at], walls).is_empty() { return true }
   }
 
+  proof if @has_inside(reach) { some_first_face_shows(self, reach) }
   false
 }
 
 fn Form.first_face(self, reach: Reach, walls: [Wall]) -> Polygon {
-  polygon.section(Wall { indices: @faces[0], reach }.plane(), walls)
+  spec plane = Wall { indices: @faces[0], reach }.plane()
+
+  proved require @faces[0] != [0, 0, 0]
+
+  claim result.is_section(plane, walls)
+  claim result.is_empty() or solid.has_inside(walls)
+  claim never panics
+
+  face = polygon.section(Wall { indices: @faces[0], reach }.plane(), walls)
+  prove every spot: Spot {
+    if is_backed(plane, spot, walls) { encloses(walls, solid.just_behind(plane, spot)) }
+  }
+
+  face
 }
 
 fn Form.reach_around(self, corners: [Point]) -> Reach {
+  proved require corners.size > 0, every corner in corners { corner.spot().is_within_limits() }
+
+  claim @fits_around(result, corners)
+  claim never panics
+
   var farthest = i128.min_value()
-  for face in @faces {
-    for corner in corners { farthest = max(farthest, corner.reach_along(face)) }
+  for done, face in @faces {
+    invariant is_reached(farthest, @faces, corners) or (done == 0 and farthest == i128.min_value())
+    invariant takes_in(farthest, @faces[..done], corners)
+
+    for seen, corner in corners {
+      invariant is_reached(farthest, @faces, corners)
+        or (done + seen == 0 and farthest == i128.min_value())
+      invariant takes_in(farthest, @faces[..done], corners)
+        and takes_in(farthest, [face], corners[..seen])
+
+      farthest = max(farthest, corner.reach_along(face))
+    }
   }
 
+  proof farthest_fits(self, corners, farthest)
   Reach.of(farthest) else panic("the solid is within the limits")
 }

@@ -28,6 +28,44 @@ spec fn Form.walls_at(self, reach: Reach) -> [Wall] {
   @faces.map(indices => Wall { indices, reach })
 }
 
+pub spec fn Habit.contains(self, reach: [Reach], spot: Spot) -> Bool {
+  solid.contains(@walls_at(reach), spot)
+}
+
+// Whether a reach fits the habit, and all of its solid is within the limits.
+pub spec fn Habit.is_bounded(self, reach: [Reach]) -> Bool {
+  reach.size == @forms.size and solid.is_bounded(@walls_at(reach))
+}
+
+pub spec fn Habit.has_inside(self, reach: [Reach]) -> Bool { solid.has_inside(@walls_at(reach)) }
+
+// Whether the solid has some volume, and no form could come in by a step without cutting it.
+pub spec fn Habit.is_tight(self, reach: [Reach]) -> Bool {
+  opaque
+
+  @is_bounded(reach) and @has_inside(reach) and every at, form in @forms {
+    any spot: Spot {
+      @contains(reach, spot) and form.nearly_touches(reach[at], spot)
+    }
+  }
+}
+
+// Whether one of the form's faces is less than a step from a spot.
+pub spec fn Form.nearly_touches(self, reach: Reach, spot: Spot) -> Bool {
+  any indices in @faces { Wall { indices, reach }.excess(spot) > -spot.weight }
+}
+
+pub spec fn Form.contains(self, reach: Reach, spot: Spot) -> Bool {
+  every indices in @faces { Wall { indices, reach }.excess(spot) <= 0 }
+}
+
+// Whether `tight` is the tight reach of the same solid as `reach`.
+pub spec fn Habit.is_tightened(self, reach: [Reach], tight: [Reach]) -> Bool {
+  holds(reach, tight)
+    and @is_tight(tight)
+    and every spot: Spot { @contains(tight, spot) == @contains(reach, spot) }
+}
+
 // Describes the material that's just behind a spot on a plane as a history does, by the least reach
 // that takes it in.
 pub spec fn Habit.place_behind(self, plane: Plane, spot: Spot) -> [Int] {

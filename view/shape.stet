@@ -55,6 +55,8 @@ pub spec fn Face.shows(self, facet: Facet, walls: [Wall], habit: Habit, history:
 }
 
 pub fn build(habit: Habit, history: History) -> Shape {
+  proved require history.reach().size == habit.forms.size
+
   claim result.shows(habit, history)
 
   walls = habit.walls(history.reach())

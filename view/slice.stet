@@ -32,6 +32,8 @@ pub BadPlane is Shown {
 }
 
 pub fn cut(habit: Habit, history: History?, normal: Vector, distance: F64) -> Slice fails BadPlane {
+  proved require if history is some(grown) { grown.reach().size == habit.forms.size }
+
   claim succeeds == (unit_along(normal) is not none and distance.is_finite())
   claim if succeeds {
     if history is some(grown) and plane_of(habit, grown, normal, distance) is some(plane) {
@@ -64,6 +66,8 @@ fn unit_along(normal: Vector) -> Vector? { (normal / normal.max_abs_component())
 // Returns the exact plane that a cut stands for, or none if it's so far out that it misses every
 // crystal. Rounding one that's parallel to a face would tilt it, or move it to the wrong side.
 pub fn plane_of(habit: Habit, history: History, normal: Vector, distance: F64) -> Plane? {
+  claim result?.normal != [0, 0, 0]
+
   unit = try unit_along(normal)
   indices = parallel_indices(habit, unit) else return nearest_plane(habit.lattice, unit, distance)
   wall = boundary_near(habit, history, indices, distance) else Wall {
@@ -79,9 +83,15 @@ const max_tilt = 1e-9
 
 // Returns the indices of a direction that's straight out of a face, or straight into one.
 fn parallel_indices(habit: Habit, unit: Vector) -> Indices? {
+  claim result != [0, 0, 0]
+
   var nearest: Indices? = none, least_tilt = max_tilt
   for form in habit.forms {
+    invariant nearest != [0, 0, 0]
+
     for face in form.faces {
+      invariant nearest != [0, 0, 0]
+
       normal = habit.normal(face)
       tilt = normal.cross(unit).length()
       if tilt > least_tilt { continue }
@@ -96,8 +106,12 @@ fn parallel_indices(habit: Habit, unit: Vector) -> Indices? {
 
 // Returns the nearest face of any layer that's within the margin of a cut, turned to face its way.
 fn boundary_near(habit: Habit, history: History, indices: Indices, distance: F64) -> Wall? {
+  claim if result is some(wall) { wall.indices == indices }
+
   var nearby = List<Wall>()
   for (face, is_turned) in [(indices, false), (opposite(indices), true)] {
+    invariant every wall in nearby { wall.indices == indices }
+
     form = habit.form_of(face) else continue
     beyond = history.layers.partition_point(layer => {
       wall = Wall { indices: face, reach: layer.reach_of(form) }
@@ -127,6 +141,8 @@ fn nearest_plane(lattice: Lattice, unit: Vector, distance: F64) -> Plane? {
         .to_int(-max_normal, max_normal)
       else panic("a unit vector has some index that isn't 0")
   }
+
+  if normal == [0, 0, 0] { panic("the largest index is scaled to max_normal") }
 
   farthest = 3 * max_coordinate
   steps = try (distance * steps_per_mm / largest).round().to_int(-farthest, farthest)
