@@ -53,7 +53,33 @@ pub const steps_per_mm = 1_073_741_824.0
 pub const margin = 1e-8
 
 // All of a form's faces share one reach, so rounding can never break the symmetry.
-pub data Form { faces: List<Indices>, reach_per_mm: F64 } where faces.size > 0
+pub type Form {
+  pub readonly faces: List<Indices>,
+  pub readonly reach_per_mm: F64,
+  pub readonly margin_steps: MarginSteps,
+} where faces.size > 0
+  claim min_reach_per_mm <= @reach_per_mm <= max_reach_per_mm
+  // It's the number of whole steps in the margin.
+  claim F64(@margin_steps) <= margin * @reach_per_mm < F64(@margin_steps + 1)
+
+pub type MarginSteps = Int where 0 <= it <= 1 << 40
+
+// These follow from max_index, and from how flat a cell may be.
+const min_reach_per_mm = 1e9
+const max_reach_per_mm = 1e19
+
+fn Form.new(take faces: List<Indices>, reach_per_mm: F64) -> Form {
+  require faces.size > 0
+
+  claim result.faces == faces
+
+  if not (min_reach_per_mm <= reach_per_mm <= max_reach_per_mm) {
+    panic("no edge of the cell is longer than 1, and it has some volume")
+  }
+
+  margin_steps = (margin * reach_per_mm).to_int(0, 1 << 40) else panic("the margin is small")
+  Form { faces, reach_per_mm, margin_steps }
+}
 
 pub type Habit { pub readonly lattice: Lattice, pub readonly forms: List<Form> }
   // One symmetry gives each form all of its faces.
@@ -87,7 +113,7 @@ pub fn Habit.new(mineral: Mineral) -> Habit fails BadMineral {
     }
 
     seen.extend(faces)
-    forms.push(Form { faces, reach_per_mm: lattice.normal(face).length() * steps_per_mm })
+    forms.push(Form.new(faces, lattice.normal(face).length() * steps_per_mm))
   }
 
   // Whether a solid is closed doesn't depend on its size, and one this small is within the limits
