@@ -61,16 +61,34 @@ pub fn History.reach(self) -> [Reach] { @layers[@layers.size - 1].reach }
 
 // Returns the least reach from `lowest` on at which some layer has this form's faces.
 pub fn History.boundary_from(self, form: Size, lowest: Reach) -> Reach? {
+  proved require form < @reach().size
+
+  claim if result is some(start) { start >= lowest }
+  claim every layer in @layers {
+    layer.reach[form] < lowest or (result is some(start) and start <= layer.reach[form])
+  }
+
+  claim never panics
+
+  prove every outer in 0..@layers.size {
+    every inner in 0..outer { @layers[inner].reach[form] <= @layers[outer].reach[form] }
+  } by {
+    layers_nest(self, inner, outer)
+  }
+
   at = @layers.partition_point(layer => layer.reach_of(form) < lowest)
   @layers.get(at)?.reach_of(form)
 }
 
-pub fn Layer.reach_of(self, form: Size) -> Reach {
+pub inline fn Layer.reach_of(self, form: Size) -> Reach {
   @reach.get(form) else panic("each form has a reach")
 }
 
 // Extends the crystal to a new reach, with material of one label.
 pub fn History.grow(edit self, grown: Layer) {
+  proved require holds(grown.reach, @reach())
+
+  claim never panics
   claim @reach() == grown.reach
   claim every point: List<Int> {
     @label_at(point) == match (old self).label_at(point) {
@@ -90,6 +108,9 @@ pub fn History.grow(edit self, grown: Layer) {
 
 // Cuts the crystal back to a new reach, and forgets all that was outside it.
 pub fn History.dissolve(edit self, reach: [Reach]) {
+  proved require holds(@reach(), reach)
+
+  claim never panics
   claim @reach() == reach
   claim every point: List<Int> {
     @label_at(point) == if holds(reach, point) { (old self).label_at(point) } else { none }

@@ -66,6 +66,13 @@ pub spec fn Habit.is_tightened(self, reach: [Reach], tight: [Reach]) -> Bool {
     and every spot: Spot { @contains(tight, spot) == @contains(reach, spot) }
 }
 
+// Whether the first solid has all of the second.
+pub spec fn Habit.covers(self, outer: [Reach], inner: [Reach]) -> Bool {
+  every spot: Spot {
+    if @contains(inner, spot) { @contains(outer, spot) }
+  }
+}
+
 // Describes the material that's just behind a spot on a plane as a history does, by the least reach
 // that takes it in.
 pub spec fn Habit.place_behind(self, plane: Plane, spot: Spot) -> [Int] {

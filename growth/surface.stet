@@ -6,82 +6,289 @@
 
 must only panic explicitly
 
-import ../geometry/exact { Reach, max_reach }
-import ./habit { Habit, margin }
-import ./history { History }
+part proofs/films
 
-// The faces' progress in one step. The surface is never outside `from`, and `to` is tight.
+import ../geometry/exact { Reach, Spot, max_reach }
+import ./habit { Habit, smaller_reach_is_inside, tight_is_least, tight_is_small }
+import ./history { History, holds, layers_nest }
+
+// The faces' progress in one step.
 pub data Travel { from: List<Reach>, to: List<Reach> } where from.size == to.size
+
+// Whether the surface is tight, and at the faces' progress or within the margin behind it.
+pub spec fn keeps_up(habit: Habit, surface: [Reach], progress: [Reach]) -> Bool {
+  habit.is_tight(surface)
+    and surface.size == habit.forms.size
+    and holds(progress, surface)
+    and every at, form in habit.forms { progress[at] <= surface[at] + form.margin_steps }
+}
+
+pub spec fn Travel.starts_at(self, habit: Habit, surface: [Reach]) -> Bool {
+  keeps_up(habit, surface, @from) and habit.is_tight(@to) and @to.size == surface.size
+}
+
+// Returns the reach that's the margin farther in.
+pub spec fn less_margin(habit: Habit, reach: [Reach]) -> [Reach] {
+  require reach.size == habit.forms.size
+
+  range_list(0, reach.size).map(at => max(reach[at] - habit.forms[at].margin_steps, -max_reach))
+}
+
+// Returns how deep dissolving may go. That's the margin farther in, for the faces that moved in.
+pub spec fn Travel.deepest(self, habit: Habit) -> [Reach] {
+  require @to.size == habit.forms.size
+
+  range_list(0, @to.size)
+    .map(at => if @to[at] < @from[at] { less_margin(habit, @to)[at] } else { @to[at] })
+}
+
+// Returns the reach of the part that two solids share.
+pub spec fn shared(first: [Reach], second: [Reach]) -> [Reach] {
+  range_list(0, min(first.size, second.size)).map(at => min(first[at], second[at]))
+}
+
+// Whether dissolving to `surface` leaves no film of any layer. No face that moved in stops within
+// the margin of where a band began, and each layer that's left at all goes deeper than the margin.
+pub spec fn Travel.leaves_no_film(self, habit: Habit, history: History, surface: [Reach]) -> Bool {
+  require @to.size == habit.forms.size, surface.size == @to.size, history.reach().size == @to.size
+
+  deepest = @deepest(habit)
+  every layer in history.layers {
+    (every at in 0..surface.size { not (deepest[at] <= layer.reach[at] < surface[at]) })
+      and (habit.has_inside(shared(layer.reach, deepest))
+        or not habit.has_inside(shared(layer.reach, surface)))
+  }
+}
 
 // Returns the tight reach of the surface after a step in a strong fluid.
 pub fn Travel.grown(self, habit: Habit, surface: [Reach]) -> List<Reach> {
-  if surface.size != @to.size { panic("each form has a reach") }
+  proved require @starts_at(habit, surface), holds(@to, surface)
+
+  claim habit.is_tight(result) and holds(result, surface) and holds(@to, result)
+  claim habit.covers(result, less_margin(habit, @to))
+  claim if surface == @from { result == @to }
+  claim every at in 0..surface.size {
+    if @to[at] <= @from[at] { result[at] == surface[at] }
+  }
+
+  claim never panics
 
   // A face that stands still doesn't make up for a film that it lost.
   reach: List<Reach> = List.filled_by(@to.size, form => {
     if @to[form] > @from[form] { @to[form] } else { surface[form] }
   })
 
-  @tighten(habit, reach) else panic("a solid that grows keeps its volume")
+  proof {
+    tight_is_small(habit, surface)
+    tight_is_small(habit, @to)
+    smaller_reach_is_inside(habit, surface, reach)
+    smaller_reach_is_inside(habit, reach, @to)
+    smaller_reach_is_inside(habit, less_margin(habit, @to), reach)
+  }
+
+  tight = @tighten(habit, reach) else panic("a solid that grows keeps its volume")
+  proof tight_is_least(habit, surface, tight)
+  proof if surface == @from {
+    prove reach == @to
+    tight_is_least(habit, @to, tight)
+  }
+
+  tight
 }
 
 // Returns the tight reach of the surface after a step in a weak fluid, or none if nothing is left.
 pub fn Travel.dissolved(self, habit: Habit, history: History) -> List<Reach>? {
-  deepest = @overshoot(habit, margin)
-  var reach = overlap(history.reach(), @to)
-  if deepest.size != reach.size { panic("each form has a reach") }
+  spec spared = shared(history.reach(), @deepest(habit))
 
-  // A face that has nearly come back to where a band began goes the rest of the way.
+  proved require @starts_at(habit, history.reach())
+
+  // It goes as far as the faces did, and no more than the margin farther.
+  claim (result is not none) == habit.has_inside(spared)
+  claim if result is some(surface) {
+    habit.is_tight(surface)
+      and holds(history.reach(), surface)
+      and holds(@to, surface)
+      and habit.covers(surface, spared)
+      and @leaves_no_film(habit, history, surface)
+  }
+
+  claim never panics
+
+  deepest = @overshoot(habit, 10)
+  prove deepest == @deepest(habit)
+  near = @past_near_sides(deepest, history)
+  reach = @past_far_sides(habit, deepest, history, near)
+  proof {
+    tight_is_small(habit, history.reach())
+    smaller_reach_is_inside(habit, reach, history.reach())
+    smaller_reach_is_inside(habit, spared, reach)
+    prove shared(history.reach(), reach) == reach
+  }
+
+  surface = @tighten(habit, reach)
+  proof if surface is some(tight) { less_leaves_no_film(self, habit, history, reach, tight) }
+  surface
+}
+
+// A face that has nearly come back to where a band began goes the rest of the way.
+fn Travel.past_near_sides(self, deepest: [Reach], history: History) -> List<Reach> {
+  proved require holds(@to, deepest), history.reach().size == @to.size
+
+  claim holds(shared(history.reach(), @to), result)
+    and holds(result, shared(history.reach(), deepest))
+  claim every layer in history.layers {
+    every at in 0..result.size { not (deepest[at] <= layer.reach[at] < result[at]) }
+  }
+
+  claim never panics
+
+  var reach = overlap(history.reach(), @to)
   for form, limit in deepest {
+    invariant holds(shared(history.reach(), @to), reach)
+      and holds(reach, shared(history.reach(), deepest))
+    invariant every layer in history.layers {
+      every done in 0..form { not (deepest[done] <= layer.reach[done] < reach[done]) }
+    }
+
     if history.boundary_from(form, limit) is some(start) { reach[form] = min(reach[form], start) }
   }
 
-  // A face can also come to the far side of a layer, or of the whole crystal. Then it goes on by as
-  // few tenths of the margin as will leave nothing of that layer.
+  reach
+}
+
+// A face can also come to the far side of a layer, or of the whole crystal. Then it goes on by as
+// few tenths of the margin as will leave nothing of that layer.
+fn Travel.past_far_sides(
+  self,
+  habit: Habit,
+  deepest: [Reach],
+  history: History,
+  take reach: List<Reach>,
+) -> List<Reach> {
+  proved require @starts_at(habit, history.reach()),
+    deepest == @deepest(habit),
+    reach.size == @to.size
+
+  claim holds(reach, result) and holds(result, shared(reach, deepest))
+  claim every layer in history.layers {
+    habit.has_inside(shared(layer.reach, deepest))
+      or not habit.has_inside(shared(layer.reach, result))
+  }
+
+  claim never panics
+
+  spec start = reach
+  proof shares_are_nested(habit, history, deepest)
   layers = history.layers
-  lost = layers.partition_point(layer => not habit.has_volume(overlap(layer.reach, deepest)))
+  lost = count_lost(habit, history, deepest)
   if lost > 0 {
-    for tenths in 1..=10 {
+    for tenths in 1..11 {
+      invariant holds(start, reach) and holds(reach, shared(start, deepest))
+      invariant tenths <= 10 or holds(deepest, reach)
+
+      proof shares_are_nested(habit, history, reach)
       if not habit.has_volume(overlap(layers[lost - 1].reach, reach)) { break }
-      reach = overlap(reach, @overshoot(habit, margin * (F64(tenths) / 10.0)))
+      reach = overlap(reach, @overshoot(habit, tenths))
+    }
+
+    proof {
+      shares_are_nested(habit, history, reach)
+      if holds(deepest, reach) {
+        less_shares_less(habit, layers[lost - 1].reach, reach, deepest)
+      }
+
+      prove not habit.has_inside(shared(layers[lost - 1].reach, reach))
     }
   }
 
-  @tighten(habit, reach)
+  reach
+}
+
+// Returns how many of the inner layers share no volume with a solid. The search is written out,
+// since the prover can't follow partition_point through a test that builds lists.
+fn count_lost(habit: Habit, history: History, reach: [Reach]) -> Size {
+  proved require habit.is_tight(history.reach()),
+    history.reach().size == habit.forms.size,
+    reach.size == habit.forms.size
+
+  claim result <= history.layers.size
+  claim every at, layer in history.layers {
+    habit.has_inside(shared(layer.reach, reach)) == (at >= result)
+  }
+
+  claim never panics
+
+  proof shares_are_nested(habit, history, reach)
+  layers = history.layers
+  var low = 0, high = layers.size
+  while low < high {
+    invariant 0 <= low <= high <= layers.size
+    invariant low == 0 or not habit.has_inside(shared(layers[low - 1].reach, reach))
+    invariant high == layers.size or habit.has_inside(shared(layers[high].reach, reach))
+
+    middle = (low + high) / 2
+    if habit.has_volume(overlap(layers[middle].reach, reach)) {
+      high = middle
+    } else {
+      low = middle + 1
+    }
+  }
+
+  low
 }
 
 // Returns where the next step starts from, which is within the margin of the new surface. Losing a
 // film can take a corner in by more than that. A face that waits there has to follow it, or the
 // next band that it grew would never quite dissolve.
 pub fn Travel.next_start(self, habit: Habit, surface: [Reach]) -> List<Reach> {
+  proved require habit.is_tight(surface), holds(@to, surface), surface.size == habit.forms.size
+
+  claim result.size == surface.size and every at, form in habit.forms {
+    result[at] == min(@to[at], surface[at] + form.margin_steps)
+  }
+
+  claim never panics
+
   if surface == @to { return @to }
 
-  farthest = List.filled_by(surface.size, form => shift(habit, form, surface[form], margin))
+  proof tight_is_small(habit, surface)
+  farthest: List<Reach> =
+    List.filled_by(surface.size, form => surface[form] + habit.forms[form].margin_steps)
   overlap(@to, farthest)
 }
 
-// Returns where the faces that moved in would be if they went on for some more millimeters.
-fn Travel.overshoot(self, habit: Habit, extra: F64) -> List<Reach> {
+// Returns where the faces that moved in would be if they went on by some tenths of the margin.
+fn Travel.overshoot(self, habit: Habit, tenths: Int) -> List<Reach> {
+  proved require habit.is_tight(@to), @to.size == habit.forms.size, 0 <= tenths <= 10
+
+  claim holds(@to, result) and holds(result, @deepest(habit))
+  claim if tenths == 10 { result == @deepest(habit) }
+  claim never panics
+
+  proof tight_is_small(habit, @to)
   List.filled_by(@to.size, form => {
-    if @to[form] < @from[form] { shift(habit, form, @to[form], -extra) } else { @to[form] }
+    extra = habit.forms[form].margin_steps * tenths / 10
+    if @to[form] < @from[form] { @to[form] - extra } else { @to[form] }
   })
 }
 
 // The surface is nearly always at `to`, and then there's no work to do.
 fn Travel.tighten(self, habit: Habit, reach: [Reach]) -> List<Reach>? {
+  proved require habit.is_tight(@to), habit.is_bounded(reach)
+
+  claim (result is not none) == habit.has_inside(reach)
+  claim if result is some(tight) { habit.is_tightened(reach, tight) }
+  claim never panics
+
+  proof tight_is_small(habit, @to)
   if reach == @to { @to } else { habit.tighten(reach) }
 }
 
-// Moves a form's faces outward by the whole steps in some millimeters, up to the margin.
-fn shift(habit: Habit, form: Size, reach: Reach, extra: F64) -> Reach {
-  reach_per_mm = habit.forms.get(form)?.reach_per_mm else panic("each reach has a form")
-  steps = (extra * reach_per_mm).to_int(-max_reach, max_reach) else panic("the margin is small")
-  Reach.of(reach + steps) else panic("the solid is within the limits")
-}
-
-// Returns the reach of the part that two solids share.
 fn overlap(first: [Reach], second: [Reach]) -> List<Reach> {
-  if first.size != second.size { panic("each form has a reach") }
+  proved require first.size == second.size
+
+  claim result == shared(first, second)
+  claim never panics
 
   List.filled_by(first.size, form => min(first[form], second[form]))
 }

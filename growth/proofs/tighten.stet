@@ -331,3 +331,46 @@ pub proof fn inside_stays_inside(habit: Habit, inner: [Reach], outer: [Reach]) {
     }
   }
 }
+
+// This is what tightness is for: a larger solid never has a smaller reach.
+pub proof fn tight_is_least(habit: Habit, tight: [Reach], reach: [Reach]) {
+  require habit.is_tight(tight), reach.size == habit.forms.size, habit.covers(reach, tight)
+
+  claim holds(reach, tight)
+
+  unfold habit.is_tight(tight)
+  contains_by_form(habit, reach)
+  prove every at, form in habit.forms { tight[at] <= reach[at] } by {
+    prove every spot: Spot {
+      if habit.contains(tight, spot) and form.nearly_touches(tight[at], spot) {
+        tight[at] <= reach[at]
+      }
+    } by {
+      touching_is_least(form, tight[at], reach[at], spot)
+    }
+  }
+}
+
+// A tight reach is far enough from max_reach that there's room for the margin.
+pub proof fn tight_is_small(habit: Habit, tight: [Reach]) {
+  require habit.is_tight(tight)
+
+  spec most = 3 * max_index * exact.max_coordinate
+
+  claim habit.is_bounded(tight) and habit.has_inside(tight)
+  claim every at, form in habit.forms { -most <= tight[at] <= most } by {
+    prove every spot: Spot {
+      every indices in form.faces {
+        wall = Wall { indices, reach: tight[at] }
+        if spot.is_within_limits() and -spot.weight < wall.excess(spot) <= 0 {
+          -most <= tight[at] <= most
+        }
+      }
+    } by {
+      height_is_small(indices, spot)
+    }
+  }
+
+  unfold habit.is_tight(tight)
+  contains_by_form(habit, tight)
+}
