@@ -3,11 +3,18 @@
 
 must only panic explicitly
 
+part proofs/steps
+
+import ./geometry/exact { Reach, Spot }
 import ./geometry/lattice { Vector }
+import ./geometry/solid { encloses, limits, reaches_limit }
 import ./growth/fluid { BadStep, Fluid, Progress }
-import ./growth/habit { BadMineral, Habit, Mineral }
-import ./growth/history { History, Layer }
-import ./growth/surface { Travel }
+import ./growth/habit {
+  BadMineral, Habit, Mineral, inside_stays_inside, smaller_reach_is_inside, tight_is_least,
+  tight_is_small,
+}
+import ./growth/history { History, Layer, holds }
+import ./growth/surface { Travel, is_near, keeps_up, less_margin, shared }
 import ./view/bands { shows }
 import ./view/shape { Shape }
 import ./view/slice { BadPlane, Slice }
@@ -22,23 +29,52 @@ BadSeed is Shown {
 // One crystal, with all of its bands.
 pub type Crystal {
   habit: Habit,
-  // This is none once the whole crystal has dissolved. Its reach is always tight, which is why a
-  // larger solid never has a smaller reach.
+  // This is none once the whole crystal has dissolved.
   history: History?,
   // This is a little outside the history's surface where the last film of a band has been taken.
   progress: Progress,
 }
+  claim @progress.fits(@habit.forms.size) and @habit.is_bounded(@progress.reach)
+  // The surface is tight, so a larger solid never has a smaller reach. It's never outside the
+  // progress.
+  claim if @history is some(bands) { keeps_up(@habit, bands.reach(), @progress.reach) }
 
 // Returns the label of the band that a point is in, or none if it's outside the crystal.
 // growth/history.stet says how a point is described.
 spec fn Crystal.label_at(self, point: [Int]) -> Int? { (try @history).label_at(point) }
 
+// Whether this is what an earlier crystal becomes when its faces are pushed to `moved`.
+spec fn Crystal.follows(self, earlier: Crystal, moved: Progress, is_dissolving: Bool) -> Bool {
+  require identical(@habit, earlier.habit)
+
+  was = earlier.history else return false
+  if not @habit.has_inside(moved.reach) { return @is_gone() }
+
+  any to: List<Reach> {
+    to.size == @habit.forms.size and @habit.is_tightened(moved.reach, to) and match @history {
+      none => not @habit.has_inside(less_margin(@habit, to))
+      some(bands) => {
+        (surface, travel) = (bands.reach(), Travel { from: earlier.progress.reach, to })
+        is_near(@habit, surface, to)
+          and (not is_dissolving or travel.leaves_no_film(@habit, was, surface))
+          and travel.leads_to(@habit, surface, @progress.reach)
+          and identical(@progress.leftover, moved.leftover)
+      }
+    }
+  }
+}
+
 // Starts a crystal from a seed whose faces are all `seed_radius` from its center. The seed is the
 // innermost band, and has `seed_label`.
 export fn Crystal.new(mineral: Mineral, seed_radius: F64, seed_label: Int) -> Crystal
     fails BadMineral | BadSeed {
+  claim if succeeds {
+    result.history is some(bands) and bands.layers.map(layer => layer.label) == [seed_label]
+  }
+
   faces = Habit.new(mineral)
   reach = faces.around_sphere(seed_radius) else fail BadSeed { radius: seed_radius }
+  proof tight_is_small(faces, reach)
   Crystal {
     habit: faces,
     history: History.new(Layer { label: seed_label, reach }),
@@ -70,8 +106,30 @@ export fn Crystal.advance(edit self, fluid: Fluid, seconds: F64) fails BadStep {
     fails
   }
 
+  // Each face moves by its own amount, and the surface ends up where they all do. It falls short by
+  // no more than the margin, and a weak fluid leaves no film.
+  claim if succeeds and not (old self).is_gone() and seconds != 0.0 and fluid.saturation != 1.0 {
+    any moved: Progress {
+      fluid.has_pushed(@habit.forms, old @progress, moved, seconds)
+        and @follows(old self, moved, fluid.saturation < 1.0)
+    }
+  }
+
+  claim if fails :too_large {
+    any moved: Progress {
+      fluid.has_pushed(@habit.forms, old @progress, moved, seconds)
+        and reaches_limit(@habit.walls_at(moved.reach))
+    }
+  }
+
+  // A panic would cost the exhibit its crystal.
+  claim never panics
+  claim terminates
+
   claim identical(@habit, old @habit)
-  claim if fails or (old self).is_gone() { identical(self, old self) }
+  claim if fails or (old self).is_gone() or seconds == 0.0 or fluid.saturation == 1.0 {
+    identical(self, old self)
+  }
 
   fluid.check(@habit.forms.size, seconds)
   if seconds == 0.0 or fluid.saturation == 1.0 { return }
@@ -80,6 +138,7 @@ export fn Crystal.advance(edit self, fluid: Fluid, seconds: F64) fails BadStep {
   moved = fluid.push(@habit.forms, @progress, seconds)
   if fluid.saturation > 1.0 and not @habit.is_within_limits(moved.reach) { fail :too_large }
 
+  proof moved_is_bounded(@habit, bands.reach(), @progress.reach, moved.reach)
   tight = @habit.tighten(moved.reach) else {
     if fluid.saturation > 1.0 { panic("a solid that grows keeps its volume") }
     @history = none
@@ -87,6 +146,7 @@ export fn Crystal.advance(edit self, fluid: Fluid, seconds: F64) fails BadStep {
   }
 
   travel = Travel { from: @progress.reach, to: tight }
+  proof travel_is_ready(@habit, bands.reach(), travel, moved.reach)
   if fluid.saturation > 1.0 {
     bands.grow(Layer { label: fluid.label, reach: travel.grown(@habit, bands.reach()) })
   } else if travel.dissolved(@habit, bands) is some(reach) {
@@ -97,6 +157,7 @@ export fn Crystal.advance(edit self, fluid: Fluid, seconds: F64) fails BadStep {
   }
 
   @progress = Progress { reach: travel.next_start(@habit, bands.reach()), leftover: moved.leftover }
+  proof smaller_reach_is_inside(@habit, @progress.reach, travel.to)
 }
 
 // Returns whether the whole crystal has dissolved. Nothing grows after that.

@@ -157,6 +157,15 @@ pub fn Habit.walls(self, reach: [Reach]) -> List<Wall> {
 pub fn Habit.is_within_limits(self, reach: [Reach]) -> Bool {
   proved require reach.size == @forms.size
 
+  claim result or solid.reaches_limit(@walls_at(reach))
+  claim every inner: Spot {
+    if result and encloses(@walls_at(reach), inner) and encloses(solid.limits(), inner) {
+      @is_bounded(reach)
+    }
+  }
+
+  claim never panics
+
   mesh.is_within_limits(@walls(reach))
 }
 

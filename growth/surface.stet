@@ -34,6 +34,21 @@ pub spec fn less_margin(habit: Habit, reach: [Reach]) -> [Reach] {
   range_list(0, reach.size).map(at => max(reach[at] - habit.forms[at].margin_steps, -max_reach))
 }
 
+// Whether the surface is nowhere outside a solid, and nowhere more than the margin inside it.
+pub spec fn is_near(habit: Habit, surface: [Reach], solid: [Reach]) -> Bool {
+  require solid.size == habit.forms.size
+
+  holds(solid, surface) and habit.covers(surface, less_margin(habit, solid))
+}
+
+// Whether the next step starts where this one ended, or else the margin beyond the surface.
+pub spec fn Travel.leads_to(self, habit: Habit, surface: [Reach], start: [Reach]) -> Bool {
+  require @to.size == habit.forms.size, surface.size == @to.size
+
+  start.size == @to.size
+    and every at, form in habit.forms { start[at] == min(@to[at], surface[at] + form.margin_steps) }
+}
+
 // Returns how deep dissolving may go. That's the margin farther in, for the faces that moved in.
 pub spec fn Travel.deepest(self, habit: Habit) -> [Reach] {
   require @to.size == habit.forms.size
@@ -64,8 +79,7 @@ pub spec fn Travel.leaves_no_film(self, habit: Habit, history: History, surface:
 pub fn Travel.grown(self, habit: Habit, surface: [Reach]) -> List<Reach> {
   proved require @starts_at(habit, surface), holds(@to, surface)
 
-  claim habit.is_tight(result) and holds(result, surface) and holds(@to, result)
-  claim habit.covers(result, less_margin(habit, @to))
+  claim habit.is_tight(result) and holds(result, surface) and is_near(habit, result, @to)
   claim if surface == @from { result == @to }
   claim every at in 0..surface.size {
     if @to[at] <= @from[at] { result[at] == surface[at] }
@@ -243,9 +257,7 @@ fn count_lost(habit: Habit, history: History, reach: [Reach]) -> Size {
 pub fn Travel.next_start(self, habit: Habit, surface: [Reach]) -> List<Reach> {
   proved require habit.is_tight(surface), holds(@to, surface), surface.size == habit.forms.size
 
-  claim result.size == surface.size and every at, form in habit.forms {
-    result[at] == min(@to[at], surface[at] + form.margin_steps)
-  }
+  claim @leads_to(habit, surface, result)
 
   claim never panics
 

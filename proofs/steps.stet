@@ -1,0 +1,50 @@
+// Why each part of a step gets what it needs from the part before.
+
+part of crystal
+
+// A solid that has grown still has the old one's inside, which was clear of the limits.
+proof fn moved_is_bounded(habit: Habit, surface: [Reach], from: [Reach], moved: [Reach]) {
+  require keeps_up(habit, surface, from), habit.is_bounded(from)
+
+  claim if holds(from, moved) { habit.is_bounded(moved) }
+  claim if holds(moved, from) {
+    habit.has_inside(moved) and any inner: Spot {
+      encloses(habit.walls_at(moved), inner) and encloses(limits(), inner)
+    }
+  }
+
+  tight_is_small(habit, surface)
+  if holds(from, moved) { smaller_reach_is_inside(habit, moved, from) }
+  if holds(moved, from) {
+    smaller_reach_is_inside(habit, surface, moved)
+    inside_stays_inside(habit, surface, moved)
+    prove every inner: Spot {
+      if encloses(habit.walls_at(surface), inner) { encloses(limits(), inner) }
+    } by {
+      solid.inside_is_within_limits(habit.walls_at(surface), inner)
+    }
+  }
+}
+
+proof fn travel_is_ready(habit: Habit, surface: [Reach], travel: Travel, moved: [Reach]) {
+  require keeps_up(habit, surface, travel.from), habit.is_tightened(moved, travel.to)
+
+  spec spared = shared(surface, travel.deepest(habit))
+
+  claim travel.starts_at(habit, surface) and habit.is_bounded(travel.to)
+  claim if holds(moved, travel.from) { holds(travel.to, surface) }
+  claim if holds(travel.from, moved) { habit.covers(spared, less_margin(habit, travel.to)) }
+  claim if holds(travel.from, moved) and habit.has_inside(less_margin(habit, travel.to)) {
+    habit.has_inside(spared)
+  }
+
+  tight_is_small(habit, travel.to)
+  if holds(moved, travel.from) {
+    smaller_reach_is_inside(habit, surface, moved)
+    tight_is_least(habit, surface, travel.to)
+  }
+
+  if holds(travel.from, moved) {
+    smaller_reach_is_inside(habit, less_margin(habit, travel.to), spared)
+  }
+}
