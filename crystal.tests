@@ -735,3 +735,83 @@ test "a cut that's tilted from a face by more than rounding stays tilted" {
   (tilt, width) = each((1e-10, 3.0), (1e-8, 0.0))
   expect widths(nested_cubes().slice(vec3(-tilt, 0.0, 1.0), 3.0).bands) == [(3, width)]
 }
+
+test "a face's area is its outline's, and the faces balance" (which: Quarter, steps: Steps) {
+  var crystal = Crystal.new(minerals[which], 1.0, 0)
+  for step in steps { crystal.advance(step.fluid(minerals[which]), 1.0) }
+
+  // Even pressure on a closed solid doesn't push it anywhere.
+  now = crystal.shape()
+  var push = vec3(0.0, 0.0, 0.0)
+  for face in now.faces {
+    expect face.area.is_near(area(face.corners.map(corner => now.corners[corner])), 1e-9)
+    push += face.normal * face.area
+  }
+
+  expect push.length() < 1e-9
+}
+
+test "a slice's axes are square to it and upright, whichever way it faces" {
+  normal = vec3(each(-1.0, 0.0, 1e-12, 2.0), each(-3.0, 0.0, 1.0), each(-1.0, 0.0, 0.5))
+  unit = normal.normalize() else return
+  cut = nested_cubes().slice(normal, 0.0)
+  expect cut.right.length().is_near(1.0, 1e-9) and cut.up.length().is_near(1.0, 1e-9)
+  expect (cut.right.cross(cut.up) - unit).length() < 1e-9
+  expect cut.right.z == 0.0 and cut.up.z.is_near(unit.xy().length(), 1e-9)
+}
+
+test "a slanted slice is where it was asked for, out to the largest crystal's corner" {
+  var crystal = Crystal.new(cube, 1.0, 0)
+  crystal.advance(growing(1, [1.0]), 499_999.0)
+  normal = vec3(1.0, 1.1, each(0.9, -1.2)).normalize_or_zero()
+  to_corner = 500_000.0 * (normal.x + normal.y + normal.z.abs())
+  distance = (to_corner - 1.0) * each(1.0, -1.0)
+
+  cut = crystal.slice(normal, distance)
+  expect labels(cut.bands) == [1] and cut.bands[0].outline.size == 3
+  expect cut.bands[0].outline.all(point => normal.dot(point).is_near(distance, 1e-3))
+  expect crystal.slice(normal, distance * 1.00001).bands.is_empty()
+}
+
+test "a seed's faces are at the nearest step to its radius" {
+  (steps, nearest) = each((0.6, 1.0), (1000.4, 1000.0), (1000.6, 1001.0))
+  expect distance_of(Crystal.new(cube, steps / steps_per_mm, 0), 0) == nearest / steps_per_mm
+}
+
+test "a refusal names the first bad rate" {
+  var crystal = Crystal.new(kyanite, 1.0, 0)
+  expect crystal.advance(growing(1, [1.0, -1.0, F64.nan(), 1.0]), 1.0) fails :bad_rate(1)
+}
+
+// These make cells from a cube to the flattest and thinnest that there can be, and beyond.
+const odd_edges = [1.0, 0.03, 1.1e-3, 1.1e-6]
+const odd_angles = [90.0, 60.0, 119.9999, 0.001]
+
+test "any cell makes a crystal that can be sliced, or is refused as flat" (
+  edges: [Quarter; 3],
+  angles: [Quarter; 3],
+  extras: Extras,
+  seed: Int,
+) {
+  [a, b, c] = edges
+  [alpha, beta, gamma] = angles
+  cell = Cell {
+    a: odd_edges[a],
+    b: odd_edges[b],
+    c: odd_edges[c],
+    alpha: odd_angles[alpha],
+    beta: odd_angles[beta],
+    gamma: odd_angles[gamma],
+  }
+
+  mineral = Mineral { ..awkward_mineral(extras, 0), cell }
+  crystal = Crystal.new(mineral, 1e-8, 0) catch BadMineral(reason) {
+    expect reason == :flat_cell
+    return
+  }
+
+  var rng = random.new(seed)
+  (faces, edge_count, corners) = counts(crystal.shape())
+  expect corners - edge_count + faces == 2
+  expect labels(crystal.slice(scatter(edit rng, 1.0), 0.0).bands) == [0]
+}

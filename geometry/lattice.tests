@@ -32,3 +32,8 @@ test "a cell with no volume is refused" {
   expect Lattice.new(Cell { ..kyanite, gamma: each(0.0, 180.0, 5.0, F64.nan()) }) is none
   expect Lattice.new(Cell { ..kyanite, alpha: 120.0, beta: 120.0, gamma: 120.0 }) is none
 }
+
+test "a cell needs a millionth of the volume of a cube on its longest edge" {
+  expect Lattice.new(Cell { a: 7.0, b: 7e-3, c: 7.1e-3 }) is not none
+  expect Lattice.new(Cell { a: 7.0, b: 7e-3, c: 6.9e-3 }) is none
+}
