@@ -74,7 +74,6 @@ export fn Crystal.new(mineral: Mineral, seed_radius: F64, seed_label: Int) -> Cr
 
   faces = Habit.new(mineral)
   reach = faces.around_sphere(seed_radius) else fail BadSeed { radius: seed_radius }
-  proof tight_is_small(faces, reach)
   Crystal {
     habit: faces,
     history: History.new(Layer { label: seed_label, reach }),

@@ -115,13 +115,8 @@ pub fn Point.in_lowest_terms(self) -> Point {
     invariant 0 < divisor <= @weight and @weight % divisor == 0
     invariant every at in 0..done { @scaled[at] % divisor == 0 }
 
-    spec larger = divisor
     divisor = divisor.gcd(Int(part % divisor))
-    proof divides_too(divisor, larger, @weight)
-    proof divides_too(divisor, larger, part)
-    prove every at in 0..done { @scaled[at] % divisor == 0 } by {
-      divides_too(divisor, larger, @scaled[at])
-    }
+    prove every at in 0..done { @scaled[at] % divisor == 0 }
   }
 
   [x, y, z] = @scaled

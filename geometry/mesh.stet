@@ -168,7 +168,6 @@ fn pair_sides(faces: [List<Size>]) -> List<Edge>? {
     }
 
     for at, corner in corners {
-      invariant every side, owner in owners { owner <= face and has_side(faces[owner], side) }
       invariant every done in 0..face {
         every k in 0..faces[done].size { owners.get(side_at(faces[done], k)) == done }
       }

@@ -150,9 +150,8 @@ pub fn Polygon.clip_all(edit self, walls: [Wall]) -> Bool {
 
   var was_cut = false
   for done, wall in walls {
+    // It's what the walls so far leave of the polygon that it was.
     invariant is_cut_from(self, old self, walls[..done])
-    invariant was_cut or self == old self
-    invariant not was_cut or is_partly_bare(old self, walls)
 
     if @is_empty() { break }
     proof corners_decide(self, wall)
@@ -224,6 +223,7 @@ fn Polygon.clip(edit self, wall: Wall) {
   var kept = List<Corner>()
   kept.reserve(@corners.size + 1)
   for at, corner in @corners {
+    // `kept` is the new outline, as far as this corner.
     invariant cut.has_traced(kept, at)
 
     spec earlier = kept
@@ -241,10 +241,7 @@ fn Polygon.clip(edit self, wall: Wall) {
       (:outside, :on | :outside) => {}
     }
 
-    proof {
-      prove kept == earlier + kept[earlier.size..]
-      traces_side(cut, earlier, at, kept[earlier.size..])
-    }
+    proof traces_side(cut, earlier, at, kept[earlier.size..])
   }
 
   proof closes_up(cut, kept)

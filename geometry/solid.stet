@@ -247,30 +247,11 @@ proof fn face_same_way(a: Wall, b: Wall, on: Spot, inner: Spot) {
   claim dot(a.indices, b.indices) > 0
 
   (square, product) = (dot(a.indices, a.indices), dot(a.indices, b.indices))
-  parallel_heights(a.indices, b.indices, on)
-  parallel_heights(a.indices, b.indices, inner)
-  unfold a.excess(on)
-  unfold b.excess(on)
-  unfold a.excess(inner)
-  unfold b.excess(inner)
   prove (square * b.reach - product * a.reach) * on.weight == 0
   prove square * b.reach == product * a.reach
   prove square * b.excess(inner) == product * a.excess(inner)
   square_is_positive(a.indices)
   prove square > 0
-}
-
-proof fn parallel_heights(a: Indices, b: Indices, spot: Spot) {
-  require are_parallel(a, b)
-
-  claim dot(a, a) * height(b, spot) == dot(a, b) * height(a, spot)
-
-  unfold are_parallel(a, b)
-  [x, y, z] = cross(a, b)
-  prove dot(a, a) * height(b, spot) - dot(a, b) * height(a, spot)
-    == x * (a[1] * spot.z - a[2] * spot.y)
-      + y * (a[2] * spot.x - a[0] * spot.z)
-      + z * (a[0] * spot.y - a[1] * spot.x)
 }
 
 // Returns a spot that's just behind another, and so inside all the walls that back it.
@@ -293,7 +274,6 @@ pub proof fn inside_is_clear(walls: [Wall], wall: Wall, spot: Spot) {
 
   claim wall.excess(spot) < 0
 
-  square_is_positive(wall.indices)
   prove contains(walls, spot) and contains(walls, nudged(spot, wall.indices))
 }
 

@@ -141,7 +141,6 @@ pub spec fn is_image_of_earlier(faces: [Indices], at: Int, transforms: [Transfor
 // has an index beyond max_index.
 pub fn equivalent_faces(face: Indices, transforms: [Transform]) -> List<Indices>? {
   claim if result is some(faces) { faces.has(face) and faces[0] == face }
-
   claim if result is some(faces) { are_alike(faces, transforms) }
 
   // It only gives up if there's no answer within max_index.

@@ -180,6 +180,5 @@ fn in_whole_steps(owed: F64) -> (Int, F64) {
 
   fraction = owed - owed.floor()
   whole = owed.floor().to_int_clamped(0, 2 * max_reach)
-  prove F64(whole) == owed.floor()
   if fraction > 0.5 { (whole + 1, fraction - 1.0) } else { (whole, fraction) }
 }

@@ -101,9 +101,6 @@ pub fn Habit.new(mineral: Mineral) -> Habit fails BadMineral {
   var forms = List<Form>(), seen = Set<Indices>()
   for at, given in mineral.forms {
     invariant every form in forms { are_alike(form.faces, transforms) }
-    invariant every form in forms {
-      every face in form.faces { face != [0, 0, 0] }
-    }
 
     face = in_lowest_terms(given) else fail :no_direction(at)
     if seen.has(face) { fail :repeated_form(at) }
@@ -142,8 +139,6 @@ pub fn Habit.walls(self, reach: [Reach]) -> List<Wall> {
 
   var walls = List<Wall>()
   for at, form in @forms {
-    invariant walls == walls_of(@forms, reach, at)
-
     for done, indices in form.faces {
       invariant walls == walls_of(@forms, reach, at) + form.walls_at(reach[at])[..done]
 
@@ -197,9 +192,7 @@ pub fn Habit.around_sphere(self, radius: F64) -> List<Reach>? {
   claim if result is some(reach) { @is_tight(reach) }
 
   var reach = List<Reach>()
-  for at, form in @forms {
-    invariant reach.size == at and every each in reach { each > 0 }
-
+  for form in @forms {
     reach.push(try (radius * form.reach_per_mm).round().to_int(1, max_reach))
   }
 
@@ -224,7 +217,8 @@ pub fn Habit.tighten(self, reach: [Reach]) -> List<Reach>? {
   for at, form in @forms {
     invariant corners.is_empty() or @has_inside(reach)
     invariant every corner in corners { @contains(reach, corner.spot()) }
-    invariant every done in hidden { done < at }
+
+    // Whatever cuts into one of the faces so far cuts off one of the corners.
     invariant every done in 0..at { @spans_first_face(corners, reach, done) }
     invariant every done in 0..at {
       hidden.has(done) or @forms[done].fits_around(reach[done], corners)
@@ -241,7 +235,6 @@ pub fn Habit.tighten(self, reach: [Reach]) -> List<Reach>? {
 
   var tight = copy reach
   for done, at in hidden {
-    invariant tight.size == reach.size
     invariant every which, form in @forms {
       hidden[done..].has(which) or form.fits_around(tight[which], corners)
     }
@@ -300,9 +293,6 @@ fn Form.reach_around(self, corners: [Point]) -> Reach {
 
   var farthest = i128.min_value()
   for done, face in @faces {
-    invariant is_reached(farthest, @faces, corners) or (done == 0 and farthest == i128.min_value())
-    invariant takes_in(farthest, @faces[..done], corners)
-
     for seen, corner in corners {
       invariant is_reached(farthest, @faces, corners)
         or (done + seen == 0 and farthest == i128.min_value())

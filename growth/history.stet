@@ -37,8 +37,6 @@ pub proof fn label_between(history: History, at: Int, point: [Int]) {
 
   prove every inner in 0..at {
     holds(history.layers[at - 1].reach, history.layers[inner].reach)
-  } by {
-    layers_nest(history, inner, at - 1)
   }
 }
 
@@ -72,8 +70,6 @@ pub fn History.boundary_from(self, form: Size, lowest: Reach) -> Reach? {
 
   prove every outer in 0..@layers.size {
     every inner in 0..outer { @layers[inner].reach[form] <= @layers[outer].reach[form] }
-  } by {
-    layers_nest(self, inner, outer)
   }
 
   at = @layers.partition_point(layer => layer.reach_of(form) < lowest)

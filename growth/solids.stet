@@ -89,9 +89,4 @@ pub proof fn place_agrees_with_walls(habit: Habit, reach: [Reach], plane: Plane,
     == not is_bare(plane, spot, habit.walls_at(reach))
 
   unfold habit.place_behind(plane, spot)
-  prove every at, form in habit.forms {
-    (habit.place_behind(plane, spot)[at] <= reach[at]) == every face in form.faces {
-      Wall { indices: face, reach: reach[at] }.side_behind(plane, spot) is not :outside
-    }
-  }
 }

@@ -93,8 +93,6 @@ pub fn Travel.grown(self, habit: Habit, surface: [Reach]) -> List<Reach> {
   })
 
   proof {
-    tight_is_small(habit, surface)
-    tight_is_small(habit, @to)
     smaller_reach_is_inside(habit, surface, reach)
     smaller_reach_is_inside(habit, reach, @to)
     smaller_reach_is_inside(habit, less_margin(habit, @to), reach)
@@ -102,11 +100,6 @@ pub fn Travel.grown(self, habit: Habit, surface: [Reach]) -> List<Reach> {
 
   tight = @tighten(habit, reach) else panic("a solid that grows keeps its volume")
   proof tight_is_least(habit, surface, tight)
-  proof if surface == @from {
-    prove reach == @to
-    tight_is_least(habit, @to, tight)
-  }
-
   tight
 }
 
@@ -129,11 +122,9 @@ pub fn Travel.dissolved(self, habit: Habit, history: History) -> List<Reach>? {
   claim never panics
 
   deepest = @overshoot(habit, 10)
-  prove deepest == @deepest(habit)
   near = @past_near_sides(deepest, history)
   reach = @past_far_sides(habit, deepest, history, near)
   proof {
-    tight_is_small(habit, history.reach())
     smaller_reach_is_inside(habit, reach, history.reach())
     smaller_reach_is_inside(habit, spared, reach)
     prove shared(history.reach(), reach) == reach
@@ -158,8 +149,6 @@ fn Travel.past_near_sides(self, deepest: [Reach], history: History) -> List<Reac
 
   var reach = overlap(history.reach(), @to)
   for form, limit in deepest {
-    invariant holds(shared(history.reach(), @to), reach)
-      and holds(reach, shared(history.reach(), deepest))
     invariant every layer in history.layers {
       every done in 0..form { not (deepest[done] <= layer.reach[done] < reach[done]) }
     }
@@ -191,13 +180,10 @@ fn Travel.past_far_sides(
 
   claim never panics
 
-  spec start = reach
-  proof shares_are_nested(habit, history, deepest)
   layers = history.layers
   lost = count_lost(habit, history, deepest)
   if lost > 0 {
     for tenths in 1..11 {
-      invariant holds(start, reach) and holds(reach, shared(start, deepest))
       invariant tenths <= 10 or holds(deepest, reach)
 
       proof shares_are_nested(habit, history, reach)
@@ -206,12 +192,9 @@ fn Travel.past_far_sides(
     }
 
     proof {
-      shares_are_nested(habit, history, reach)
       if holds(deepest, reach) {
         less_shares_less(habit, layers[lost - 1].reach, reach, deepest)
       }
-
-      prove not habit.has_inside(shared(layers[lost - 1].reach, reach))
     }
   }
 
@@ -236,7 +219,6 @@ fn count_lost(habit: Habit, history: History, reach: [Reach]) -> Size {
   layers = history.layers
   var low = 0, high = layers.size
   while low < high {
-    invariant 0 <= low <= high <= layers.size
     invariant low == 0 or not habit.has_inside(shared(layers[low - 1].reach, reach))
     invariant high == layers.size or habit.has_inside(shared(layers[high].reach, reach))
 
@@ -258,7 +240,6 @@ pub fn Travel.next_start(self, habit: Habit, surface: [Reach]) -> List<Reach> {
   proved require habit.is_tight(surface), holds(@to, surface), surface.size == habit.forms.size
 
   claim @leads_to(habit, surface, result)
-
   claim never panics
 
   if surface == @to { return @to }
@@ -292,7 +273,6 @@ fn Travel.tighten(self, habit: Habit, reach: [Reach]) -> List<Reach>? {
   claim if result is some(tight) { habit.is_tightened(reach, tight) }
   claim never panics
 
-  proof tight_is_small(habit, @to)
   if reach == @to { @to } else { habit.tighten(reach) }
 }
 

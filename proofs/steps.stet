@@ -18,6 +18,8 @@ proof fn moved_is_bounded(habit: Habit, surface: [Reach], from: [Reach], moved: 
   if holds(moved, from) {
     smaller_reach_is_inside(habit, surface, moved)
     inside_stays_inside(habit, surface, moved)
+
+    // `is_within_limits` can only be trusted of a solid that's partly within them.
     prove every inner: Spot {
       if encloses(habit.walls_at(surface), inner) { encloses(limits(), inner) }
     } by {
@@ -38,7 +40,6 @@ proof fn travel_is_ready(habit: Habit, surface: [Reach], travel: Travel, moved: 
     habit.has_inside(spared)
   }
 
-  tight_is_small(habit, travel.to)
   if holds(moved, travel.from) {
     smaller_reach_is_inside(habit, surface, moved)
     tight_is_least(habit, surface, travel.to)

@@ -81,9 +81,9 @@ pub fn across(take region: Polygon, habit: Habit, history: History) -> List<Band
 
   spec view = View { habit, history, plane: region.plane }
   spec var outlines: List<Polygon> = []
-  proof starts_painting(view, region)
   var bands = List<Band>()
   for at, layer in reverse history.layers {
+    // The picture is right everywhere outside the layers that are still to come.
     invariant region.plane == view.plane and view.is_painted_to(at, bands, outlines, region)
 
     if region.is_empty() { break }
@@ -102,6 +102,5 @@ pub fn across(take region: Polygon, habit: Habit, history: History) -> List<Band
     )
   }
 
-  proof unfold shows(bands, habit, history, view.plane)
   bands
 }

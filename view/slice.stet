@@ -87,11 +87,7 @@ fn parallel_indices(habit: Habit, unit: Vector) -> Indices? {
 
   var nearest: Indices? = none, least_tilt = max_tilt
   for form in habit.forms {
-    invariant nearest != [0, 0, 0]
-
     for face in form.faces {
-      invariant nearest != [0, 0, 0]
-
       normal = habit.normal(face)
       tilt = normal.cross(unit).length()
       if tilt > least_tilt { continue }

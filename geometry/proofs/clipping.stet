@@ -128,7 +128,6 @@ proof fn has_inside_neighbor(cut: Cut, at: Int) {
 
   here = cut.corners[at].spot()
   if cut.corners.find_where(corner => cut.is_inside(corner)) is some(inner) {
-    around_corner(cut.plane, cut.corners, inner)
     extreme_corner(cut.plane, cut.corners, at, cut.wall, cut.corners[inner].spot())
     rise_across(cut.wall, here, cut.corners[inner].spot())
     rise_across(cut.wall, here, cut.last(at).spot())
@@ -157,12 +156,6 @@ proof fn crossing_is_between(
   mix_of_sides(plane, side, wall, other, crossing, from)
   mix_of_sides(plane, side, wall, other, crossing, to)
   sign_of_product(plane.turn(side, wall), rise(other, crossing, from))
-  sign_of_product(plane.turn(side, wall), rise(other, crossing, to))
-  sign_of_product(wall.excess(from), crossing.weight)
-  sign_of_product(wall.excess(to), crossing.weight)
-  sign_of_product(plane.turn(side, other), wall.excess(from) * crossing.weight)
-  sign_of_product(plane.turn(side, other), wall.excess(to) * crossing.weight)
-  prove sign(rise(other, crossing, from)) == -sign(rise(other, crossing, to))
   rise_across(other, crossing, from)
   rise_across(other, crossing, to)
 }
@@ -213,7 +206,6 @@ proof fn no_return_at_exit(
   signs_at_corner(plane, side, wall, other, exit, behind)
   rise_across(other, exit, inner)
   rise_across(other, exit, outer)
-  rise_across(other, exit, behind)
 }
 
 proof fn replaces_side(cut: Cut, at: Int, added: [Corner]) {
@@ -232,8 +224,6 @@ proof fn replaces_side(cut: Cut, at: Int, added: [Corner]) {
   around_corner(plane, cut.corners, at)
   rise_to_neighbors(plane, cut.corners, at, wall)
   rise_across(wall, here.spot(), there.spot())
-  rise_across(wall, here.spot(), cut.last(at).spot())
-  prove cut.last(next) == here and cut.has_side(side)
   if wall.excess(here.spot()) == 0 {
     has_inside_neighbor(cut, at)
     if cut.is_outside(there) {
@@ -254,6 +244,7 @@ proof fn replaces_side(cut: Cut, at: Int, added: [Corner]) {
         )
       }
 
+      // The new side along the wall will have some length, wherever it ends.
       leaves_wall(cut, at, crossing, there.spot())
     }
 
@@ -282,21 +273,7 @@ proof fn traces_side(cut: Cut, earlier: [Corner], at: Int, added: [Corner]) {
 
   claim cut.has_traced(earlier + added, at + 1)
 
-  unfold cut.has_traced(earlier, at)
-  unfold cut.has_traced(earlier + added, at + 1)
   replaces_side(cut, at, added)
-  if earlier.size == 0 and added.size > 0 {
-    if at > 0 {
-      prove not cut.keeps_way_to(0) and not cut.keeps_way_to(at)
-      prove every last: Corner { cut.leads_to(last, 0) == cut.leads_to(last, at) }
-    }
-
-    prove cut.leads_from(0, added[0])
-  }
-
-  if earlier.size > 0 and added.size > 0 {
-    prove follows(cut.plane, earlier[earlier.size - 1], added[0])
-  }
 }
 
 // The new outline ends where it began, and holds just what's inside both the old one and the wall.
@@ -318,11 +295,7 @@ proof fn closes_up(cut: Cut, kept: [Corner]) {
     }
   }
 
-  unfold cut.has_traced(kept, cut.corners.size)
-  prove kept.size > 0
   prove every corner in kept { is_corner_of(cut.plane, kept, corner) }
-  prove every at, corner in kept { follows(cut.plane, corner, kept[after(at, kept.size)]) }
-  prove is_convex(cut.plane, kept) by { unfold is_convex(cut.plane, kept) }
 }
 
 // Looking at the corners is enough to tell whether a wall cuts none of a polygon, some or all.
@@ -355,14 +328,9 @@ proof fn some_corner_is_bare(polygon: Polygon, wall: Wall) {
   }
 
   (plane, corners) = (polygon.plane, polygon.corners)
-  corners_span(polygon)
   if every corner in corners { wall.excess(corner.spot()) == 0 } {
     last = corners[before(0, corners.size)]
-    around_corner(plane, corners, 0)
     rise_to_neighbors(plane, corners, 0, wall)
-    rise_across(wall, corners[0].spot(), last.spot())
-    rise_across(wall, corners[0].spot(), corners[after(0, corners.size)].spot())
     exact.parallel_if_no_turn(plane, last.next_side, corners[0].next_side, wall)
-    prove wall.side_behind(plane, corners[0].spot()) is :outside
   }
 }

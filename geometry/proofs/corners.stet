@@ -42,11 +42,6 @@ proof fn signs_at_corner(plane: Plane, a: Wall, b: Wall, wall: Wall, corner: Spo
   }
 
   mix_of_sides(plane, a, b, wall, corner, spot)
-  sign_of_product(plane.turn(a, b), rise(wall, corner, spot))
-  sign_of_product(a.excess(spot), corner.weight)
-  sign_of_product(b.excess(spot), corner.weight)
-  sign_of_product(plane.turn(wall, b), a.excess(spot) * corner.weight)
-  sign_of_product(plane.turn(a, wall), b.excess(spot) * corner.weight)
 }
 
 // Spells out what is_convex says of one corner, and of the two beside it.
@@ -63,11 +58,7 @@ proof fn around_corner(plane: Plane, corners: [Corner], at: Int) {
   claim is_corner_of(plane, corners, next)
   claim last.next_side.excess(next.spot()) < 0
 
-  unfold is_convex(plane, corners)
-  prove after(before(at, corners.size), corners.size) == at
-  prove follows(plane, last, here) and follows(plane, here, next)
   signs_at_corner(plane, last.next_side, here.next_side, next.next_side, here.spot(), next.spot())
-  rise_across(next.next_side, here.spot(), next.spot())
 }
 
 // Says what the sides of a wall that two spots are on mean for which is farther out.
@@ -75,9 +66,6 @@ proof fn rise_across(wall: Wall, from: Spot, to: Spot) {
   claim if sign(wall.excess(from)) < sign(wall.excess(to)) { rise(wall, from, to) > 0 }
   claim if sign(wall.excess(from)) > sign(wall.excess(to)) { rise(wall, from, to) < 0 }
   claim if wall.excess(from) == 0 and wall.excess(to) == 0 { rise(wall, from, to) == 0 }
-
-  sign_of_product(wall.excess(to), from.weight)
-  sign_of_product(wall.excess(from), to.weight)
 }
 
 // Whether a side leads out toward a wall or away from it shows in how the two turn.
@@ -108,7 +96,6 @@ proof fn extreme_corner(plane: Plane, corners: [Corner], at: Int, wall: Wall, sp
   claim if to_last <= 0 and to_next <= 0 { rise(wall, here, spot) <= 0 }
   claim if to_last >= 0 and to_next >= 0 { rise(wall, here, spot) >= 0 }
 
-  around_corner(plane, corners, at)
   rise_to_neighbors(plane, corners, at, wall)
   last_side = corners[before(at, corners.size)].next_side
   signs_at_corner(plane, last_side, corners[at].next_side, wall, here, spot)
@@ -119,10 +106,6 @@ proof fn rise_is_an_order(wall: Wall, a: Spot, b: Spot, c: Spot) {
   claim if rise(wall, a, b) >= 0 and rise(wall, a, c) <= 0 { rise(wall, b, c) <= 0 }
 
   prove rise(wall, b, c) * a.weight == rise(wall, a, c) * b.weight - rise(wall, a, b) * c.weight
-
-  sign_of_product(rise(wall, b, c), a.weight)
-  sign_of_product(rise(wall, a, c), b.weight)
-  sign_of_product(rise(wall, a, b), c.weight)
 }
 
 // Returns which of the first few corners is the farthest out in a wall's direction.
@@ -143,7 +126,6 @@ proof fn none_is_farther(corners: [Corner], count: Int, wall: Wall, at: Int) {
 
   best = if count == 1 { 0 } else { farthest(corners, count - 1, wall) }
   rise_is_an_order(wall, corners[best].spot(), corners[count - 1].spot(), corners[at].spot())
-  rise_is_an_order(wall, corners[at].spot(), corners[at].spot(), corners[at].spot())
   if at < count - 1 { none_is_farther(corners, count - 1, wall, at) }
 }
 
@@ -159,7 +141,6 @@ proof fn some_corner_is_as_far(plane: Plane, corners: [Corner], wall: Wall, spot
   none_is_farther(corners, corners.size, wall, after(at, corners.size))
   extreme_corner(plane, corners, at, wall, spot)
   rise_across(wall, corners[at].spot(), spot)
-  prove sign(wall.excess(corners[at].spot())) >= sign(wall.excess(spot))
 }
 
 proof fn some_corner_is_as_deep(plane: Plane, corners: [Corner], wall: Wall, spot: Spot) {
@@ -179,7 +160,6 @@ proof fn level_with_wall(plane: Plane, corners: [Corner], wall: Wall, spot: Spot
     sign(wall.excess(corners[at].spot())) == sign(wall.excess(spot))
   } by {
     (a, b) = (corners[before(at, corners.size)].next_side, corners[at].next_side)
-    around_corner(plane, corners, at)
     exact.no_turn_if_parallel(plane, wall, a)
     exact.no_turn_if_parallel(plane, wall, b)
     signs_at_corner(plane, a, b, wall, corners[at].spot(), spot)
@@ -209,11 +189,7 @@ proof fn middle_is_clear(polygon: Polygon, walls: [Wall]) {
     (corners[before(0, corners.size)], corners[0], corners[after(0, corners.size)])
   around_corner(plane, corners, 0)
   prove polygon.has(last.spot()) and polygon.has(here.spot()) and polygon.has(next.spot())
-  prove polygon.has(middle(corners))
   prove every wall in walls { wall.side_behind(plane, middle(corners)) is :inside } by {
-    prove wall.excess(last.spot()) <= 0
-      and wall.excess(here.spot()) <= 0
-      and wall.excess(next.spot()) <= 0
     if wall.excess(middle(corners)) == 0 {
       rise_to_neighbors(plane, corners, 0, wall)
       rise_across(wall, here.spot(), last.spot())
@@ -225,9 +201,7 @@ proof fn middle_is_clear(polygon: Polygon, walls: [Wall]) {
 
 proof fn corners_span(polygon: Polygon) {
   claim polygon.corners.size == 0 or polygon.corners.size >= 3
-  claim every at in 0..polygon.corners.size { polygon.has(polygon.corners[at].spot()) } by {
-    around_corner(polygon.plane, polygon.corners, at)
-  }
+  claim every at in 0..polygon.corners.size { polygon.has(polygon.corners[at].spot()) }
 
   claim every wall: Wall {
     every spot: Spot {
@@ -240,6 +214,4 @@ proof fn corners_span(polygon: Polygon) {
   } by {
     some_corner_is_as_far(polygon.plane, polygon.corners, wall, spot)
   }
-
-  if polygon.corners.size > 0 { around_corner(polygon.plane, polygon.corners, 0) }
 }

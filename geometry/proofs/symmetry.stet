@@ -58,11 +58,7 @@ proof fn image_gives_face(transform: Transform, face: Indices, image: Indices, a
   spec c = transform.images[(axis + 2) % 3]
 
   claim determinant(transform.images) * face[axis]
-      == image[0] * minor(b, c, 0) + image[1] * minor(b, c, 1) + image[2] * minor(b, c, 2) by {
-    cases axis
-  }
-
-  unfold transform.takes(face, image)
+    == image[0] * minor(b, c, 0) + image[1] * minor(b, c, 1) + image[2] * minor(b, c, 2)
 }
 
 proof fn images_differ(transform: Transform, face: Indices, other: Indices, image: Indices) {
@@ -87,20 +83,13 @@ pub proof fn parallel_images(
 
   claim are_parallel(a, b)
 
-  unfold transform.takes(a, a_image)
-  unfold transform.takes(b, b_image)
-  unfold are_parallel(a_image, b_image)
   prove every axis in 0..3 {
     row = transform.images[axis]
     determinant(transform.images) * minor(a, b, axis)
       == row[0] * minor(a_image, b_image, 0)
         + row[1] * minor(a_image, b_image, 1)
         + row[2] * minor(a_image, b_image, 2)
-  } by {
-    cases axis
   }
-
-  prove minor(a, b, 0) == 0 and minor(a, b, 1) == 0 and minor(a, b, 2) == 0
 }
 
 // A transform only shuffles a form's faces, so each is the image of one.
@@ -109,10 +98,6 @@ pub proof fn each_is_an_image(faces: [Indices], transforms: [Transform], transfo
 
   claim every image in faces {
     any face in faces { transform.takes(face, image) }
-  }
-
-  prove every face in faces {
-    faces.has(image_of(transform, face)) and transform.takes(face, image_of(transform, face))
   }
 
   prove every at in 0..faces.size {
@@ -137,7 +122,6 @@ pub proof fn each_has_a_direction(faces: [Indices], transforms: [Transform], at:
   claim faces[at] != [0, 0, 0]
 
   if at > 0 {
-    prove is_image_of_earlier(faces, at, transforms)
     prove every earlier in 0..at {
       every transform in transforms {
         if transform.takes(faces[earlier], faces[at]) { faces[at] != [0, 0, 0] }

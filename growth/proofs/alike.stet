@@ -38,15 +38,11 @@ pub proof fn twin_on_first_face(habit: Habit, reach: [Reach], form: Int, at: Int
   claim habit.has_twin_on_first_face(reach, form, spot)
 
   faces = habit.forms[form].faces
-  if at == 0 {
-    prove habit.is_like(spot, spot)
-    return
-  }
+  if at == 0 { return }
 
   prove every transforms: List<Transform> {
     if habit.has_symmetry(transforms) { habit.has_twin_on_first_face(reach, form, spot) }
   } by {
-    prove symmetry.is_image_of_earlier(faces, at, transforms)
     prove every earlier in 0..at {
       every transform in transforms {
         if transform.takes(faces[earlier], faces[at]) {

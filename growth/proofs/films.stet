@@ -36,8 +36,6 @@ proof fn shares_are_nested(habit: Habit, history: History, reach: [Reach]) {
       shared(layers[outer].reach, reach),
     )
   }
-
-  tight_is_small(habit, history.reach())
 }
 
 proof fn less_leaves_no_film(

@@ -61,13 +61,6 @@ proof fn farthest_fits(form: Form, corners: [Point], farthest: Int) {
   } by {
     height_is_small(face, corner.spot())
   }
-
-  prove -max_reach <= farthest <= max_reach
-  prove every face in form.faces {
-    every corner in corners { is_excess_of(corner, face, farthest) }
-  } by {
-    excess_of_corner(corner, face, farthest)
-  }
 }
 
 proof fn height_is_small(face: Indices, spot: Spot) {
@@ -76,16 +69,6 @@ proof fn height_is_small(face: Indices, spot: Spot) {
   spec most = 3 * max_index * exact.max_coordinate
 
   claim -most * spot.weight <= height(face, spot) <= most * spot.weight
-}
-
-spec fn is_excess_of(corner: Point, face: Indices, reach: Reach) -> Bool {
-  excess = Wall { indices: face, reach }.excess(corner.spot())
-  (excess <= 0) == (corner.reach_along(face) <= reach)
-    and (excess > -corner.weight) == (corner.reach_along(face) >= reach)
-}
-
-proof fn excess_of_corner(corner: Point, face: Indices, reach: Reach) {
-  claim is_excess_of(corner, face, reach)
 }
 
 proof fn contains_by_form(habit: Habit, reach: [Reach]) {
@@ -191,7 +174,6 @@ proof fn some_first_face_shows(habit: Habit, reach: [Reach]) {
 
   walls = habit.walls_at(reach)
   prove not habit.contains(reach, Spot { x: exact.max_coordinate + 1, y: 0, z: 0, weight: 1 })
-  prove reach.size > 0
   wall = habit.first_wall(reach, 0)
   prove every inner: Spot {
     if encloses(walls, inner) {
@@ -225,7 +207,6 @@ proof fn cutting_takes_a_corner(
   outer = solid.beyond(wall, spot)
   hold = solid.way_out(habit.walls_at(reach), wall, spot, outer)
   prove solid.is_inside_between(cut.reversed(), spot, outer)
-  prove cut.excess(hold.spot) > 0
   foothold_is_like_first_face(habit, reach, hold, spot)
   prove every twin: Spot {
     if habit.is_like(hold.spot, twin) { not habit.forms[form].contains(cut.reach, twin) }
@@ -273,18 +254,11 @@ proof fn fitting_is_tight(habit: Habit, reach: [Reach], corners: [Point], tight:
     }
   }
 
-  prove every spot: Spot { habit.contains(tight, spot) == habit.contains(reach, spot) }
   inside_stays_inside(habit, reach, tight)
-  prove habit.is_tight(tight) by { unfold habit.is_tight(tight) }
 }
 
 proof fn touching_is_least(form: Form, tight: Reach, reach: Reach, spot: Spot) {
   claim if form.nearly_touches(tight, spot) and form.contains(reach, spot) { tight <= reach }
-
-  prove every indices in form.faces {
-    Wall { indices, reach }.excess(spot)
-      == Wall { indices, reach: tight }.excess(spot) + (tight - reach) * spot.weight
-  }
 }
 
 // A solid holds any whose reach is no greater.
@@ -308,10 +282,6 @@ pub proof fn smaller_reach_is_inside(habit: Habit, inner: [Reach], outer: [Reach
   }
 
   contains_by_form(habit, inner)
-  contains_by_form(habit, outer)
-  prove every spot: Spot {
-    if habit.contains(inner, spot) { habit.contains(outer, spot) }
-  }
 
   inside_stays_inside(habit, inner, outer)
 }
@@ -338,15 +308,12 @@ pub proof fn tight_is_least(habit: Habit, tight: [Reach], reach: [Reach]) {
 
   claim holds(reach, tight)
 
-  unfold habit.is_tight(tight)
   contains_by_form(habit, reach)
   prove every at, form in habit.forms { tight[at] <= reach[at] } by {
     prove every spot: Spot {
       if habit.contains(tight, spot) and form.nearly_touches(tight[at], spot) {
         tight[at] <= reach[at]
       }
-    } by {
-      touching_is_least(form, tight[at], reach[at], spot)
     }
   }
 }
@@ -370,7 +337,4 @@ pub proof fn tight_is_small(habit: Habit, tight: [Reach]) {
       height_is_small(indices, spot)
     }
   }
-
-  unfold habit.is_tight(tight)
-  contains_by_form(habit, tight)
 }

@@ -47,15 +47,6 @@ proof fn layer_has_walls(view: View, at: Int) {
   }
 }
 
-proof fn starts_painting(view: View, region: Polygon) {
-  require view.history.reach().size == view.habit.forms.size
-  require region.is_section(view.plane, view.habit.walls_at(view.history.reach()))
-
-  claim view.is_painted_to(view.history.layers.size, [], [], region)
-
-  layer_has_walls(view, view.history.layers.size - 1)
-}
-
 // The material in one layer and not in the next one in has its label.
 proof fn layer_has_label(view: View, at: Int) {
   require 0 <= at < view.history.layers.size
@@ -116,6 +107,4 @@ proof fn paints_layer(
     layer_has_walls(view, at - 1)
     prove view.is_layer(at - 1, inner)
   }
-
-  prove view.has_each_band(bands, outlines)
 }
