@@ -67,36 +67,65 @@ A miss by up to 0.00000001 mm, which is called the margin, counts as a tie. Anyt
   sliver of that, about a picometer wide, may still be listed.
 
 ## What's proved
-These are about the record of bands that a crystal keeps. How far a step moves the faces is only
-tested, and so are the margin and turning that record into outlines.
+The library keeps the solid in whole numbers, and only rounds it for drawing. The proofs are about
+that exact solid, for every mineral and every series of steps.
+
+**A step**
+- It never panics and always ends, so it can't close the crystal unless memory runs out.
+- Each face moves by its rate times (saturation - 1) times the time, and never the wrong way. What's
+  less than a picometer is carried to the next step, and no more is lost than floats round off.
+  A face that would go far beyond the largest crystal may stop sooner, but still beyond it.
+- The new solid is nowhere outside where the faces have got to, and nowhere more than the margin
+  inside that. It's only gone if nothing deeper than the margin would be left.
+- Dissolving leaves no film. No face that moved in stops within the margin of where a band began.
+  If anything is left of the crystal as it stood when a band ended, those faces couldn't take all of
+  that by going on for the margin.
+- Pulling a vanished face in to wait at its corner or edge doesn't change the solid.
 - No step changes the label of any point in the crystal, and only a weak fluid removes a point.
 - A point is only added by a strong fluid, and gets that fluid's label. So what has dissolved
   never comes back.
-- A refused step changes nothing, and nor does any step once the crystal is gone.
+- A refused step changes nothing. Nor does one that takes no time, one at a saturation of 1, or any
+  step once the crystal is gone.
 - A step with a missing, negative or non-finite number is always refused. Any other is only refused
-  as too large, and only in a strong fluid.
+  as too large, and only if it would grow the crystal to the size limit.
 
-Corners are worked out in whole numbers, and only rounded for drawing. It's proved that this
-arithmetic never overflows, that each corner lies exactly on the three planes that gave it, and that
-the test of which side of a face it's on is exact.
+**A shape**
+- It's convex. No corner is outside any face, and each face is a convex polygon in its own plane.
+- A face is shown if it has some area on the solid, and not if it only touches an edge or a corner.
+
+**The bands in a slice or on a face**
+- Painting them in order gives each point the label of the material just behind it, which is the
+  label that the steps above speak of. Nothing is painted where there's no crystal, so a face can't
+  be seen from inside.
+- That leaves out the points on a line where the plane crosses a face, or the end of a band.
+- Each band that's listed has some material with its label, and neighbors have different labels.
+
+**A form** has every face that the symmetry leads to from the given one, no others, and none twice.
+All of them share one position, so they stay alike.
+
+The arithmetic never overflows. The proofs stop where floats come in: reading the cell and the
+symmetry operations, sizing the seed, choosing a slice's exact plane, and rounding the results.
 
 ## What's checked on every call
-A shape is only returned if every edge is shared by exactly two faces. A step is only kept if growth
-pulled no face in, and dissolving pushed none out. If one of these ever failed, the call would end
-with an error, and a failed step may close the crystal.
+A shape is only returned if every edge is shared by exactly two faces. It's proved that the check
+can't pass otherwise, but only tested that it always passes. `Crystal::new` checks that a cell's
+scale is in the range that the proofs need, and `slice` that its rounded plane has a direction. If
+one of these ever failed, the call would end with an error, and no crystal would be changed.
 
 ## What's only tested
-- The solid is convex, and shows just the faces that bound it. This is compared with a slow model
-  that tries every three planes.
-- Slices have the right bands. They're compared with specks that record when the surface passed
-  them, and a face's bands are compared with a slice just beneath it.
-- A face that dissolves just to a band's end leaves none of it, in any number of steps. This is
+- A shape always closes up, and has no spare corners or edges. This is compared with a slow model
+  that tries every three planes, and tried on the most awkward minerals, cells and sizes.
+- Cells and symmetry operations give the right faces at the right angles, in all 32 crystal classes.
+  So a millimeter is the right number of whole steps, and the seed has the right size.
+- A slice is cut where it was asked for, and has the right axes. One at a face's normal and distance
+  has just that face's bands, and is empty from inside.
+- Corners, outlines, normals, distances and areas are right once they're rounded. Slices are
+  compared with specks that record when the surface passed them.
+- The margin is enough to make up for rounding over many steps. So a face that dissolves just to a
+  band's end leaves none of it, and one long step gives the same shape as many short ones. This is
   compared with a box of whole blocks, and tried on either side of the margin.
-- A slice at a face's normal and distance has just that face's bands, and is empty from inside.
-- Faces move at the right speeds, a vanished face comes back when it should, and one long step gives
-  the same shape as many short ones.
-- Symmetry gives the right faces at the right angles, and they stay alike.
-- Bad input is refused with the right reason, and the Rust caller works.
+- A good mineral, seed or plane is accepted, bad input is refused with the right reason, and the
+  Rust caller works.
 
 ## Where things are
 | Path | What it has |
@@ -105,4 +134,6 @@ with an error, and a failed step may close the crystal.
 | growth/ | A mineral's faces, how a fluid moves them, and the record of bands |
 | geometry/ | Exact polygons and meshes, the unit cell and symmetry |
 | view/ | Shapes and slices in floats, for drawing |
+| geometry/spots.stet, geometry/solid.stet, growth/solids.stet | The words that claims use for space and solids |
+| Each proofs/ folder | Lemmas, which you needn't read to know what's claimed |
 | hosts/rust/ | The small exhibit and its tests, which test/hosts.sh runs |
