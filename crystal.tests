@@ -815,3 +815,23 @@ test "any cell makes a crystal that can be sliced, or is refused as flat" (
   expect corners - edge_count + faces == 2
   expect labels(crystal.slice(scatter(edit rng, 1.0), 0.0).bands) == [0]
 }
+
+test "a cube stays a cube while its fluid runs down to saturation" {
+  var crystal = fluorite_cube(), excess = F64(each(1..6)) / 10.0
+  for _ in 0..300 {
+    crystal.advance(Fluid { label: 1, saturation: 1.0 + excess, rates: [0.2, 0.45] }, 1.0 / 60.0)
+    excess *= 0.9
+  }
+
+  expect counts(crystal.shape()) == (6, 12, 8)
+}
+
+test "a vanished face doesn't flicker back in a fluid that's all but saturated" {
+  // The corners move at 0.35, so they neither catch up with the first nor are caught by the second.
+  (saturation, rate) = each((1.0000001, 0.45), (0.9999999, 0.25))
+  var crystal = fluorite_cube()
+  for _ in 0..60 {
+    crystal.advance(Fluid { label: 1, saturation, rates: [0.2, rate] }, 1.0 / 60.0)
+    expect counts(crystal.shape()) == (6, 12, 8)
+  }
+}
