@@ -835,3 +835,29 @@ test "a vanished face doesn't flicker back in a fluid that's all but saturated" 
     expect counts(crystal.shape()) == (6, 12, 8)
   }
 }
+
+test "however short the frames are, a face only comes back if it does in one long step" (
+  which: Quarter,
+  steps: Steps,
+  last: Step,
+  scale: Quarter,
+) {
+  var fine = Crystal.new(minerals[which], 1.0, 0)
+  for step in steps { fine.advance(step.fluid(minerals[which]), 1.0) }
+
+  // It's long enough for a slow face to cut in clearly, and too short for it to vanish again.
+  var coarse = copy fine
+  coarse.advance(last.fluid(minerals[which]), 1e-4)
+  expected = Set.of(shown_forms(fine) + shown_forms(coarse))
+  for _ in 0..12 {
+    fine.advance(last.fluid(minerals[which]), 3e-10 * 3.0.powi(scale))
+    expect expected.has_all(Set.of(shown_forms(fine)))
+  }
+}
+
+test "a vanished face that's slow enough comes back in the shortest frames, and loses no time" {
+  (fluid, expected) = each((growing(2, [1.0, 1.5]), 1.5e-6), (dissolving([1.0, 2.0]), -2e-6))
+  var crystal = fluorite_cube()
+  crystal.play(fluid, 1e-6, each(1, 5000))
+  expect distance_of(crystal, 1).is_near(2.0 * 3.0.sqrt() + expected, 2e-9)
+}
