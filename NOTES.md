@@ -23,7 +23,8 @@
    gone.
 5. Faces that are alike by symmetry stay alike, however long the crystal grows.
 6. A step that's refused leaves the crystal as it was.
-7. A slice that lies in a face shows that face from outside, and nothing from inside.
+7. Rounding never brings back a face that has vanished, however slowly the crystal changes.
+8. A slice that lies in a face shows that face from outside, and nothing from inside.
 
 ## Other rules that a user would notice
 - A face that has vanished waits at its corner or edge, and comes back as soon as it's slow enough.

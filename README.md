@@ -60,6 +60,8 @@ A miss by up to 0.00000001 mm, which is called the margin, counts as a tie. Anyt
   the rest of that band. So a crystal that's left with no more than that is gone.
 - Growth has no margin, and what the margin takes isn't counted as progress. So growing and
   dissolving still add up, however slow they are.
+- A face that has vanished only comes back once it would cut more than the margin into its corner or
+  edge. That isn't counted as progress either, so it's then where its rate has taken it.
 - A cut that's within the margin of a face, or of where one stood when a band ended, lies in the
   nearest such face. It has to be parallel to that face, to within a billionth of a radian. It then
   shows what's just behind it, so a face is seen from outside and not from inside.
@@ -75,8 +77,8 @@ that exact solid, for every mineral and every series of steps.
 - Each face moves by its rate times (saturation - 1) times the time, and never the wrong way. What's
   less than a picometer is carried to the next step, and no more is lost than floats round off.
   A face that would go far beyond the largest crystal may stop sooner, but still beyond it.
-- The new solid is nowhere outside where the faces have got to, and nowhere more than the margin
-  inside that. It's only gone if nothing deeper than the margin would be left.
+- The new solid is within the margin of where the faces have got to. It's only gone if nothing deeper
+  than the margin would be left. A step only puts a face beyond where it has got to if it's hidden.
 - Dissolving leaves no film. No face that moved in stops within the margin of where a band began.
   If anything is left of the crystal as it stood when a band ended, those faces couldn't take all of
   that by going on for the margin.
@@ -87,7 +89,7 @@ that exact solid, for every mineral and every series of steps.
 - A refused step changes nothing. Nor does one that takes no time, one at a saturation of 1, or any
   step once the crystal is gone.
 - A step with a missing, negative or non-finite number is always refused. Any other is only refused
-  as too large, and only if it would grow the crystal to the size limit.
+  as too large, and only if it would grow the crystal to within the margin of the size limit.
 
 **A shape**
 - It's convex. No corner is outside any face, and each face is a convex polygon in its own plane.
@@ -124,6 +126,8 @@ one of these ever failed, the call would end with an error, and no crystal would
 - The margin is enough to make up for rounding over many steps. So a face that dissolves just to a
   band's end leaves none of it, and one long step gives the same shape as many short ones. This is
   compared with a box of whole blocks, and tried on either side of the margin.
+- A face that's faster than its corner stays gone, and a slower one comes back, however short the
+  frames are or however near the fluid is to saturation.
 - A good mineral, seed or plane is accepted, bad input is refused with the right reason, and the
   Rust caller works.
 

@@ -14,7 +14,8 @@ import ./growth/habit {
   tight_is_small,
 }
 import ./growth/history { History, Layer, holds }
-import ./growth/surface { Travel, is_near, keeps_up, less_margin, shared }
+import ./growth/surface { Travel, is_in_step, is_near, keeps_up, less_margin, outermost, shared }
+import ./growth/vanished { hold_clear, stands_for }
 import ./view/bands { shows }
 import ./view/shape { Shape }
 import ./view/slice { BadPlane, Slice }
@@ -31,33 +32,48 @@ pub type Crystal {
   habit: Habit,
   // This is none once the whole crystal has dissolved.
   history: History?,
-  // This is a little outside the history's surface where the last film of a band has been taken.
+  // This is a little outside the history's surface where the last film of a band has been taken,
+  // and a little inside it where a vanished face has been held clear of its corner.
   progress: Progress,
 }
-  claim @progress.fits(@habit.forms.size) and @habit.is_bounded(@progress.reach)
-  // The surface is tight, so a larger solid never has a smaller reach. It's never outside the
-  // progress.
-  claim if @history is some(bands) { keeps_up(@habit, bands.reach(), @progress.reach) }
+  claim @progress.fits(@habit.forms.size)
+  // The surface is tight, so a larger solid never has a smaller reach.
+  claim if @history is some(bands) { is_in_step(@habit, bands.reach(), @progress.reach) }
 
 // Returns the label of the band that a point is in, or none if it's outside the crystal.
 // growth/history.stet says how a point is described.
 spec fn Crystal.label_at(self, point: [Int]) -> Int? { (try @history).label_at(point) }
 
+// Whether faces that have got to `moved` may stand here.
+spec fn Crystal.lets_stand(self, moved: Progress, standing: [Reach]) -> Bool {
+  @history is some(bands)
+    and moved.fits(@habit.forms.size)
+    and stands_for(@habit, bands.reach(), @progress.reach, moved.reach, standing)
+}
+
 // Whether this is what an earlier crystal becomes when its faces are pushed to `moved`.
-spec fn Crystal.follows(self, earlier: Crystal, moved: Progress, is_dissolving: Bool) -> Bool {
+spec fn Crystal.follows(
+  self,
+  earlier: Crystal,
+  moved: Progress,
+  standing: [Reach],
+  is_dissolving: Bool,
+) -> Bool {
   require identical(@habit, earlier.habit)
 
   was = earlier.history else return false
-  if not @habit.has_inside(moved.reach) { return @is_gone() }
+  if not earlier.lets_stand(moved, standing) { return false }
+  if not @habit.has_inside(standing) { return @is_gone() }
 
   any to: List<Reach> {
-    to.size == @habit.forms.size and @habit.is_tightened(moved.reach, to) and match @history {
+    to.size == @habit.forms.size and @habit.is_tightened(standing, to) and match @history {
       none => not @habit.has_inside(less_margin(@habit, to))
       some(bands) => {
-        (surface, travel) = (bands.reach(), Travel { from: earlier.progress.reach, to })
+        surface = bands.reach()
+        travel = Travel { from: outermost(earlier.progress.reach, was.reach()), to }
         is_near(@habit, surface, to)
           and (not is_dissolving or travel.leaves_no_film(@habit, was, surface))
-          and travel.leads_to(@habit, surface, @progress.reach)
+          and travel.leads_to(@habit, surface, moved.reach, @progress.reach)
           and identical(@progress.leftover, moved.leftover)
       }
     }
@@ -105,19 +121,21 @@ export fn Crystal.advance(edit self, fluid: Fluid, seconds: F64) fails BadStep {
     fails
   }
 
-  // Each face moves by its own amount, and the surface ends up where they all do. It falls short by
-  // no more than the margin, and a weak fluid leaves no film.
+  // Each face moves by its own amount, and the surface ends up where they all do. It's out by no
+  // more than the margin, and a weak fluid leaves no film.
   claim if succeeds and not (old self).is_gone() and seconds != 0.0 and fluid.saturation != 1.0 {
     any moved: Progress {
-      fluid.has_pushed(@habit.forms, old @progress, moved, seconds)
-        and @follows(old self, moved, fluid.saturation < 1.0)
+      fluid.has_pushed(@habit.forms, old @progress, moved, seconds) and any standing: List<Reach> {
+        @follows(old self, moved, standing, fluid.saturation < 1.0)
+      }
     }
   }
 
   claim if fails :too_large {
     any moved: Progress {
-      fluid.has_pushed(@habit.forms, old @progress, moved, seconds)
-        and reaches_limit(@habit.walls_at(moved.reach))
+      fluid.has_pushed(@habit.forms, old @progress, moved, seconds) and any standing: List<Reach> {
+        (old self).lets_stand(moved, standing) and reaches_limit(@habit.walls_at(standing))
+      }
     }
   }
 
@@ -135,18 +153,21 @@ export fn Crystal.advance(edit self, fluid: Fluid, seconds: F64) fails BadStep {
 
   edit bands = @history else return
   moved = fluid.push(@habit.forms, @progress, seconds)
-  if fluid.saturation > 1.0 and not @habit.is_within_limits(moved.reach) { fail :too_large }
+  is_growing = fluid.saturation > 1.0
+  standing = hold_clear(@habit, bands.reach(), @progress.reach, moved.reach, is_growing)
+  if is_growing and not @habit.is_within_limits(standing) { fail :too_large }
 
-  proof moved_is_bounded(@habit, bands.reach(), @progress.reach, moved.reach)
-  tight = @habit.tighten(moved.reach) else {
-    if fluid.saturation > 1.0 { panic("a solid that grows keeps its volume") }
+  from = outermost(@progress.reach, bands.reach())
+  proof moved_is_bounded(@habit, bands.reach(), from, standing)
+  tight = @habit.tighten(standing) else {
+    if is_growing { panic("a solid that grows keeps its volume") }
     @history = none
     return
   }
 
-  travel = Travel { from: @progress.reach, to: tight }
-  proof travel_is_ready(@habit, bands.reach(), travel, moved.reach)
-  if fluid.saturation > 1.0 {
+  travel = Travel { from, to: tight }
+  proof travel_is_ready(@habit, bands.reach(), travel, standing)
+  if is_growing {
     bands.grow(Layer { label: fluid.label, reach: travel.grown(@habit, bands.reach()) })
   } else if travel.dissolved(@habit, bands) is some(reach) {
     bands.dissolve(reach)
@@ -155,8 +176,9 @@ export fn Crystal.advance(edit self, fluid: Fluid, seconds: F64) fails BadStep {
     return
   }
 
-  @progress = Progress { reach: travel.next_start(@habit, bands.reach()), leftover: moved.leftover }
-  proof smaller_reach_is_inside(@habit, @progress.reach, travel.to)
+  start = travel.next_start(@habit, bands.reach(), moved.reach)
+  @progress = Progress { reach: start, leftover: moved.leftover }
+  proof smaller_reach_is_inside(@habit, outermost(@progress.reach, bands.reach()), travel.to)
 }
 
 // Returns whether the whole crystal has dissolved. Nothing grows after that.

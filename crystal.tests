@@ -317,12 +317,19 @@ test "a face's bands agree with a slice just beneath it" (which: Quarter, steps:
 }
 
 test "a face that only just bounds the solid is tiny, and the solid is still closed" {
+  var crystal = Crystal.new(fluorite, 1.0, 0)
+  crystal.advance(growing(1, [0.0, 3.0.sqrt() - 1.0 - 2e-9]), 1.0)
+  expect crystal.shape().faces.count(face => face.form == 1 and 0.0 < face.area < 1e-15) == 8
+  expect_closed_and_convex(crystal.shape())
+}
+
+test "a vanished face stays gone while its corner slides along it" {
   var rng = random.new(2), crystal = Crystal.new(quartz, 1.0, 0)
   for rates in [[0.0, 0.0, 0.0, 0.0], [1.0, 0.25, 0.5, 1.25], [0.0, 0.0, 0.25, 0.0]] {
     crystal.advance(Fluid { label: 1, saturation: 1.5, rates }, 0.5 + rng.float())
   }
 
-  expect crystal.shape().faces.count(face => face.form == 3 and 0.0 < face.area < 1e-15) == 6
+  expect shown_forms(crystal) == [0, 1, 2]
   expect_closed_and_convex(crystal.shape())
 }
 
@@ -836,22 +843,34 @@ test "a vanished face doesn't flicker back in a fluid that's all but saturated" 
   }
 }
 
-test "however short the frames are, a face only comes back if it does in one long step" (
+// Whether a form is shown, or would come back if the others that have vanished kept out of its way.
+fn Crystal.may_show(self, form: Size, fluid: Fluid) -> Bool {
+  shown = shown_forms(self)
+  out_of_the_way = if fluid.saturation > 1.0 { 1000.0 } else { 0.0 }
+  rates = List.filled_by(fluid.rates.size, other => {
+    if other == form or shown.has(other) { fluid.rates[other] } else { out_of_the_way }
+  })
+
+  // It's long enough for a slow face to cut in clearly, and too short for it to vanish again.
+  var later = copy self
+  later.advance(Fluid { ..fluid, rates }, 1e-4)
+  shown.has(form) or shown_forms(later).has(form)
+}
+
+test "however short the frames are, a face only comes back if it's slower than its corner" (
   which: Quarter,
   steps: Steps,
   last: Step,
   scale: Quarter,
 ) {
-  var fine = Crystal.new(minerals[which], 1.0, 0)
-  for step in steps { fine.advance(step.fluid(minerals[which]), 1.0) }
+  var crystal = Crystal.new(minerals[which], 1.0, 0)
+  for step in steps { crystal.advance(step.fluid(minerals[which]), 1.0) }
 
-  // It's long enough for a slow face to cut in clearly, and too short for it to vanish again.
-  var coarse = copy fine
-  coarse.advance(last.fluid(minerals[which]), 1e-4)
-  expected = Set.of(shown_forms(fine) + shown_forms(coarse))
+  fluid = last.fluid(minerals[which])
+  allowed = List.filled_by(fluid.rates.size, form => crystal.may_show(form, fluid))
   for _ in 0..12 {
-    fine.advance(last.fluid(minerals[which]), 3e-10 * 3.0.powi(scale))
-    expect expected.has_all(Set.of(shown_forms(fine)))
+    crystal.advance(fluid, 3e-10 * 3.0.powi(scale))
+    expect shown_forms(crystal).all(form => allowed[form])
   }
 }
 
@@ -860,4 +879,17 @@ test "a vanished face that's slow enough comes back in the shortest frames, and 
   var crystal = fluorite_cube()
   crystal.play(fluid, 1e-6, each(1, 5000))
   expect distance_of(crystal, 1).is_near(2.0 * 3.0.sqrt() + expected, 2e-9)
+}
+
+test "a vanished face that's held clear of its corner comes back just past the margin" {
+  (depth, is_shown) = remnants[each(0..remnants.size)]
+  var crystal = fluorite_cube()
+  crystal.play(dissolving([0.0, depth]), 1.0, each(1, 60))
+  expect shown_forms(crystal).has(1) == is_shown
+
+  // Wherever that left it, a rate of 0 holds it still.
+  crystal.advance(growing(2, [1.0, 0.0]), 1.0)
+  before = crystal.shape()
+  crystal.advance(each(growing(3, [0.0, 0.0]), dissolving([0.0, 0.0])), 1.0)
+  expect crystal.shape() == before
 }

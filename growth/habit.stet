@@ -268,6 +268,16 @@ pub fn Habit.has_volume(self, reach: [Reach]) -> Bool {
   false
 }
 
+// Returns whether a form's faces bound the solid.
+pub fn Habit.shows(self, reach: [Reach], form: Size) -> Bool {
+  proved require reach.size == @forms.size, form < reach.size
+
+  claim result or not @has_face(reach, form)
+  claim never panics
+
+  not @forms[form].first_face(reach[form], @walls(reach)).is_empty()
+}
+
 fn Form.first_face(self, reach: Reach, walls: [Wall]) -> Polygon {
   spec plane = Wall { indices: @faces[0], reach }.plane()
 

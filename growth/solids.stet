@@ -39,6 +39,13 @@ pub spec fn Habit.is_bounded(self, reach: [Reach]) -> Bool {
 
 pub spec fn Habit.has_inside(self, reach: [Reach]) -> Bool { solid.has_inside(@walls_at(reach)) }
 
+// Whether a form has some area on the solid. By symmetry, its first face can stand for the rest.
+pub spec fn Habit.has_face(self, reach: [Reach], form: Int) -> Bool {
+  require reach.size == @forms.size, 0 <= form < @forms.size
+
+  mesh.has_area(@first_wall(reach, form), @walls_at(reach))
+}
+
 // Whether the solid has some volume, and no form could come in by a step without cutting it.
 pub spec fn Habit.is_tight(self, reach: [Reach]) -> Bool {
   opaque

@@ -23,6 +23,14 @@ pub spec fn keeps_up(habit: Habit, surface: [Reach], progress: [Reach]) -> Bool 
     and every at, form in habit.forms { progress[at] <= surface[at] + form.margin_steps }
 }
 
+// Whether the surface is tight, and within the margin of the faces' progress on either side.
+pub spec fn is_in_step(habit: Habit, surface: [Reach], progress: [Reach]) -> Bool {
+  progress.size == surface.size
+    and keeps_up(habit, surface, outermost(progress, surface))
+    and habit.is_bounded(outermost(progress, surface))
+    and every at, form in habit.forms { surface[at] <= progress[at] + form.margin_steps }
+}
+
 pub spec fn Travel.starts_at(self, habit: Habit, surface: [Reach]) -> Bool {
   keeps_up(habit, surface, @from) and habit.is_tight(@to) and @to.size == surface.size
 }
@@ -41,12 +49,20 @@ pub spec fn is_near(habit: Habit, surface: [Reach], solid: [Reach]) -> Bool {
   holds(solid, surface) and habit.covers(surface, less_margin(habit, solid))
 }
 
-// Whether the next step starts where this one ended, or else the margin beyond the surface.
-pub spec fn Travel.leads_to(self, habit: Habit, surface: [Reach], start: [Reach]) -> Bool {
-  require @to.size == habit.forms.size, surface.size == @to.size
+// Whether the next step starts where the faces have got to, unless that's beyond where this one
+// ended, or more than the margin beyond the surface.
+pub spec fn Travel.leads_to(
+  self,
+  habit: Habit,
+  surface: [Reach],
+  moved: [Reach],
+  start: [Reach],
+) -> Bool {
+  require @to.size == habit.forms.size, surface.size == @to.size, moved.size == @to.size
 
-  start.size == @to.size
-    and every at, form in habit.forms { start[at] == min(@to[at], surface[at] + form.margin_steps) }
+  start.size == @to.size and every at, form in habit.forms {
+    start[at] == min(moved[at], min(@to[at], surface[at] + form.margin_steps))
+  }
 }
 
 // Returns how deep dissolving may go. That's the margin farther in, for the faces that moved in.
@@ -236,18 +252,15 @@ fn count_lost(habit: Habit, history: History, reach: [Reach]) -> Size {
 // Returns where the next step starts from, which is within the margin of the new surface. Losing a
 // film can take a corner in by more than that. A face that waits there has to follow it, or the
 // next band that it grew would never quite dissolve.
-pub fn Travel.next_start(self, habit: Habit, surface: [Reach]) -> List<Reach> {
-  proved require habit.is_tight(surface), holds(@to, surface), surface.size == habit.forms.size
+pub fn Travel.next_start(self, habit: Habit, surface: [Reach], moved: [Reach]) -> List<Reach> {
+  proved require holds(@to, surface), surface.size == habit.forms.size, moved.size == surface.size
 
-  claim @leads_to(habit, surface, result)
+  claim @leads_to(habit, surface, moved, result)
   claim never panics
 
-  if surface == @to { return @to }
-
-  proof tight_is_small(habit, surface)
-  farthest: List<Reach> =
-    List.filled_by(surface.size, form => surface[form] + habit.forms[form].margin_steps)
-  overlap(@to, farthest)
+  List.filled_by(surface.size, form => {
+    min(moved[form], min(@to[form], surface[form] + habit.forms[form].margin_steps))
+  })
 }
 
 // Returns where the faces that moved in would be if they went on by some tenths of the margin.
@@ -274,6 +287,17 @@ fn Travel.tighten(self, habit: Habit, reach: [Reach]) -> List<Reach>? {
   claim never panics
 
   if reach == @to { @to } else { habit.tighten(reach) }
+}
+
+// Returns the reach that has each form at the farther of two places.
+pub fn outermost(first: [Reach], second: [Reach]) -> List<Reach> {
+  proved require first.size == second.size
+
+  claim result.size == first.size
+  claim every form in 0..first.size { result[form] == max(first[form], second[form]) }
+  claim never panics
+
+  List.filled_by(first.size, form => max(first[form], second[form]))
 }
 
 fn overlap(first: [Reach], second: [Reach]) -> List<Reach> {

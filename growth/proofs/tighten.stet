@@ -338,3 +338,28 @@ pub proof fn tight_is_small(habit: Habit, tight: [Reach]) {
     }
   }
 }
+
+// Pulling the other forms in can't bring back a face.
+pub proof fn hidden_stays_hidden(habit: Habit, inner: [Reach], outer: [Reach], form: Int) {
+  require outer.size == habit.forms.size, holds(outer, inner), 0 <= form < outer.size
+  require inner[form] == outer[form], not habit.has_face(outer, form)
+
+  claim not habit.has_face(inner, form)
+
+  plane = habit.first_wall(outer, form).plane()
+  prove every spot: Spot {
+    if is_backed(plane, spot, habit.walls_at(inner)) {
+      is_backed(plane, spot, habit.walls_at(outer))
+    }
+  } by {
+    prove every at, other in habit.forms {
+      every indices in other.faces {
+        (near, far) = (Wall { indices, reach: inner[at] }, Wall { indices, reach: outer[at] })
+        if near.side_behind(plane, spot) is :inside { far.side_behind(plane, spot) is :inside }
+      }
+    } by {
+      unfold Wall { indices, reach: inner[at] }.excess(spot)
+      unfold Wall { indices, reach: outer[at] }.excess(spot)
+    }
+  }
+}
