@@ -893,3 +893,17 @@ test "a vanished face that's held clear of its corner comes back just past the m
   crystal.advance(each(growing(3, [0.0, 0.0]), dissolving([0.0, 0.0])), 1.0)
   expect crystal.shape() == before
 }
+
+test "a story that's played over and over keeps none of the bands that it dissolves" {
+  var crystal = Crystal.new(fluorite, 4.5, 0)
+  for _ in 0..50 {
+    // Each pass dissolves the faces that grew least, so no band goes all at once.
+    for (grow, dissolve) in [([1.0, 0.2], [0.2, 0.7]), ([0.2, 1.0], [1.0, 0.5])] {
+      for label in 1..4 { crystal.advance(growing(label, grow), 1.0 / 3.0) }
+      crystal.advance(dissolving(dissolve), 1.0)
+    }
+  }
+
+  // This cut crosses both forms' faces, so it shows every band.
+  expect crystal.history?.layers.size == crystal.slice(vec3(1.0, -1.0, 0.0), 0.0).bands.size
+}
