@@ -17,6 +17,10 @@ pub type History { pub readonly layers: List<Layer> }
   claim @layers.size > 0
   claim every layer in @layers { holds(@layers[@layers.size - 1].reach, layer.reach) }
   claim every at in 1..@layers.size { holds(@layers[at].reach, @layers[at - 1].reach) }
+  // Every layer slows a slice, so none is kept that just repeats the one before.
+  claim every at in 1..@layers.size {
+    @layers[at].reach != @layers[at - 1].reach and @layers[at].label != @layers[at - 1].label
+  }
 
 pub spec fn holds(solid: [Reach], point: [Int]) -> Bool {
   solid.size == point.size and every form in 0..solid.size { point[form] <= solid[form] }
