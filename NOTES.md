@@ -25,6 +25,7 @@
 6. A step that's refused leaves the crystal as it was.
 7. Rounding never brings back a face that has vanished, however slowly the crystal changes.
 8. A slice that lies in a face shows that face from outside, and nothing from inside.
+9. Growing and dissolving in one place, over and over, doesn't make a crystal slower or fill memory.
 
 ## Other rules that a user would notice
 - A face that has vanished waits at its corner or edge, and comes back as soon as it's slow enough.

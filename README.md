@@ -128,6 +128,8 @@ one of these ever failed, the call would end with an error, and no crystal would
   compared with a box of whole blocks, and tried on either side of the margin.
 - A face that's faster than its corner stays gone, and a slower one comes back, however short the
   frames are or however near the fluid is to saturation.
+- A story that's played over and over keeps no more layers than it has bands. It's only proved that
+  no layer is kept that repeats the one before.
 - A good mineral, seed or plane is accepted, bad input is refused with the right reason, and the
   Rust caller works.
 

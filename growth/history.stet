@@ -116,17 +116,47 @@ pub fn History.dissolve(edit self, reach: [Reach]) {
     @label_at(point) == if holds(reach, point) { (old self).label_at(point) } else { none }
   }
 
-  // Nothing is left of the bands outside the first layer that covers the new surface.
-  surface = @layers.find_where(layer => covers(layer.reach, reach))
-    else panic("dissolving never pushes a face out")
-  spec before = @layers
-  @layers.truncate(surface + 1)
-  for at in 0..surface + 1 {
-    invariant @layers.size == surface + 1
-    invariant every done in 0..at { is_cut_from(@layers[done], before[done], reach) }
-
-    @layers[at].cut_back(reach)
+  // Only the outer layers are cut. They're put back as if they were growing, which leaves out any
+  // that no longer has a band of its own.
+  spec before = self
+  inner = @layers.find_last_where(layer => covers(reach, layer.reach)) else 0
+  outer = @layers.split_off(inner + 1)
+  prove outer == before.layers[inner + 1..] and @layers == before.layers[..inner + 1]
+  prove inner == 0 or holds(reach, before.layers[inner].reach)
+  @layers[inner].cut_back(reach)
+  prove inner == 0 or @layers[inner] == before.layers[inner]
+  prove inner == 0 or @layers == before.layers[..inner + 1]
+  prove every at in 0..inner + 1 { holds(@reach(), @layers[at].reach) }
+  prove every point: List<Int> {
+    @label_at(point) == if holds(@reach(), point) { before.label_at(point) } else { none }
   }
+
+  for done, layer in take outer {
+    invariant @is_cut_from(before, inner + done, reach)
+
+    var cut = layer
+    cut.cut_back(reach)
+    prove every point: List<Int> {
+      if holds(cut.reach, point) { before.label_at(point) == (@label_at(point) else cut.label) }
+    } by {
+      if holds(cut.reach, point) and not holds(@reach(), point) {
+        label_between(before, inner + done + 1, point)
+      }
+    }
+
+    @grow(cut)
+  }
+}
+
+// Whether this is what a reach leaves of another history, as far as one of its layers.
+spec fn History.is_cut_from(self, whole: History, last: Int, reach: [Reach]) -> Bool {
+  require 0 <= last < whole.layers.size
+
+  layer = whole.layers[last]
+  is_cut_from(Layer { label: layer.label, reach: @reach() }, layer, reach)
+    and every point: List<Int> {
+      @label_at(point) == if holds(@reach(), point) { whole.label_at(point) } else { none }
+    }
 }
 
 spec fn is_cut_from(cut: Layer, whole: Layer, reach: [Reach]) -> Bool {
