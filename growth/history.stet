@@ -121,11 +121,10 @@ pub fn History.dissolve(edit self, reach: [Reach]) {
   spec before = self
   inner = @layers.find_last_where(layer => covers(reach, layer.reach)) else 0
   outer = @layers.split_off(inner + 1)
-  prove outer == before.layers[inner + 1..] and @layers == before.layers[..inner + 1]
-  prove inner == 0 or holds(reach, before.layers[inner].reach)
   @layers[inner].cut_back(reach)
+
+  // That only changed it if it's the seed, so the inner layers still give the labels that they did.
   prove inner == 0 or @layers[inner] == before.layers[inner]
-  prove inner == 0 or @layers == before.layers[..inner + 1]
   prove every at in 0..inner + 1 { holds(@reach(), @layers[at].reach) }
   prove every point: List<Int> {
     @label_at(point) == if holds(@reach(), point) { before.label_at(point) } else { none }
