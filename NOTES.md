@@ -10,8 +10,16 @@
   grow on. The exhibit starts a new seed.
 - **Does a speck count as a band?** A band that grew on only some faces, and has since been covered,
   can be cut away from the side until just its last edge is left. No face is then near where the
-  band began or ended, so a sliver about a picometer wide may still be listed. It's too small to
-  draw, and looking for one would slow every dissolving step.
+  band began or ended, so a sliver about a picometer wide may still be listed, despite rule 4. So
+  may one that grew where a cut or a still face just touches it. A sliver is too small to draw, but
+  it would be in a legend, and it can come first in a face's list. Leaving out whatever is narrower
+  than the margin would end this, but would also hide bands that really grew that thin.
+- **Does a speck count as a face?** A step that ends just as a face shrinks to nothing can leave it
+  a few picometers wide, as round numbers sometimes do. It does bound the solid, so it's listed. The
+  alternative is to leave out every face that cuts in by less than the margin.
+- **Will a crystal travel far?** One that grows at one end and dissolves at the other still keeps
+  the bands that it has left behind. They're never shown, but 100,000 of them, or 11 m of travel,
+  add about 4 ms to a dissolving step. Forgetting them would mean restating the proofs about labels.
 
 ## Rules that must always hold
 1. The solid is closed and convex, and every edge is shared by exactly two faces.
@@ -23,7 +31,8 @@
    gone.
 5. Faces that are alike by symmetry stay alike, however long the crystal grows.
 6. A step that's refused leaves the crystal as it was.
-7. Rounding never brings back a face that has vanished, however slowly the crystal changes.
+7. Rounding doesn't bring back a face that has vanished, however slowly the crystal changes.
+   README.md has the one exception, which is a knife edge.
 8. A slice that lies in a face shows that face from outside, and nothing from inside.
 9. Growing and dissolving in one place, over and over, doesn't make a crystal slower or fill memory.
 

@@ -49,7 +49,8 @@ fn main() -> Result<(), Box<dyn std::error::Error>> {
 
 A new band begins whenever the label changes. For a slider, round its value to get the label, since
 a slice takes longer with every band. With 26 faces, a step takes about 0.02 ms, a shape 0.4 ms and
-a slice 0.01 ms for each band. With 986 faces, those are about 1.5 ms, 110 ms and 0.8 ms.
+a slice 0.01 ms for each band. With 986 faces, those are about 2 ms, 110 ms and 0.8 ms. A shape also
+takes longer with each band that's bare on a face, as it is if that face has stood still.
 
 Miller indices can go up to 1000. A crystal can reach about 500 m from its seed along the cell's
 longest edge, and proportionally less along a shorter one. Faces are placed to about a picometer.
@@ -61,12 +62,14 @@ A miss by up to 0.00000001 mm, which is called the margin, counts as a tie. Anyt
 - Growth has no margin, and what the margin takes isn't counted as progress. So growing and
   dissolving still add up, however slow they are.
 - A face that has vanished only comes back once it would cut more than the margin into its corner or
-  edge. That isn't counted as progress either, so it's then where its rate has taken it.
+  edge. That isn't counted as progress either, so it's then where its rate has taken it. On a knife
+  edge of under about 4 degrees, rounding can exceed the margin, and bring it back in slow frames.
 - A cut that's within the margin of a face, or of where one stood when a band ended, lies in the
   nearest such face. It has to be parallel to that face, to within a billionth of a radian. It then
   shows what's just behind it, so a face is seen from outside and not from inside.
-- The margin doesn't cover a buried band that's cut away from the side, down to its last edge. A
-  sliver of that, about a picometer wide, may still be listed.
+- The margin doesn't cover a buried band that's cut away from the side, down to its last edge, a
+  band that a plane just touches, or a face that has just shrunk to nothing. A sliver of any of
+  those, a few picometers wide, may still be listed.
 
 ## What's proved
 The library keeps the solid in whole numbers, and only rounds it for drawing. The proofs are about
@@ -77,8 +80,8 @@ that exact solid, for every mineral and every series of steps.
 - Each face moves by its rate times (saturation - 1) times the time, and never the wrong way. What's
   less than a picometer is carried to the next step, and no more is lost than floats round off.
   A face that would go far beyond the largest crystal may stop sooner, but still beyond it.
-- The new solid is within the margin of where the faces have got to. It's only gone if nothing deeper
-  than the margin would be left. A step only puts a face beyond where it has got to if it's hidden.
+- The new solid is within the margin of where the faces have got to, and only a hidden face is ever
+  moved beyond that place. It's only gone if nothing deeper than the margin would be left.
 - Dissolving leaves no film. No face that moved in stops within the margin of where a band began.
   If anything is left of the crystal as it stood when a band ended, those faces couldn't take all of
   that by going on for the margin.
@@ -88,6 +91,7 @@ that exact solid, for every mineral and every series of steps.
   never comes back.
 - A refused step changes nothing. Nor does one that takes no time, one at a saturation of 1, or any
   step once the crystal is gone.
+- No band is remembered that just repeats the one before it.
 - A step with a missing, negative or non-finite number is always refused. Any other is only refused
   as too large, and only if it would grow the crystal to within the margin of the size limit.
 
@@ -102,8 +106,9 @@ that exact solid, for every mineral and every series of steps.
 - That leaves out the points on a line where the plane crosses a face, or the end of a band.
 - Each band that's listed has some material with its label, and neighbors have different labels.
 
-**A form** has every face that the symmetry leads to from the given one, no others, and none twice.
-All of them share one position, so they stay alike.
+**A form** has every face that its operations lead to from its first one, no others, and none twice.
+All of them share one position, so they stay alike. That those are the operations and the face that
+you gave is only tested.
 
 The arithmetic never overflows. The proofs stop where floats come in: reading the cell and the
 symmetry operations, sizing the seed, choosing a slice's exact plane, and rounding the results.
@@ -128,8 +133,7 @@ one of these ever failed, the call would end with an error, and no crystal would
   compared with a box of whole blocks, and tried on either side of the margin.
 - A face that's faster than its corner stays gone, and a slower one comes back, however short the
   frames are or however near the fluid is to saturation.
-- A story that's played over and over keeps no more layers than it has bands. It's only proved that
-  no layer is kept that repeats the one before.
+- Dissolved bands don't pile up when a story is played over and over. One such story is tested.
 - A good mineral, seed or plane is accepted, bad input is refused with the right reason, and the
   Rust caller works.
 
