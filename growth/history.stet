@@ -10,10 +10,11 @@ import ../geometry/exact { Reach }
 
 // The solid as it was when some conditions ended, less whatever has dissolved since. The band that
 // grew under those conditions is the part that no earlier layer holds.
-pub data Layer { label: Int, reach: List<Reach> }
+pub data Layer<Label: Equal = Int> { label: Label, reach: List<Reach> }
 
-// The seed comes first, each layer holds those before it, and the last is the whole crystal.
-pub type History { pub readonly layers: List<Layer> }
+// The seed comes first, each layer holds those before it, and the last is the whole crystal. A
+// label is whatever tells one set of conditions from the next. For bands, it's the fluid's own.
+pub type History<Label: Equal + Copy + Owned = Int> { pub readonly layers: List<Layer<Label>> }
   claim @layers.size > 0
   claim every layer in @layers { holds(@layers[@layers.size - 1].reach, layer.reach) }
   claim every at in 1..@layers.size { holds(@layers[at].reach, @layers[at - 1].reach) }
@@ -27,13 +28,17 @@ pub spec fn holds(solid: [Reach], point: [Int]) -> Bool {
 }
 
 // Returns the label of the band that a point is in, or none if it's outside the crystal.
-pub spec fn History.label_at(self, point: [Int]) -> Int? {
+pub spec fn History.label_at(self, point: [Int]) -> Label? {
   at = try @layers.find_where(layer => holds(layer.reach, point))
   @layers[at].label
 }
 
 // A point is in the band of the layer that holds it, if the layer before doesn't.
-pub proof fn label_between(history: History, at: Int, point: [Int]) {
+pub proof fn label_between<Label: Equal + Copy + Owned>(
+  history: History<Label>,
+  at: Int,
+  point: [Int],
+) {
   require 0 <= at < history.layers.size, holds(history.layers[at].reach, point)
   require at == 0 or not holds(history.layers[at - 1].reach, point)
 
@@ -53,7 +58,7 @@ pub proof fn layers_nest(history: History, inner: Int, outer: Int) {
   if inner < outer { layers_nest(history, inner, outer - 1) }
 }
 
-pub fn History.new(seed: Layer) -> History {
+pub fn History.new(seed: Layer<Label>) -> History<Label> {
   claim result.layers == [seed]
 
   History { layers: [seed] }
@@ -85,7 +90,7 @@ pub inline fn Layer.reach_of(self, form: Size) -> Reach {
 }
 
 // Extends the crystal to a new reach, with material of one label.
-pub fn History.grow(edit self, grown: Layer) {
+pub fn History.grow(edit self, take grown: Layer<Label>) {
   proved require holds(grown.reach, @reach())
 
   claim never panics
@@ -148,7 +153,7 @@ pub fn History.dissolve(edit self, reach: [Reach]) {
 }
 
 // Whether this is what a reach leaves of another history, as far as one of its layers.
-spec fn History.is_cut_from(self, whole: History, last: Int, reach: [Reach]) -> Bool {
+spec fn History.is_cut_from(self, whole: History<Label>, last: Int, reach: [Reach]) -> Bool {
   require 0 <= last < whole.layers.size
 
   layer = whole.layers[last]
@@ -158,7 +163,7 @@ spec fn History.is_cut_from(self, whole: History, last: Int, reach: [Reach]) -> 
     }
 }
 
-spec fn is_cut_from(cut: Layer, whole: Layer, reach: [Reach]) -> Bool {
+spec fn is_cut_from<Label: Equal>(cut: Layer<Label>, whole: Layer<Label>, reach: [Reach]) -> Bool {
   cut.label == whole.label
     and cut.reach.size == reach.size
     and whole.reach.size == reach.size

@@ -31,3 +31,12 @@ test "a band that has dissolved is forgotten" {
   history.grow(layer(4, 8, 8))
   expect history.layers == [layer(1, 2, 2), layer(2, 4, 5), layer(4, 8, 8)]
 }
+
+test "a label can be any value that can be compared" {
+  var history = History.new(Layer { label: (0, false), reach: [2] })
+  history.grow(Layer { label: (0, true), reach: [4] })
+  history.grow(Layer { label: (0, true), reach: [6] })
+  history.dissolve([5])
+  expect history.layers.map(each => (each.label, each.reach[0]))
+    == [((0, false), 2), ((0, true), 5)]
+}
