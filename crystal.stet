@@ -14,6 +14,7 @@ import ./growth/habit {
   tight_is_small,
 }
 import ./growth/history { History, Layer, holds }
+import ./growth/sectors { Sectors }
 import ./growth/surface { Travel, is_in_step, is_near, keeps_up, less_margin, outermost, shared }
 import ./growth/vanished { hold_clear, stands_for }
 import ./view/bands { shows }
@@ -27,11 +28,12 @@ BadSeed is Shown {
   fn text(self) -> Text { "a seed can't have a radius of {@radius} mm" }
 }
 
-// One crystal, with all of its bands.
+// One crystal, with all of its bands and sectors.
 pub type Crystal {
   habit: Habit,
-  // This is none once the whole crystal has dissolved.
+  // These two are none once the whole crystal has dissolved.
   history: History?,
+  sectors: Sectors?,
   // This is a little outside the history's surface where the last film of a band has been taken,
   // and a little inside it where a vanished face has been held clear of its corner.
   progress: Progress,
@@ -90,9 +92,11 @@ export fn Crystal.new(mineral: Mineral, seed_radius: F64, seed_label: Int) -> Cr
 
   faces = Habit.new(mineral)
   reach = faces.around_sphere(seed_radius) else fail BadSeed { radius: seed_radius }
+  seed = Layer { label: seed_label, reach }
   Crystal {
     habit: faces,
-    history: History.new(Layer { label: seed_label, reach }),
+    history: History.new(seed),
+    sectors: Sectors.new(seed),
     progress: Progress { reach, leftover: List.filled(reach.size, 0.0) },
   }
 }
@@ -152,6 +156,7 @@ export fn Crystal.advance(edit self, fluid: Fluid, seconds: F64) fails BadStep {
   if seconds == 0.0 or fluid.saturation == 1.0 { return }
 
   edit bands = @history else return
+  edit laid = @sectors else panic("the sectors last as long as the bands")
   moved = fluid.push(@habit.forms, @progress, seconds)
   is_growing = fluid.saturation > 1.0
   standing = hold_clear(@habit, bands.reach(), @progress.reach, moved.reach, is_growing)
@@ -162,6 +167,7 @@ export fn Crystal.advance(edit self, fluid: Fluid, seconds: F64) fails BadStep {
   tight = @habit.tighten(standing) else {
     if is_growing { panic("a solid that grows keeps its volume") }
     @history = none
+    @sectors = none
     return
   }
 
@@ -169,10 +175,13 @@ export fn Crystal.advance(edit self, fluid: Fluid, seconds: F64) fails BadStep {
   proof travel_is_ready(@habit, bands.reach(), travel, standing)
   if is_growing {
     bands.grow(Layer { label: fluid.label, reach: travel.grown(@habit, bands.reach()) })
+    laid.grow(fluid, bands.reach())
   } else if travel.dissolved(@habit, bands) is some(reach) {
     bands.dissolve(reach)
+    laid.dissolve(reach)
   } else {
     @history = none
+    @sectors = none
     return
   }
 

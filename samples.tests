@@ -49,6 +49,16 @@ pub const kyanite = Mineral {
   forms: [[1, 0, 0], [0, 1, 0], [0, 0, 1], [1, -1, 0]],
 }
 
+// Its three pairs of faces move separately.
+pub const box = Mineral {
+  cell: Cell { a: 4.0, b: 3.0, c: 5.0 },
+  symmetry: [:mirror([1, 0, 0]), :mirror([0, 1, 0]), :mirror([0, 0, 1])],
+  forms: [[1, 0, 0], [0, 1, 0], [0, 0, 1]],
+}
+
+// The normal of (110) is (0.6, 0.8, 0).
+pub const beveled_box = Mineral { ..box, forms: box.forms + [[1, 1, 0]] }
+
 pub fn counts(shape: Shape) -> (Int, Int, Int) {
   (shape.faces.size, shape.edges.size, shape.corners.size)
 }
