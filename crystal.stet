@@ -19,7 +19,7 @@ import ./growth/surface { Travel, is_in_step, is_near, keeps_up, less_margin, ou
 import ./growth/vanished { hold_clear, stands_for }
 import ./view/bands { shows }
 import ./view/shape { Shape }
-import ./view/slice { BadPlane, Slice }
+import ./view/slice { BadPlane, SectorSlice, Slice }
 
 // The seed's radius wasn't between about a picometer and the largest size that a crystal can have.
 pub data BadSeed { radius: F64 }
@@ -215,4 +215,10 @@ export fn Crystal.slice(self, normal: Vector, distance: F64) -> Slice fails BadP
   }
 
   slice.cut(@habit, @history, normal, distance)
+}
+
+// Cuts as `slice` does, and divides the cut into convex pieces by the face that grew each part.
+// Unbroken growth with one label and the same rates gives at most one piece for each face.
+export fn Crystal.sector_slice(self, normal: Vector, distance: F64) -> SectorSlice fails BadPlane {
+  slice.cut_sectors(@habit, @history, @sectors, normal, distance)
 }

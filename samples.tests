@@ -1,7 +1,7 @@
 // Minerals and checks that the tests share.
 
 import ./geometry/exact { Indices }
-import ./geometry/lattice { Cell }
+import ./geometry/lattice { Cell, Vector }
 import ./geometry/symmetry { Axis, Symmetry }
 import ./growth/habit { Mineral }
 import ./view/shape { Shape }
@@ -88,4 +88,25 @@ pub fn expect_closed_and_convex(shape: Shape) {
       expect (next - point).cross(after - next).dot(face.normal) > -1e-9
     }
   }
+}
+
+// It's negative unless the outline runs counterclockwise, seen from the side that `normal` is on.
+pub fn signed_area(outline: [Vector], normal: Vector) -> F64 {
+  var twice = 0.0
+  for at in 2..outline.size {
+    twice += (outline[at - 1] - outline[0]).cross(outline[at] - outline[0]).dot(normal)
+  }
+
+  twice / 2.0 / normal.length()
+}
+
+// Whether a point in an outline's plane is inside it, by counting the turns that it makes round it.
+pub fn surrounds(outline: [Vector], normal: Vector, point: Vector) -> Bool {
+  var angle = 0.0
+  for at, corner in outline {
+    (from, to) = (corner - point, outline[(at + 1) % outline.size] - point)
+    angle += (from.cross(to).dot(normal) / normal.length()).atan2(from.dot(to))
+  }
+
+  angle > 3.0
 }

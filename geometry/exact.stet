@@ -45,6 +45,13 @@ pub fn Wall.plane(self) -> Plane {
   Plane { normal: [@indices[0], @indices[1], @indices[2]], offset: @reach }
 }
 
+// Returns the wall whose inside is this one's outside.
+pub fn Wall.reversed(self) -> Wall {
+  claim every spot: Spot { result.excess(spot) == -@excess(spot) }
+
+  Wall { indices: [-@indices[0], -@indices[1], -@indices[2]], reach: -@reach }
+}
+
 pub fn Wall.side_of(self, point: Point) -> Side {
   claim (result is :inside) == (@excess(point.spot()) < 0)
   claim (result is :outside) == (@excess(point.spot()) > 0)

@@ -59,6 +59,16 @@ pub fn Lattice.indices(self, normal: Vector) -> [F64; 3] {
   [@axes[0].dot(normal), @axes[1].dot(normal), @axes[2].dot(normal)]
 }
 
+// Returns the area of a convex polygon in space.
+pub fn area_of(outline: [Vector]) -> F64 {
+  var twice = 0.0
+  for at in 2..outline.size {
+    twice += (outline[at - 1] - outline[0]).cross(outline[at] - outline[0]).length()
+  }
+
+  twice / 2.0
+}
+
 fn as_floats(indices: Indices) -> [F64; 3] { [F64(indices[0]), F64(indices[1]), F64(indices[2])] }
 
 fn combine(basis: [Vector; 3], amounts: [F64; 3]) -> Vector {

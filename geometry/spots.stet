@@ -58,13 +58,6 @@ pub spec fn Spot.is_at(self, other: Spot) -> Bool {
   every wall: Wall { sign(wall.excess(self)) == sign(wall.excess(other)) }
 }
 
-// Returns the wall whose inside is this one's outside.
-pub spec fn Wall.reversed(self) -> Wall {
-  claim every spot: Spot { result.excess(spot) == -@excess(spot) }
-
-  Wall { indices: [-@indices[0], -@indices[1], -@indices[2]], reach: -@reach }
-}
-
 pub spec fn Plane.has(self, spot: Spot) -> Bool {
   opaque
 

@@ -3,7 +3,7 @@
 must only panic explicitly
 
 import ../geometry/exact { Indices, Wall }
-import ../geometry/lattice { Vector }
+import ../geometry/lattice { Vector, area_of }
 import ../geometry/mesh { Edge, Facet, Mesh }
 import ../growth/habit { Habit }
 import ../growth/history { History }
@@ -82,13 +82,4 @@ pub fn build(habit: Habit, history: History) -> Shape {
   }
 
   Shape { corners, edges: solid.edges, faces }
-}
-
-fn area_of(outline: [Vector]) -> F64 {
-  var twice = 0.0
-  for at in 2..outline.size {
-    twice += (outline[at - 1] - outline[0]).cross(outline[at] - outline[0]).length()
-  }
-
-  twice / 2.0
 }

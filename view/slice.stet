@@ -8,7 +8,9 @@ import ../geometry/lattice { Lattice, Vector }
 import ../geometry/polygon
 import ../growth/habit { Habit, margin, steps_per_mm }
 import ../growth/history { History }
+import ../growth/sectors { Sectors }
 import ./bands { Band }
+import ./pieces { Piece }
 
 // A flat cut through the crystal. Its front is the side that the normal points to.
 pub data Slice {
@@ -18,6 +20,15 @@ pub data Slice {
   up: Vector,
   // This is empty if the plane misses the crystal.
   bands: List<Band>,
+}
+
+// The same cut, divided by the face that grew each part.
+pub data SectorSlice {
+  // These are the axes that a plain slice has.
+  right: Vector,
+  up: Vector,
+  // They're in no particular order. This is empty if the plane misses the crystal.
+  pieces: List<Piece>,
 }
 
 pub type BadPlane = bad_normal | bad_distance
@@ -43,6 +54,38 @@ pub fn cut(habit: Habit, history: History?, normal: Vector, distance: F64) -> Sl
     }
   }
 
+  (right, up) = axes(normal, distance)
+  var slice = Slice { right, up, bands: [] }
+  if history is some(grown) and plane_of(habit, grown, normal, distance) is some(plane) {
+    slice.bands = bands.across(polygon.section(plane, habit.walls(grown.reach())), habit, grown)
+  }
+
+  slice
+}
+
+// The bands choose the exact plane, so that it's the very one that a plain slice has.
+pub fn cut_sectors(
+  habit: Habit,
+  history: History?,
+  sectors: Sectors?,
+  normal: Vector,
+  distance: F64,
+) -> SectorSlice fails BadPlane {
+  proved require if history is some(grown) { grown.reach().size == habit.forms.size }
+
+  (right, up) = axes(normal, distance)
+  var slice = SectorSlice { right, up, pieces: [] }
+  if history is some(grown)
+      and sectors is some(laid)
+      and plane_of(habit, grown, normal, distance) is some(plane) {
+    slice.pieces = pieces.across(polygon.section(plane, habit.walls(grown.reach())), habit, laid)
+  }
+
+  slice
+}
+
+// Returns a cut's `right` and `up`, or refuses it.
+fn axes(normal: Vector, distance: F64) -> (Vector, Vector) fails BadPlane {
   unit = unit_along(normal) else fail :bad_normal
   if not distance.is_finite() { fail :bad_distance }
 
@@ -52,12 +95,7 @@ pub fn cut(habit: Habit, history: History?, normal: Vector, distance: F64) -> Sl
     vec3(-unit.y, unit.x, 0.0) / unit.xy().length()
   }
 
-  var slice = Slice { right, up: unit.cross(right), bands: [] }
-  if history is some(grown) and plane_of(habit, grown, normal, distance) is some(plane) {
-    slice.bands = bands.across(polygon.section(plane, habit.walls(grown.reach())), habit, grown)
-  }
-
-  slice
+  (right, unit.cross(right))
 }
 
 // Dividing first keeps a very long or very short normal from overflowing as it's measured.
