@@ -18,6 +18,7 @@ import ./growth/sectors { Sectors }
 import ./growth/surface { Travel, is_in_step, is_near, keeps_up, less_margin, outermost, shared }
 import ./growth/vanished { hold_clear, stands_for }
 import ./view/bands { shows }
+import ./view/pieces { FaceSectors }
 import ./view/shape { Shape }
 import ./view/slice { BadPlane, SectorSlice, Slice }
 
@@ -221,4 +222,10 @@ export fn Crystal.slice(self, normal: Vector, distance: F64) -> Slice fails BadP
 // Unbroken growth with one label and the same rates gives at most one piece for each face.
 export fn Crystal.sector_slice(self, normal: Vector, distance: F64) -> SectorSlice fails BadPlane {
   slice.cut_sectors(@habit, @history, @sectors, normal, distance)
+}
+
+// Returns the pieces on each of the shape's faces, in the same order. They're what `sector_slice`
+// gives at that face's normal and distance.
+export fn Crystal.face_sectors(self) -> List<FaceSectors> {
+  pieces.on_faces(@habit, @sectors else return [])
 }

@@ -7,7 +7,7 @@ import ./geometry/lattice { Vector }
 import ./growth/fluid { Fluid }
 import ./growth/habit { Mineral }
 import ./samples { beveled_box, box, signed_area, surrounds }
-import ./view/pieces { Piece }
+import ./view/pieces { Piece, Sector }
 
 const top = vec3(0.0, 0.0, 1.0)
 
@@ -195,4 +195,39 @@ test "what grows back belongs to the face that grows it then" {
   var crystal = etched_box()
   crystal.grow([1.0, 0.0, 0.0])
   expect faces_at(crystal.flat_cut(), 2.5, 2.8) == [[1, 0, 0]]
+}
+
+fn Crystal.pieces_on(self, face: Indices) -> List<Piece> {
+  @face_sectors().first_where(each => each.indices == face)?.pieces else []
+}
+
+test "dissolving bares the sectors inside a face, and growing covers them" {
+  var crystal = etched_box()
+  bared = crystal.pieces_on([1, 0, 0])
+  expect_areas(bared, front, [([1, 0, 0], 16.0), ([0, 1, 0], 5.0), ([0, 0, 1], 5.0)])
+
+  crystal.grow([1.0, 0.0, 0.0])
+  expect crystal.pieces_on([1, 0, 0]).size == 1
+  expect_areas(crystal.pieces_on([1, 0, 0]), front, [([1, 0, 0], 36.0)])
+}
+
+test "a face that's held still shows the seed, and the sectors of its neighbors" {
+  still = grown(box, 1.0, [0.0, 1.0, 1.0], 1.0).pieces_on([1, 0, 0])
+  expect still.size == 5
+  expect_areas(still, front, [(seed, 4.0), ([0, 1, 0], 3.0), ([0, 0, 1], 3.0)])
+}
+
+test "a growing face is all its own sector, however slow or fast it is" {
+  rate = each(1e-8, 1e-6, 1e-3, 0.7, 1e3)
+  for face in grown(box, 0.7, [0.3, rate, 1.1], 0.9).face_sectors() {
+    expect face.pieces.map(piece => piece.sector)
+      == [Sector { form: face.form, indices: face.indices }]
+    expect face.pieces[0].outline.size == 4
+  }
+}
+
+test "a crystal that's gone has no faces to divide" {
+  var crystal = even_box(false)
+  crystal.dissolve([1.0, 1.0, 1.0], 2.0)
+  expect crystal.is_gone() and crystal.face_sectors().is_empty()
 }

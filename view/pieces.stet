@@ -5,7 +5,7 @@
 
 must only panic explicitly
 
-import ../geometry/exact { Indices, Plane }
+import ../geometry/exact { Indices, Plane, Wall }
 import ../geometry/lattice { Vector, area_of }
 import ../geometry/polygon { Polygon }
 import ../geometry/ramp { Ramp }
@@ -28,6 +28,33 @@ pub data Piece {
   sector: Sector?,
   // A convex polygon, in millimeters. It runs counterclockwise, seen from the front.
   outline: List<Vector>,
+}
+
+// One face of the current shape, seen from outside.
+pub data FaceSectors {
+  // These say which face it is, as in the shape.
+  form: Size,
+  indices: Indices,
+  // There's more than one if it has dissolved, or stood still while its neighbors grew.
+  pieces: List<Piece>,
+}
+
+// Returns the pieces of each face that bounds the solid, in the order that a shape has them.
+pub fn on_faces(habit: Habit, sectors: Sectors) -> List<FaceSectors> {
+  reach = sectors.sources.reach()
+  walls = habit.walls(reach)
+
+  var faces = List<FaceSectors>()
+  for form, alike in habit.forms {
+    for indices in alike.faces {
+      face = polygon.section(Wall { indices, reach: reach[form] }.plane(), walls)
+      if face.is_empty() { continue }
+
+      faces.push(FaceSectors { form, indices, pieces: across(face, habit, sectors) })
+    }
+  }
+
+  faces
 }
 
 // Returns the pieces of a polygon, which is all that the crystal has of its plane.
