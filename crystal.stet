@@ -21,6 +21,7 @@ import ./view/bands { shows }
 import ./view/pieces { FaceSectors }
 import ./view/shape { Shape }
 import ./view/slice { BadPlane, SectorSlice, Slice }
+import ./view/volumes { Deposit }
 
 // The seed's radius wasn't between about a picometer and the largest size that a crystal can have.
 pub data BadSeed { radius: F64 }
@@ -228,4 +229,10 @@ export fn Crystal.sector_slice(self, normal: Vector, distance: F64) -> SectorSli
 // gives at that face's normal and distance.
 export fn Crystal.face_sectors(self) -> List<FaceSectors> {
   pieces.on_faces(@habit, @sectors else return [])
+}
+
+// Returns how much each form has laid down under each label and is still there. The seed comes
+// first, on its own, and the rest go by label and then form. Those with nothing are left out.
+export fn Crystal.volumes(self) -> List<Deposit> {
+  volumes.measure(@habit, @sectors else return [])
 }

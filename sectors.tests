@@ -226,8 +226,86 @@ test "a growing face is all its own sector, however slow or fast it is" {
   }
 }
 
-test "a crystal that's gone has no faces to divide" {
+test "a crystal that's gone has no faces to divide, and no volumes" {
   var crystal = even_box(false)
   crystal.dissolve([1.0, 1.0, 1.0], 2.0)
-  expect crystal.is_gone() and crystal.face_sectors().is_empty()
+  expect crystal.is_gone() and crystal.face_sectors().is_empty() and crystal.volumes().is_empty()
+}
+
+// Expects just these volumes, in this order. Each has a label and a form.
+fn expect_volumes(crystal: Crystal, seed_volume: F64, grown: [(Int, Size, F64)]) {
+  found = crystal.volumes()
+  expect found.size == grown.size + 1
+  expect found[0].label == 0
+    and found[0].form is none
+    and found[0].volume.is_near(seed_volume, 1e-6)
+  for at, (label, form, volume) in grown {
+    expect found[at + 1].label == label and found[at + 1].form == form
+    expect found[at + 1].volume.is_near(volume, 1e-6)
+  }
+}
+
+test "forms that grow alike lay down the same volume" {
+  third = 56.0 / 3.0
+  expect_volumes(even_box(each(false, true)), 8.0, [(1, 0, third), (1, 1, third), (1, 2, third)])
+}
+
+test "a face has a volume for the time before it vanished, and after it came back" {
+  var crystal = tapered_box()
+  first: List<(Int, Size, F64)> = [
+    (1, 0, 460.0),
+    (1, 1, 1336.0 / 3.0),
+    (1, 2, 496.0),
+    (1, 3, 440.0 / 3.0),
+  ]
+  expect_volumes(crystal, 180.0, first)
+
+  crystal.grow([1.0, 1.0, 1.0, 0.2], label: 2)
+  second: List<(Int, Size, F64)> = [
+    (2, 0, 896.0 / 3.0),
+    (2, 1, 856.0 / 3.0),
+    (2, 2, 1004.0 / 3.0),
+    (2, 3, 40.0 / 3.0),
+  ]
+  expect_volumes(crystal, 180.0, first + second)
+}
+
+test "a face lays down no volume while it's vanished, however fast it is" {
+  var crystal = tapered_box()
+  crystal.grow([1.0, 1.0, 1.0, each(1.4, 2.0, F64.max_value())], label: 2)
+  second = crystal.volumes().filter(deposit => deposit.label == 2)
+  expect second.map(deposit => deposit.form) == [0, 1, 2]
+  expect second.all(deposit => deposit.volume.is_near(1016.0 / 3.0, 1e-6))
+}
+
+test "the volumes leave out what has dissolved, and count what has grown back" {
+  var crystal = etched_box()
+  crystal.grow([1.0, 0.0, 0.0])
+  expect_volumes(crystal, 8.0, [(1, 0, 272.0 / 3.0), (1, 1, 176.0 / 3.0), (1, 2, 176.0 / 3.0)])
+}
+
+test "a form that's held still has no volume listed" {
+  expect_volumes(grown(box, 1.0, [0.0, 1.0, 1.0], 1.0), 8.0, [(1, 1, 12.0), (1, 2, 12.0)])
+}
+
+test "the seed is listed on its own, and the rest go by label, whenever they grew" {
+  var crystal = Crystal.new(box, 1.0, 0)
+  for label in [5, 0, -3, 5] { crystal.grow([0.0, 0.0, 1.0], label: label) }
+  expect_volumes(crystal, 8.0, [(-3, 2, 8.0), (0, 2, 8.0), (5, 2, 16.0)])
+}
+
+test "a story that loops keeps nothing of the sectors that it dissolves" {
+  var crystal = grown(box, 1.0, [0.0, 0.0, 1.0], 1.0)
+  for _ in 0..each(1, 10, 300) {
+    crystal.grow([1.0, 1.0, 0.0])
+    crystal.dissolve([1.0, 0.0, 1.0])
+    crystal.grow([0.0, 0.0, 1.0])
+    crystal.dissolve([0.0, 1.0, 0.0])
+  }
+
+  side = vec3(0.0, 1.0, 0.0)
+  cut = crystal.sector_slice(side, 0.0).pieces
+  expect cut.size == 3
+  expect_areas(cut, side, [(seed, 4.0), ([0, 0, 1], 2.0)])
+  expect_volumes(crystal, 8.0, [(1, 2, 8.0)])
 }

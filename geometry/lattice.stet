@@ -47,6 +47,9 @@ fn cosine(degrees: F64) -> F64 { (90.0 - degrees).to_radians().sin() }
 // Returns where a point is in space.
 pub fn Lattice.position(self, coordinates: [F64; 3]) -> Vector { combine(@axes, coordinates) }
 
+// Returns the volume of the cell, once its longest edge is scaled to 1.
+pub fn Lattice.volume(self) -> F64 { @axes[0].dot(@axes[1].cross(@axes[2])) }
+
 // Returns the direction of the line [uvw].
 pub fn Lattice.direction(self, line: Indices) -> Vector { @position(as_floats(line)) }
 

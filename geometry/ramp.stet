@@ -14,6 +14,12 @@ pub data Ramp { slope: Vector, offset: F64 }
 // What floats can lose in working out a ramp, as a share of the numbers that go into it.
 const rounding = 4e-15
 
+// Returns how far outside a wall each point is.
+pub fn Ramp.outside(wall: Wall) -> Ramp {
+  [h, k, l] = wall.indices
+  Ramp { slope: vec3(F64(h), F64(k), F64(l)), offset: -F64(wall.reach) }
+}
+
 // Returns how far outside a wall each point of a plane is. The plane's steepest axis is worked out
 // of it in whole numbers, so two walls that cross the plane alike get just the same ramp, and one
 // that's parallel to it gets a level one.
