@@ -5,6 +5,7 @@ import ./geometry/lattice { Cell }
 import ./geometry/symmetry { Axis }
 import ./growth/habit { steps_per_mm }
 import ./samples {
+  Eighth, Extras, Quarter, Scale, Step, Steps, Stretch, awkward_mineral, minerals, painted, scatter,
   calcite, counts, cube, expect_closed_and_convex, fluorite, kyanite, pyrite, quartz, tourmaline,
 }
 import ./view/bands { Band }
@@ -121,25 +122,6 @@ test "a step that's refused says why, and changes nothing" {
   expect crystal == fluorite_cube()
 }
 
-const minerals = [fluorite, quartz, tourmaline, kyanite]
-
-type Quarter = Int where 0 <= it <= 3
-type Eighth = Int where 0 <= it <= 7
-
-// A fluid, whose saturation is one of these.
-const saturations = [1.5, 2.0, 0.875, 0.5]
-
-data Step { label: Quarter, saturation: Quarter, rates: [Eighth; 4] }
-type Steps = List<Step> where it.size <= 6
-
-fn Step.fluid(self, mineral: Mineral) -> Fluid {
-  Fluid {
-    label: @label,
-    saturation: saturations[@saturation],
-    rates: @rates[..mineral.forms.size].map(rate => F64(rate) / 4.0),
-  }
-}
-
 test "the solid stays closed, convex and symmetric" (which: Quarter, steps: Steps) {
   var crystal = Crystal.new(minerals[which], 1.0, 0)
   for step in steps {
@@ -217,23 +199,6 @@ test "a slice needs a real plane" {
   expect crystal.slice(top, each(F64.nan(), F64.infinity())) fails :bad_distance
 }
 
-// Returns the label that painting the bands in order leaves at a point in their plane.
-fn painted(bands: [Band], normal: Vector, point: Vector) -> Int? {
-  var label: Int? = none
-  for band in bands {
-    // A side that's too short to have a direction in floats is left out.
-    var turns = List<F64>()
-    for at, corner in band.outline {
-      side = band.outline[(at + 1) % band.outline.size] - corner
-      if side.length() > 1e-7 { turns.push(side.cross(point - corner).dot(normal)) }
-    }
-
-    if turns.size >= 3 and turns.all(turn => turn >= 0.0) { label = band.label }
-  }
-
-  label
-}
-
 // A speck of space, which knows nothing of layers. It takes the label of the fluid in which the
 // surface passes over it, and loses it when the surface passes back.
 data Speck { place: Vector, label: Int? = none }
@@ -241,10 +206,6 @@ data Speck { place: Vector, label: Int? = none }
 fn Speck.watch(edit self, now: Shape, label: Int) {
   is_inside = now.faces.size > 0 and now.faces.all(face => face.normal.dot(@place) < face.distance)
   @label = if is_inside { @label else label } else { none }
-}
-
-fn scatter(edit rng: random.Rng, size: F64) -> Vector {
-  vec3(rng.normal(), rng.normal(), rng.normal()) * size
 }
 
 test "a slice agrees with specks that watched the crystal grow" (
@@ -331,20 +292,6 @@ test "a vanished face stays gone while its corner slides along it" {
 
   expect shown_forms(crystal) == [0, 1, 2]
   expect_closed_and_convex(crystal.shape())
-}
-
-type Scale = Int where -10 <= it <= 6
-type Stretch = Int where 0 <= it <= 2
-type Extras = List<Indices> where it.size <= 6
-
-fn awkward_mineral(extras: Extras, stretch: Stretch) -> Mineral {
-  var forms: List<Indices> = [[1, 0, 0], [0, 1, 0], [0, 0, 1], [-999, -1000, -1]]
-  for [h, k, l] in extras {
-    if h.gcd(k).gcd(l) == 1 { forms.push_unique([h, k, l]) }
-  }
-
-  cell = Cell { ..kyanite.cell, b: kyanite.cell.b * 20.0.powi(stretch) }
-  Mineral { cell, symmetry: [], forms }
 }
 
 test "the most awkward minerals and sizes stay closed, or are refused as too large" (

@@ -1,9 +1,13 @@
 // Minerals and checks that the tests share.
 
+import random
+import vectors { vec3 }
 import ./geometry/exact { Indices }
 import ./geometry/lattice { Cell, Vector }
 import ./geometry/symmetry { Axis, Symmetry }
+import ./growth/fluid { Fluid }
 import ./growth/habit { Mineral }
+import ./view/bands { Band }
 import ./view/shape { Shape }
 
 fn axis(line: Indices, fold: Int) -> Symmetry { :rotation(Axis { line, fold }) }
@@ -109,4 +113,58 @@ pub fn surrounds(outline: [Vector], normal: Vector, point: Vector) -> Bool {
   }
 
   angle > 3.0
+}
+
+pub const minerals = [fluorite, quartz, tourmaline, kyanite]
+
+pub type Quarter = Int where 0 <= it <= 3
+pub type Eighth = Int where 0 <= it <= 7
+
+// A fluid, whose saturation is one of these.
+const saturations = [1.5, 2.0, 0.875, 0.5]
+
+pub data Step { label: Quarter, saturation: Quarter, rates: [Eighth; 4] }
+pub type Steps = List<Step> where it.size <= 6
+
+pub fn Step.fluid(self, mineral: Mineral) -> Fluid {
+  Fluid {
+    label: @label,
+    saturation: saturations[@saturation],
+    rates: @rates[..mineral.forms.size].map(rate => F64(rate) / 4.0),
+  }
+}
+
+pub fn scatter(edit rng: random.Rng, size: F64) -> Vector {
+  vec3(rng.normal(), rng.normal(), rng.normal()) * size
+}
+
+pub type Scale = Int where -10 <= it <= 6
+pub type Stretch = Int where 0 <= it <= 2
+pub type Extras = List<Indices> where it.size <= 6
+
+pub fn awkward_mineral(extras: Extras, stretch: Stretch) -> Mineral {
+  var forms: List<Indices> = [[1, 0, 0], [0, 1, 0], [0, 0, 1], [-999, -1000, -1]]
+  for [h, k, l] in extras {
+    if h.gcd(k).gcd(l) == 1 { forms.push_unique([h, k, l]) }
+  }
+
+  cell = Cell { ..kyanite.cell, b: kyanite.cell.b * 20.0.powi(stretch) }
+  Mineral { cell, symmetry: [], forms }
+}
+
+// Returns the label that painting the bands in order leaves at a point in their plane.
+pub fn painted(bands: [Band], normal: Vector, point: Vector) -> Int? {
+  var label: Int? = none
+  for band in bands {
+    // A side that's too short to have a direction in floats is left out.
+    var turns = List<F64>()
+    for at, corner in band.outline {
+      side = band.outline[(at + 1) % band.outline.size] - corner
+      if side.length() > 1e-7 { turns.push(side.cross(point - corner).dot(normal)) }
+    }
+
+    if turns.size >= 3 and turns.all(turn => turn >= 0.0) { label = band.label }
+  }
+
+  label
 }
