@@ -854,3 +854,35 @@ test "a story that's played over and over keeps none of the bands that it dissol
   // This cut crosses both forms' faces, so it shows every band.
   expect crystal.history?.layers.size == crystal.slice(vec3(1.0, -1.0, 0.0), 0.0).bands.size
 }
+
+fn Crystal.spell_count(self) -> Int { (@sectors?.sources.layers.size else 1) - 1 }
+
+test "more frames and a changing saturation take no more memory" {
+  var crystal = Crystal.new(quartz, 1.0, 0)
+  for frame in 0..500 {
+    crystal.advance(
+      Fluid { label: 1, saturation: 1.0 + F64(frame % 5), rates: [0.3, 0.5, 0.9, 0.0] },
+      0.01,
+    )
+  }
+
+  expect crystal.spell_count() == 1
+}
+
+test "a story that loops and leaves the same crystal keeps no more spells for it" (
+  which: Quarter,
+  chapters: Chapters,
+  order: [Third; 3],
+) {
+  // Each chapter is undone, in some other order. The seed is large, so that no face vanishes.
+  var crystal = Crystal.new(minerals[which], 123.4, 0)
+  undone = List.filled_by(chapters.size, at => at).sorted_by(at => order[at])
+  for _ in 0..12 {
+    for at, chapter in chapters {
+      crystal.play_chapter(chapter, 1, 1.1)
+      crystal.play_chapter(chapters[undone[at]], 1, 0.9)
+    }
+
+    expect crystal.spell_count() <= chapters.size
+  }
+}
