@@ -149,28 +149,41 @@ fn volume_of(shape: Shape) -> F64 { shape.faces.sum(face => face.area * face.dis
 
 fn total_volume(crystal: Crystal) -> F64 { crystal.volumes().sum(deposit => deposit.volume) }
 
-test "the volumes total the crystal's, and agree with a stack of slices" (
-  which: Quarter,
-  steps: Steps,
-) {
-  crystal = played(minerals[which], steps.first_items(4))
-  whole = volume_of(crystal.shape())
-  expect total_volume(crystal).is_near(whole, 1e-9)
-
+// Returns the most that any listed volume differs from what a stack of slices has of it.
+fn gap_from_slices(crystal: Crystal, count: Int) -> F64 {
   normal = vec3(0.36, 0.48, 0.8)
   heights = crystal.shape().corners.map(corner => normal.dot(corner))
-  low = heights.min() else return
-  thickness = ((heights.max() else low) - low) / 200.0
+  low = heights.min() else return 0.0
+  thickness = ((heights.max() else low) - low) / F64(count)
 
   var left = Map.of(crystal.volumes(), deposit => ((deposit.label, deposit.form), deposit.volume))
-  for level in 0..200 {
+  for level in 0..count {
     for piece in crystal.sector_slice(normal, low + (F64(level) + 0.5) * thickness).pieces {
       volume = signed_area(piece.outline, normal) * thickness
       left.get_or_insert((piece.label, piece.sector?.form), 0.0) -= volume
     }
   }
 
-  expect left.all((_, volume) => volume.abs() <= 0.002 * whole)
+  left.map((_, volume) => volume.abs()).max() else 0.0
+}
+
+test "the volumes total the crystal's, and agree with a stack of slices" (
+  which: Quarter,
+  steps: Steps,
+) {
+  crystal = played(minerals[which], steps)
+  whole = volume_of(crystal.shape())
+  expect total_volume(crystal).is_near(whole, 1e-9)
+
+  // A needle's tip falls between the slices of a coarse stack, so it needs a finer one.
+  expect [60, 600, 6000].any(count => gap_from_slices(crystal, count) <= 0.0005 * whole)
+}
+
+test "the volumes of a needle with a thin cap agree with a fine stack of slices" {
+  var crystal = Crystal.new(minerals[2], 1.1, 0)
+  crystal.advance(Fluid { label: 0, saturation: 0.0, rates: [0.1875, 0.9375, 0.03125, 0.0] }, 1.0)
+  crystal.advance(Fluid { label: 0, saturation: 2.0, rates: [0.0, 0.0, 0.125, 0.0] }, 1.0)
+  expect gap_from_slices(crystal, 3000) <= 1e-5 * total_volume(crystal)
 }
 
 // Returns the area that each form has under each label, in order. Slivers are left out.
