@@ -1,8 +1,8 @@
-//! Draws the stories as one SVG, with each crystal above a slice through its center.
+//! Draws the stories as one SVG, with each crystal above a slice through it.
 
-use crate::stories::Story;
+use crate::stories::{color_of, Story};
 use std::error::Error;
-use stet_crystal::{Shape, Slice, Vector};
+use stet_crystal::{Band, Crystal, Piece, Vector};
 
 const PANEL: f64 = 240.0;
 const ROW: f64 = 2.0 * PANEL + 80.0;
@@ -53,29 +53,51 @@ fn text(x: f64, y: f64, size: u32, words: &str) -> String {
     format!("<text x='{x}' y='{y}' font-size='{size}' fill='#e8e6f0'>{words}</text>\n")
 }
 
+fn draw_bands(view: &View, bands: &[Band], brightness: f64) -> String {
+    let draw = |band: &Band| view.polygon(&band.outline, &fill(band.label, brightness));
+    bands.iter().map(draw).collect()
+}
+
+/// Pieces only touch, so smoothing their edges would let the background show between them.
+fn draw_pieces(view: &View, pieces: &[Piece], tints: &[i64; 3], brightness: f64) -> String {
+    let draw = |piece: &Piece| {
+        let style = fill(color_of(piece, tints), brightness) + " shape-rendering='crispEdges'";
+        view.polygon(&piece.outline, &style)
+    };
+    pieces.iter().map(draw).collect()
+}
+
 /// The solid is convex, so the faces that look toward the camera never hide each other.
-fn draw_shape(shape: &Shape, x: f64, y: f64) -> String {
+fn draw_shape(story: &Story, crystal: &Crystal, x: f64, y: f64) -> Result<String, Box<dyn Error>> {
     let (right, up) = (RIGHT, UP);
     let view = View { x, y, right, up };
+    let shape = crystal.shape()?;
     let mut svg = String::new();
-    for face in shape.faces.iter().filter(|f| dot(f.normal, EYE) > 0.0) {
-        let brightness = 0.72 + 0.28 * dot(face.normal, LIGHT);
-        for band in &face.bands {
-            svg += &view.polygon(&band.outline, &fill(band.label, brightness));
+    for (face, sectors) in shape.faces.iter().zip(crystal.face_sectors()?) {
+        if dot(face.normal, EYE) <= 0.0 {
+            continue;
         }
+        let brightness = 0.72 + 0.28 * dot(face.normal, LIGHT);
+        svg += &match &story.tints {
+            Some(tints) => draw_pieces(&view, &sectors.pieces, tints, brightness),
+            None => draw_bands(&view, &face.bands, brightness),
+        };
         let outline: Vec<Vector> = face.corners.iter().map(|&at| shape.corners[at]).collect();
         svg += &view.polygon(&outline, "fill='none' stroke='#fff' stroke-width='0.6'");
     }
-    svg
+    Ok(svg)
 }
 
-fn draw_slice(slice: &Slice, x: f64, y: f64) -> String {
-    let (right, up) = (slice.right, slice.up);
-    let view = View { x, y, right, up };
-    let bands = slice.bands.iter();
-    bands
-        .map(|band| view.polygon(&band.outline, &fill(band.label, 1.0)))
-        .collect()
+fn draw_slice(story: &Story, crystal: &Crystal, x: f64, y: f64) -> Result<String, Box<dyn Error>> {
+    let view = |right, up| View { x, y, right, up };
+    let (normal, distance) = (&story.slice_normal, story.slice_distance);
+    Ok(if let Some(tints) = &story.tints {
+        let slice = crystal.sector_slice(normal, distance)?;
+        draw_pieces(&view(slice.right, slice.up), &slice.pieces, tints, 1.0)
+    } else {
+        let slice = crystal.slice(normal, distance)?;
+        draw_bands(&view(slice.right, slice.up), &slice.bands, 1.0)
+    })
 }
 
 pub fn gallery(stories: &[Story]) -> Result<String, Box<dyn Error>> {
@@ -94,10 +116,9 @@ pub fn gallery(stories: &[Story]) -> Result<String, Box<dyn Error>> {
         for (column, chapter) in story.chapters.iter().enumerate() {
             chapter.play(&mut crystal)?;
             let x = PANEL * (column as f64 + 0.5);
-            let slice = crystal.slice(&story.slice_normal, 0.0)?;
             svg += &text(x, top + 64.0, 14, chapter.caption);
-            svg += &draw_shape(&crystal.shape()?, x, top + 75.0 + PANEL * 0.5);
-            svg += &draw_slice(&slice, x, top + 75.0 + PANEL * 1.5);
+            svg += &draw_shape(story, &crystal, x, top + 75.0 + PANEL * 0.5)?;
+            svg += &draw_slice(story, &crystal, x, top + 75.0 + PANEL * 1.5)?;
         }
     }
     Ok(svg + "</svg>\n")

@@ -1,8 +1,8 @@
 //! Checks that the crystals on show do what their captions say.
 
 use exhibit::stories::{self, Story};
-use std::process::Command;
-use stet_crystal::Crystal;
+use std::{collections::BTreeSet, process::Command};
+use stet_crystal::{Crystal, Piece};
 
 /// Returns what `look` sees after each chapter.
 fn watch<T>(story: &Story, look: impl Fn(&Crystal) -> T) -> Vec<T> {
@@ -28,6 +28,41 @@ fn new_quartz_covers_what_was_left_without_changing_it() {
     assert_eq!(slices[1][4..], slices[0][..]);
     assert_ne!(slices[2], slices[1]);
     assert_eq!(slices[3][3..], slices[2][..]);
+}
+
+/// Returns the pieces that one form has in a story's slice.
+fn pieces_of(form: usize, story: &Story, crystal: &Crystal) -> Vec<Piece> {
+    let slice = crystal.sector_slice(&story.slice_normal, story.slice_distance);
+    let mut pieces = slice.unwrap().pieces;
+    pieces.retain(|p| p.sector.as_ref().is_some_and(|s| s.form as usize == form));
+    pieces
+}
+
+#[test]
+fn ametrine_has_three_purple_sectors_and_three_gold_ones() {
+    let story = &stories::all()[2];
+    for (form, is_purple) in [(1, true), (2, false)] {
+        for pieces in watch(story, |c| pieces_of(form, story, c)) {
+            let faces = pieces.iter().map(|p| p.sector.as_ref().unwrap().indices);
+            assert_eq!(faces.collect::<BTreeSet<_>>().len(), 3);
+            for piece in &pieces {
+                let color = stories::color_of(piece, &story.tints.unwrap());
+                assert_eq!(color & 255 > color >> 16, is_purple);
+            }
+        }
+    }
+}
+
+#[test]
+fn the_tracks_of_fluorites_vanished_faces_end_in_points_and_stay() {
+    let story = &stories::all()[3];
+    let faces = watch(story, |c| c.shape().unwrap().faces.len());
+    assert_eq!(faces, [14, 14, 6, 6]);
+
+    let tracks = watch(story, |c| pieces_of(1, story, c));
+    let tips = tracks[2].iter().filter(|piece| piece.outline.len() == 3);
+    assert_eq!(tips.count(), 4);
+    assert_eq!(tracks[3], tracks[2]);
 }
 
 #[test]
