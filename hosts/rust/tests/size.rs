@@ -2,7 +2,7 @@
 
 use exhibit::minerals::fluorite;
 use std::time::Instant;
-use stet_crystal::{Crystal, Fluid, Mineral, Vector};
+use stet_crystal::{Cell, Crystal, Fluid, Mineral, Symmetry, Vector};
 
 const SLANT: Vector = Vector {
     x: 0.3,
@@ -65,13 +65,115 @@ fn an_hour_with_a_new_band_on_every_frame() {
     assert_eq!(run("an hour", &fluorite(), 216_000), (26, 216_001));
 }
 
-#[test]
-fn nearly_a_thousand_faces() {
+fn with_986_faces() -> Mineral {
     let mut mineral = fluorite();
     for h in [7, 11] {
         for k in 2..=5 {
             mineral.forms.extend((1..k).map(|l| [h, k, l]));
         }
     }
-    assert_eq!(run("986 faces", &mineral, 100), (986, 101));
+    mineral
+}
+
+#[test]
+fn nearly_a_thousand_faces() {
+    assert_eq!(run("986 faces", &with_986_faces(), 100), (986, 101));
+}
+
+/// Grows under one label with other rates on every frame, and then dissolves the first form, which
+/// bares many of those frames. The plain slice never has more than two bands.
+fn run_slider(name: &str, mineral: &Mineral, frames: u32) {
+    let mut crystal = Crystal::new(mineral, 1.0, 0).unwrap();
+    let mut fluid = Fluid {
+        label: 1,
+        saturation: 2.0,
+        rates: vec![0.0; mineral.forms.len()],
+    };
+    timed(&format!("{name}, {frames} steps"), || {
+        for frame in 0..frames {
+            for (form, rate) in fluid.rates.iter_mut().enumerate() {
+                *rate = 0.1 + 0.01 * (f64::from(frame) / 50.0 + form as f64).sin();
+            }
+            crystal.advance(&fluid, 1.0 / 60.0).unwrap();
+        }
+    });
+    look_at_sectors(name, &crystal);
+
+    fluid.saturation = 0.0;
+    fluid.rates[1..].fill(0.0);
+    timed(&format!("{name}, dissolving step"), || {
+        crystal.advance(&fluid, f64::from(frames) / 120.0).unwrap()
+    });
+    look_at_sectors(&format!("{name}, etched"), &crystal);
+}
+
+fn look_at_sectors(name: &str, crystal: &Crystal) {
+    let shape = timed(&format!("{name}, shape"), || crystal.shape().unwrap());
+    let plain = timed(&format!("{name}, slice"), || crystal.slice(&SLANT, 0.0));
+    assert_eq!(plain.unwrap().bands.len(), 2);
+
+    let slice = timed(&format!("{name}, sector slice"), || {
+        crystal.sector_slice(&SLANT, 0.0).unwrap()
+    });
+    let faces = timed(&format!("{name}, face sectors"), || {
+        crystal.face_sectors().unwrap()
+    });
+    let on_faces: usize = faces.iter().map(|face| face.pieces.len()).sum();
+    println!("{name}, pieces: {} and {on_faces}", slice.pieces.len());
+    assert_eq!(faces.len(), shape.faces.len());
+
+    let volumes = timed(&format!("{name}, volumes"), || crystal.volumes().unwrap());
+    let total: f64 = volumes.iter().map(|deposit| deposit.volume).sum();
+    let whole: f64 = shape.faces.iter().map(|f| f.area * f.distance / 3.0).sum();
+    assert!((total / whole - 1.0).abs() < 1e-9, "{total} of {whole}");
+}
+
+#[test]
+fn a_minute_with_other_rates_on_every_frame() {
+    run_slider("a minute's slider", &fluorite(), 3600);
+}
+
+#[test]
+fn the_sectors_of_nearly_a_thousand_faces() {
+    run_slider("986 faces' slider", &with_986_faces(), 10);
+}
+
+#[test]
+fn ten_thousand_loops_leave_the_same_sectors_as_ten() {
+    let axes = [[1, 0, 0], [0, 1, 0], [0, 0, 1]];
+    let mineral = Mineral {
+        cell: Cell::with_defaults(4.0, 3.0, 5.0),
+        symmetry: axes.map(Symmetry::Mirror).to_vec(),
+        forms: axes.to_vec(),
+    };
+    let step = |crystal: &mut Crystal, saturation, rates: [f64; 3]| {
+        let fluid = Fluid {
+            label: 1,
+            saturation,
+            rates: rates.to_vec(),
+        };
+        crystal.advance(&fluid, 1.0).unwrap();
+    };
+    let mut crystal = Crystal::new(&mineral, 1.0, 0).unwrap();
+    step(&mut crystal, 2.0, [0.0, 0.0, 1.0]);
+
+    let [early, late] = [10, 10_000].map(|loops| {
+        timed(&format!("{loops} loops"), || {
+            for _ in 0..loops {
+                step(&mut crystal, 2.0, [1.0, 1.0, 0.0]);
+                step(&mut crystal, 0.0, [1.0, 0.0, 1.0]);
+                step(&mut crystal, 2.0, [0.0, 0.0, 1.0]);
+                step(&mut crystal, 0.0, [0.0, 1.0, 0.0]);
+            }
+        });
+        timed(&format!("{loops} loops, all three answers"), || {
+            let slice = crystal.sector_slice(&SLANT, 0.0).unwrap();
+            (
+                slice,
+                crystal.face_sectors().unwrap(),
+                crystal.volumes().unwrap(),
+            )
+        })
+    });
+    assert_eq!(early, late);
 }
