@@ -14,7 +14,7 @@ import ./growth/habit {
   tight_is_small,
 }
 import ./growth/history { History, Layer, holds }
-import ./growth/sectors { Sectors }
+import ./growth/sectors { Sectors, Source }
 import ./growth/surface { Travel, is_in_step, is_near, keeps_up, less_margin, outermost, shared }
 import ./growth/vanished { hold_clear, stands_for }
 import ./view/bands { shows }
@@ -43,10 +43,16 @@ pub type Crystal {
   claim @progress.fits(@habit.forms.size)
   // The surface is tight, so a larger solid never has a smaller reach.
   claim if @history is some(bands) { is_in_step(@habit, bands.reach(), @progress.reach) }
+  // The sectors fill the same solid as the bands, and give each point the same label.
+  claim (@sectors is none) == (@history is none)
+  claim if @history is some(bands) and @sectors is some(laid) { laid.agrees_with(bands) }
 
 // Returns the label of the band that a point is in, or none if it's outside the crystal.
 // growth/history.stet says how a point is described.
 spec fn Crystal.label_at(self, point: [Int]) -> Int? { (try @history).label_at(point) }
+
+// Returns the seed, or the spell that a point grew in, which says which face it belongs to.
+spec fn Crystal.source_at(self, point: [Int]) -> Source? { (try @sectors).sources.label_at(point) }
 
 // Whether faces that have got to `moved` may stand here.
 spec fn Crystal.lets_stand(self, moved: Progress, standing: [Reach]) -> Bool {
@@ -117,6 +123,22 @@ export fn Crystal.advance(edit self, fluid: Fluid, seconds: F64) fails BadStep {
   claim every point: List<Int> {
     if (old self).label_at(point) is none and @label_at(point) is some(label) {
       fluid.saturation > 1.0 and label == fluid.label
+    }
+  }
+
+  // It keeps its spell too, and so its face. No border moves.
+  claim every point: List<Int> {
+    if (old self).source_at(point) is some(source) and @label_at(point) is not none {
+      @source_at(point) == source
+    }
+  }
+
+  // Whatever is added is divided by this fluid's rates, even where some other face once grew.
+  claim every point: List<Int> {
+    if (old self).label_at(point) is none and @label_at(point) is not none {
+      old @sectors is some(laid)
+        and @source_at(point) is some(:spell(spell))
+        and laid.leads_to(fluid, spell)
     }
   }
 

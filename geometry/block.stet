@@ -82,7 +82,7 @@ fn clip_face(edit face: List<Side>, cut: Ramp, edit lid: List<Side>) {
 
 pub fn Block.volume(self) -> F64 {
   // Measuring from one of its own corners keeps a small block exact, even if it's far out.
-  apex = (@faces.first() else return 0.0)[0].from
+  apex = @faces.first()?.first()?.from else return 0.0
   pyramids = @faces.sum(face => {
     face.sum(side => (side.from - apex).cross(side.to - apex).dot(face[0].from - apex))
   })

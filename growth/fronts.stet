@@ -13,6 +13,8 @@ pub data Front {
   start: Wall,
   // The time that it took for each step, in a unit that all of the spell's fronts share.
   slowness: F64,
+  // The time that it took to move by the margin.
+  leeway: F64,
 }
 
 // Rates can be farther apart than floats can multiply. A face that's this many times faster or
@@ -22,20 +24,25 @@ const max_pace = 1e200
 // Returns the faces that may have something left of a spell which now has this reach. One that has
 // vanished may be among them, since it passes every point before its neighbors do.
 pub fn of(habit: Habit, spell: Spell, reach: [Reach]) -> List<Front> {
-  var moved = List<Size>()
-  for form in 0..habit.forms.size {
-    if spell.rate(form) > 0.0 and reach[form] > spell.origin[form] { moved.push(form) }
+  proved require reach.size == habit.forms.size, spell.fits(reach.size)
+
+  var moved = List<(Size, F64)>()
+  for form, rate in spell.rates() {
+    if rate > 0.0 and reach[form] > spell.origin[form] { moved.push((form, rate)) }
   }
 
-  rates = moved.map(form => spell.rate(form))
-  middle = (rates.min() else return []).sqrt() * (rates.max() else return []).sqrt()
+  slowest = moved.map(((_, rate)) => rate).min() else return []
+  fastest = moved.map(((_, rate)) => rate).max() else return []
+  middle = slowest.sqrt() * fastest.sqrt()
 
   var fronts = List<Front>()
-  for form in moved {
-    pace = (spell.rate(form) / middle).clamp(1.0 / max_pace, max_pace)
+  for (form, rate) in moved {
+    pace = (rate / middle).clamp(1.0 / max_pace, max_pace)
     slowness = 1.0 / (pace * habit.forms[form].reach_per_mm)
+    leeway = F64(habit.forms[form].margin_steps) * slowness
     for indices in habit.forms[form].faces {
-      fronts.push(Front { form, start: Wall { indices, reach: spell.origin[form] }, slowness })
+      start = Wall { indices, reach: spell.origin[form] }
+      fronts.push(Front { form, start, slowness, leeway })
     }
   }
 

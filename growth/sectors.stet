@@ -8,7 +8,7 @@ must only panic explicitly
 
 import ../geometry/exact { Reach }
 import ./fluid { Fluid }
-import ./history { History, Layer, holds }
+import ./history { History, Layer, holds, label_between }
 
 // A stretch of unbroken growth, with one label and the same rates.
 pub data Spell {
@@ -19,7 +19,18 @@ pub data Spell {
   origin: List<Reach>,
 }
 
-pub fn Spell.rate(self, form: Size) -> F64 { F64.from_bits(@rate_bits[form]) }
+pub spec fn Spell.fits(self, form_count: Int) -> Bool {
+  @rate_bits.size == form_count and @origin.size == form_count
+}
+
+pub fn Spell.rates(self) -> List<F64> { @rate_bits.map(bits => F64.from_bits(bits)) }
+
+fn Spell.is_of(self, fluid: Fluid) -> Bool {
+  @label == fluid.label and @rate_bits == bits_of(fluid.rates)
+}
+
+// A rate may be -0, which is the same as 0.
+fn bits_of(rates: [F64]) -> List<u64> { rates.map(rate => rate.abs().bits()) }
 
 // What laid down some part of the crystal. The seed has just its label.
 pub type Source = seed(Int) | spell(Spell)
@@ -38,34 +49,104 @@ pub type Sectors {
   // The spell that's under way, which may not have moved a face yet.
   pub readonly current: Spell?,
 }
+  // However it has been cut, a spell has all that's between its origin and any point of its own.
+  // So it can be told from what's inside it by its origin alone.
+  claim every point: List<Int> {
+    if @sources.label_at(point) is some(:spell(spell)) {
+      not holds(spell.origin, point) and has_all_within(@sources, spell, point)
+    }
+  }
+  claim if @current is some(spell) {
+    holds(@sources.reach(), spell.origin) and has_all_within(@sources, spell, @sources.reach())
+  }
+
+// Whether a spell has each point that's beyond its origin, and no farther out than `outer`.
+spec fn has_all_within(sources: History<Source>, spell: Spell, outer: [Int]) -> Bool {
+  spell.fits(outer.size) and every point: List<Int> {
+    if is_within(point, outer) and not holds(spell.origin, point) {
+      sources.label_at(point) == Source.spell(spell)
+    }
+  }
+}
+
+spec fn is_within(point: [Int], outer: [Int]) -> Bool {
+  point.size == outer.size and every form in 0..outer.size { point[form] <= outer[form] }
+}
+
+// Each spell that's kept has a rate and an origin for every form.
+pub proof fn spell_fits(sectors: Sectors, at: Int) {
+  require 0 <= at < sectors.sources.layers.size
+
+  spec layer = sectors.sources.layers[at]
+
+  claim layer.reach.size == sectors.sources.reach().size
+  claim if layer.label is :spell(spell) { spell.fits(layer.reach.size) }
+
+  label_between(sectors.sources, at, layer.reach)
+}
+
+// Whether these fill the same solid as the bands, and give each point the same label.
+pub spec fn Sectors.agrees_with(self, bands: History) -> Bool {
+  @sources.reach() == bands.reach()
+    and every point: List<Int> { bands.label_at(point) == @sources.label_at(point)?.label() }
+}
+
+// Whether this is the spell that growth in a fluid belongs to. It's the one that's under way if the
+// fluid carries that on, and otherwise it begins at the surface.
+pub spec fn Sectors.leads_to(self, fluid: Fluid, spell: Spell) -> Bool {
+  spell.is_of(fluid)
+    and if @current is some(going) and going.is_of(fluid) {
+      spell == going
+    } else {
+      spell.origin == @sources.reach()
+    }
+}
 
 pub fn Sectors.new(seed: Layer) -> Sectors {
+  claim result.sources.layers == [Layer { label: Source.seed(seed.label), reach: seed.reach }]
+  claim result.current is none
+
   first = Layer { label: Source.seed(seed.label), reach: seed.reach }
   Sectors { sources: History.new(first), current: none }
 }
 
 // Extends the crystal to a new reach, which its faces got to in this fluid.
 pub fn Sectors.grow(edit self, fluid: Fluid, reach: [Reach]) {
-  proved require holds(reach, @sources.reach())
+  proved require holds(reach, @sources.reach()), fluid.rates.size == reach.size
+
+  claim @sources.reach() == reach
+  claim @current is some(spell) and (old self).leads_to(fluid, spell) and every point: List<Int> {
+    @sources.label_at(point) == match (old @sources).label_at(point) {
+      some(source) => some(source)
+      none => if holds(reach, point) { some(Source.spell(spell)) } else { none }
+    }
+  }
+
+  claim never panics
 
   spell = @spell_in(fluid)
   @sources.grow(Layer { label: Source.spell(spell), reach })
   @current = spell
 }
 
-// Returns the spell that's under way if this fluid carries it on, or else a new one.
-pub fn Sectors.spell_in(self, fluid: Fluid) -> Spell {
-  rate_bits = fluid.rates.map(rate => rate.abs().bits())  // A rate may be -0.
-  if @current is some(spell) and spell.label == fluid.label and spell.rate_bits == rate_bits {
-    return spell
-  }
+fn Sectors.spell_in(self, fluid: Fluid) -> Spell {
+  claim @leads_to(fluid, result)
 
-  Spell { label: fluid.label, rate_bits, origin: @sources.reach() }
+  if @current is some(spell) and spell.is_of(fluid) { return spell }
+  Spell { label: fluid.label, rate_bits: bits_of(fluid.rates), origin: @sources.reach() }
 }
 
 // Cuts the crystal back to a new reach. Whatever grows next starts from there.
 pub fn Sectors.dissolve(edit self, reach: [Reach]) {
   proved require holds(@sources.reach(), reach)
+
+  claim @sources.reach() == reach and @current is none
+  claim every point: List<Int> {
+    @sources.label_at(point)
+      == if holds(reach, point) { (old @sources).label_at(point) } else { none }
+  }
+
+  claim never panics
 
   @sources.dissolve(reach)
   @current = none

@@ -11,7 +11,7 @@ import ../geometry/polygon { Polygon }
 import ../geometry/ramp { Ramp }
 import ../growth/fronts { Front }
 import ../growth/habit { Habit, margin, steps_per_mm }
-import ../growth/sectors { Sectors }
+import ../growth/sectors { Sectors, spell_fits }
 
 // The face that laid something down.
 pub data Sector {
@@ -41,6 +41,8 @@ pub data FaceSectors {
 
 // Returns the pieces of each face that bounds the solid, in the order that a shape has them.
 pub fn on_faces(habit: Habit, sectors: Sectors) -> List<FaceSectors> {
+  proved require sectors.sources.reach().size == habit.forms.size
+
   reach = sectors.sources.reach()
   walls = habit.walls(reach)
 
@@ -59,10 +61,13 @@ pub fn on_faces(habit: Habit, sectors: Sectors) -> List<FaceSectors> {
 
 // Returns the pieces of a polygon, which is all that the crystal has of its plane.
 pub fn across(take region: Polygon, habit: Habit, sectors: Sectors) -> List<Piece> {
+  proved require sectors.sources.reach().size == habit.forms.size
+
   var pieces = List<Piece>()
-  for layer in reverse sectors.sources.layers {
+  for at, layer in reverse sectors.sources.layers {
     if region.is_empty() { break }
 
+    proof spell_fits(sectors, at)
     match layer.label {
       :seed(label) => {
         outline = in_space(habit, ramp.rounded(region.points()))
@@ -72,7 +77,7 @@ pub fn across(take region: Polygon, habit: Habit, sectors: Sectors) -> List<Piec
         outer = copy region
         if not region.clip_all(habit.walls(spell.origin)) { continue }
 
-        for share in divide(outer, habit, fronts.of(habit, spell, layer.reach)) {
+        for share in divide(outer, fronts.of(habit, spell, layer.reach)) {
           pieces.push(Piece {
             label: spell.label,
             sector: Sector { form: share.front.form, indices: share.front.start.indices },
@@ -90,7 +95,7 @@ pub fn across(take region: Polygon, habit: Habit, sectors: Sectors) -> List<Piec
 data Share { front: Front, time: Ramp, outline: List<Vector> }
 
 // Returns the part of a region that each front passed last, leaving out those that have none.
-fn divide(region: Polygon, habit: Habit, moved: [Front]) -> List<Share> {
+fn divide(region: Polygon, moved: [Front]) -> List<Share> {
   var passed = List<Share>()
   for front in moved {
     var beyond = copy region
@@ -101,7 +106,7 @@ fn divide(region: Polygon, habit: Habit, moved: [Front]) -> List<Share> {
     passed.push(Share { front, time, outline: ramp.rounded(beyond.points()) })
   }
 
-  if passed.first_where(share => share.is_own_face(passed, habit)) is some(all) { return [all] }
+  if passed.first_where(share => share.is_own_face(passed)) is some(all) { return [all] }
 
   extent = ramp.extent_of(ramp.rounded(region.points()))
   var shares = passed.filter(share => {
@@ -120,9 +125,9 @@ fn divide(region: Polygon, habit: Habit, moved: [Front]) -> List<Share> {
 // Whether the cut lies where this front ended, to within the margin, so that it has the whole cut.
 // Faces stop at whole steps, which would otherwise leave its neighbors a rim. On a slow face, that
 // could be far wider than a step.
-fn Share.is_own_face(self, all: [Share], habit: Habit) -> Bool {
+fn Share.is_own_face(self, all: [Share]) -> Bool {
   @time.is_level() and all.all(other => {
-    latest = @time.offset + @leeway(habit) + other.leeway(habit)
+    latest = @time.offset + @front.leeway + other.front.leeway
     other.outline.all(point => other.time.at(point) <= latest)
   })
 }
@@ -136,11 +141,6 @@ fn Share.is_just_in_front_of(self, other: Share, plane: Plane, extent: Vector) -
 
 // Returns how much later its front passed a point that's a little in front of the cut.
 fn Share.rise(self, plane: Plane) -> F64 { ramp.rise_from(plane, @front.start) * @front.slowness }
-
-// Returns the time that its front took to move by the margin.
-fn Share.leeway(self, habit: Habit) -> F64 {
-  F64(habit.forms[@front.form].margin_steps) * @front.slowness
-}
 
 // It starts from its least corner, so that a piece comes out the same whatever has grown round it.
 fn in_space(habit: Habit, outline: [Vector]) -> List<Vector> {

@@ -72,6 +72,9 @@ pub fn cut_sectors(
   distance: F64,
 ) -> SectorSlice fails BadPlane {
   proved require if history is some(grown) { grown.reach().size == habit.forms.size }
+  proved require if sectors is some(laid) { laid.sources.reach().size == habit.forms.size }
+
+  claim succeeds == (unit_along(normal) is not none and distance.is_finite())
 
   (right, up) = axes(normal, distance)
   var slice = SectorSlice { right, up, pieces: [] }

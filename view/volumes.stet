@@ -8,7 +8,7 @@ import ../geometry/mesh
 import ../geometry/ramp { Ramp }
 import ../growth/fronts { Front }
 import ../growth/habit { Habit, steps_per_mm }
-import ../growth/sectors { Sectors }
+import ../growth/sectors { Sectors, spell_fits }
 
 // What all of one form's faces have laid down under one label, and is still there.
 pub data Deposit {
@@ -21,12 +21,15 @@ pub data Deposit {
 
 // Returns the seed, and then the rest by label and form, leaving out those with nothing.
 pub fn measure(habit: Habit, sectors: Sectors) -> List<Deposit> {
+  proved require sectors.sources.reach().size == habit.forms.size
+
   corners = mesh.build(habit.walls(sectors.sources.reach())).corners
   bounds = Block.new(ramp.extent_of(ramp.rounded(corners)))
   cubic_step = habit.lattice.volume() / steps_per_mm.powi(3)
 
   var deposits = List<Deposit>(), grown = Map<(Int, Size), F64>()
-  for layer in sectors.sources.layers {
+  for at, layer in sectors.sources.layers {
+    proof spell_fits(sectors, at)
     match layer.label {
       :seed(label) => {
         volume = volume_within(copy bounds, habit, layer.reach) * cubic_step
@@ -36,7 +39,7 @@ pub fn measure(habit: Habit, sectors: Sectors) -> List<Deposit> {
         moved = fronts.of(habit, spell, layer.reach)
         for front in moved {
           // By symmetry, one face can stand for its form.
-          faces = habit.forms[front.form].faces
+          faces = habit.forms.get(front.form)?.faces else panic("a front is a face of some form")
           if front.start.indices != faces[0] { continue }
 
           one = volume_within(passed_last(copy bounds, front, moved), habit, layer.reach)
@@ -67,6 +70,8 @@ fn time_of(front: Front) -> Ramp { Ramp.outside(front.start).times(front.slownes
 
 // It's in cubic steps.
 fn volume_within(take part: Block, habit: Habit, reach: [Reach]) -> F64 {
+  proved require reach.size == habit.forms.size
+
   for wall in habit.walls(reach) { part.clip(Ramp.outside(wall)) }
   part.volume()
 }
