@@ -11,6 +11,9 @@
 - **What breaks a spell of growth?** Any step with another label or other rates, and any step in a
   weak fluid, even one too short to move a face. A pause at a saturation of 1 doesn't. Rates that
   are all doubled count as other rates, so they cost pieces, though no border bends.
+- **Is a film of a sector a sliver?** A face that dissolves to within a picometer of where the rates
+  changed, under one label, may show either side of that border. Taking the film, as the margin does
+  for a band, would change today's shapes.
 - **Which way is a border's place measured?** Straight across the border, in space. A cut that meets
   a border at a glancing angle shows a picometer as much more.
 
@@ -48,8 +51,8 @@
   so a list of faces for visitors should go by `area`. A band, a piece or a volume may be such a
   sliver too.
 - A crystal that travels, by growing at one end and dissolving at the other, keeps the bands and
-  sectors that it has left behind. They're never shown, but 100,000 bands, or 11 m of travel, add
-  about 4 ms to a dissolving step.
+  sectors that it has left behind. They're never shown, but each 100,000 bands or spells add about
+  4 ms to a dissolving step.
 - A rate of 0 holds a face still. No rate is negative, so one step never both grows and dissolves.
 - Neighboring bands with the same label are shown as one. A band has one label all the way round.
   Pieces aren't joined like that, so one face may have several with the same label.

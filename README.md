@@ -2,10 +2,12 @@
 
 A library for Rust that grows a crystal by pushing its flat faces outward at different speeds. Fast
 faces vanish, a weak fluid dissolves it, and each change of conditions leaves a band inside. It
-returns the current shape and any slice through it, and your program does the drawing.
+returns the current shape and any slice through it, by band or by the face that grew each part, and
+your program does the drawing.
 
 ## Try it
-This builds the crate, and runs a small exhibit that draws fluorite and quartz.
+This builds the crate, and runs a small exhibit that draws fluorite and quartz, by band and by
+sector.
 
     stet build --lib rust crystal.stet -o dist/rust
     cargo run --manifest-path hosts/rust/Cargo.toml > dist/gallery.svg
@@ -43,6 +45,14 @@ fn main() -> Result<(), Box<dyn std::error::Error>> {
     for band in crystal.slice(&Vector { x: 0.0, y: 0.0, z: 1.0 }, 0.0)?.bands {
         println!("label {} has {} sides", band.label, band.outline.len());
     }
+
+    // Pieces don't overlap. Each has the face that grew it, but the seed has none.
+    for piece in crystal.sector_slice(&Vector { x: 0.0, y: 0.0, z: 1.0 }, 0.0)?.pieces {
+        println!("label {} grew on {:?}", piece.label, piece.sector.map(|s| s.indices));
+    }
+    for deposit in crystal.volumes()? {
+        println!("label {}, form {:?}: {} mm³", deposit.label, deposit.form, deposit.volume);
+    }
     Ok(())
 }
 ```
@@ -54,6 +64,46 @@ takes longer with each band that's bare on a face, as it is if that face has sto
 
 Miller indices can go up to 1000. A crystal can reach about 500 m from its seed along the cell's
 longest edge, and proportionally less along a shorter one. Faces are placed to about a picometer.
+
+## Sectors
+A point belongs to the face whose plane passed it last, and keeps that face until it dissolves.
+
+| Call | What it returns |
+|-|-|
+| `sector_slice(normal, distance)` | A plain slice's axes, and convex pieces that each have a label, a face and an outline |
+| `face_sectors()` | The pieces on each face, in the order of the shape's faces |
+| `volumes()` | The seed's volume, and then how much each form has laid down under each label |
+
+A *spell* is a stretch of unbroken growth with one label and the same rates. It gives at most one
+piece for each face in a cut, and takes the same memory however many frames it has and whatever the
+saturation does. A spell that has dissolved is forgotten.
+
+**What a slider costs.** Every change of rates begins a spell. This was measured for a minute of
+that, at 60 frames a second with 26 faces, which makes 3,600 spells. The costs grow in proportion,
+so an hour takes 40 MB, and 4 s for a sector slice. Rounding the slider's value makes fewer spells.
+
+| After a minute | Cost |
+|-|-|
+| Memory | About 1 MB |
+| A step | 0.01 ms, or 0.08 ms to dissolve into half of the spells |
+| A plain shape or slice | 0.15 ms and 0.02 ms, as without the slider |
+| `sector_slice` through the center | 70 ms, for 43,000 pieces |
+| `face_sectors` | 0.2 ms while it grows. Once the cube's faces have dissolved half way, 70 ms for 66,000 pieces |
+| `volumes` | 56 ms |
+
+**How exact a border is.** One long step and many short ones give the same borders, to within
+0.000001 mm, with these limits.
+- A spell's borders run from where its faces stood when it began. The frames before it can change
+  that by a picometer, or by the margin for a face that had vanished. The border between two nearly
+  parallel faces moves by that much over their angle in radians. So it can be out by more than
+  0.000001 mm if they're within about 0.1 degrees, or 1 degree if one had vanished.
+- That's measured straight across the border. A cut that meets it at a glancing angle magnifies it,
+  as one does that's nearly parallel to a very slow face.
+- Where a cut or a face runs along a border, each point goes to one side, but rounding may choose
+  which. That includes where two spells with the same label meet, since the margin only takes the
+  last film of a band.
+- If the rates of two faces that both move in one spell differ by a factor of over 1e400, the
+  fastest and the slowest may be counted as nearer to the middle than they are.
 
 ## Very near misses
 A miss by up to 0.00000001 mm, which is called the margin, counts as a tie. Anything more is real.
@@ -69,7 +119,7 @@ A miss by up to 0.00000001 mm, which is called the margin, counts as a tie. Anyt
   shows what's just behind it, so a face is seen from outside and not from inside.
 - The margin doesn't cover a buried band that's cut away from the side, down to its last edge, a
   band that a plane just touches, or a face that has just shrunk to nothing. A sliver of any of
-  those, a few picometers wide, may still be listed.
+  those, a few picometers wide, may still be listed. So may a piece or a volume that thin.
 
 ## What's proved
 The library keeps the solid in whole numbers, and only rounds it for drawing. The proofs are about
@@ -106,6 +156,16 @@ that exact solid, for every mineral and every series of steps.
 - That leaves out the points on a line where the plane crosses a face, or the end of a band.
 - Each band that's listed has some material with its label, and neighbors have different labels.
 
+**The record of sectors**
+- No step changes the spell that a point grew in, for as long as the point is there. A spell is a
+  label, the rates and where the faces began, which is all that decides a point's face.
+- A point that's added gets a spell with that fluid's label and rates. It begins at the surface,
+  unless it carries on the one that's under way.
+- The spells fill the same solid as the bands, and give every point the same label.
+- However a spell has been cut, it has nothing inside where it began, and has everything between
+  there and any point of its own.
+- Dividing a spell among its faces is done in floats, so pieces and volumes are only tested.
+
 **A form** has every face that its operations lead to from its first one, no others, and none twice.
 All of them share one position, so they stay alike. That those are the operations and the face that
 you gave is only tested.
@@ -114,10 +174,11 @@ The arithmetic never overflows. The proofs stop where floats come in: reading th
 symmetry operations, sizing the seed, choosing a slice's exact plane, and rounding the results.
 
 ## What's checked on every call
-A shape is only returned if every edge is shared by exactly two faces. It's proved that the check
-can't pass otherwise, but only tested that it always passes. `Crystal::new` checks that a cell's
-scale is in the range that the proofs need, and `slice` that its rounded plane has a direction. If
-one of these ever failed, the call would end with an error, and no crystal would be changed.
+A shape, or a list of volumes, is only returned if every edge is shared by exactly two faces. It's
+proved that the check can't pass otherwise, but only tested that it always passes. `Crystal::new`
+checks that a cell's scale is in the range that the proofs need, and both kinds of slice that the
+rounded plane has a direction. If one of these ever failed, the call would end with an error, and no
+crystal would be changed.
 
 ## What's only tested
 - A shape always closes up, and has no spare corners or edges. This is compared with a slow model
@@ -134,6 +195,13 @@ one of these ever failed, the call would end with an error, and no crystal would
 - A face that's faster than its corner stays gone, and a slower one comes back, however short the
   frames are or however near the fluid is to saturation.
 - Dissolved bands don't pile up when a story is played over and over. One such story is tested.
+- Each point of a slice is in one piece, of the face that passed it last. This is compared with
+  specks that work that out as the surface passes them. Pieces are convex and have the areas of the
+  bands, on faces, along borders and in the most awkward minerals.
+- Alike faces have alike pieces, and one long step gives the same borders as many short ones.
+- The volumes total the crystal's, and agree with a stack of slices.
+- Unbroken growth is one spell, with at most one piece for each face. Dissolved spells don't pile up
+  in drawn stories that loop.
 - A good mineral, seed or plane is accepted, bad input is refused with the right reason, and the
   Rust caller works.
 
@@ -141,9 +209,9 @@ one of these ever failed, the call would end with an error, and no crystal would
 | Path | What it has |
 |-|-|
 | crystal.stet | The calls that Rust sees |
-| growth/ | A mineral's faces, how a fluid moves them, and the record of bands |
-| geometry/ | Exact polygons and meshes, the unit cell and symmetry |
-| view/ | Shapes and slices in floats, for drawing |
+| growth/ | A mineral's faces, how a fluid moves them, and the records of bands and sectors |
+| geometry/ | Exact polygons and meshes, the unit cell and symmetry, and cuts in floats for borders |
+| view/ | Shapes, slices, pieces and volumes in floats, for drawing |
 | geometry/spots.stet, geometry/solid.stet, growth/solids.stet | The words that claims use for space and solids |
 | Each proofs/ folder | Lemmas, which you needn't read to know what's claimed |
 | hosts/rust/ | The small exhibit and its tests, which test/hosts.sh runs |
