@@ -3,7 +3,6 @@
 
 must only panic explicitly
 
-import arrays
 import vectors { Axis, vec3 }
 import ./exact { Plane, Point, Wall }
 import ./lattice { Vector }
@@ -26,9 +25,11 @@ pub fn Ramp.outside(wall: Wall) -> Ramp {
 pub fn Ramp.outside_on(wall: Wall, plane: Plane) -> Ramp {
   axis = steepest_axis(plane)
   (across, along) = (plane.normal[axis], wall.indices[axis])
-  [x, y, z] = arrays.map([0, 1, 2], at => wall.indices[at] * across - plane.normal[at] * along)
+  ([h, k, l], [x, y, z]) = (wall.indices, plane.normal)
+  slope =
+    vec3(F64(h * across - x * along), F64(k * across - y * along), F64(l * across - z * along))
   offset = plane.offset * along - i128(wall.reach) * across
-  Ramp { slope: vec3(F64(x), F64(y), F64(z)) / F64(across), offset: F64(offset) / F64(across) }
+  Ramp { slope: slope / F64(across), offset: F64(offset) / F64(across) }
 }
 
 // Returns how much farther outside a wall a point gets as it leaves a plane by the front, along
