@@ -8,17 +8,14 @@
   on every frame.
 - **What follows when the whole crystal dissolves?** It stays gone, since there's nothing left to
   grow on. The exhibit starts a new seed.
-- **What breaks a spell of growth?** Any step with another label or other rates, and any step in a
-  weak fluid, even one too short to move a face. A pause at a saturation of 1 doesn't. Rates that
-  are all doubled count as other rates, so they cost pieces, though no border bends.
-- **Is a film of a sector a sliver?** A face that dissolves to within a picometer of where the rates
-  changed, under one label, may show either side of that border. Taking the film, as the margin does
-  for a band, would change today's shapes.
-- **Which way is a border's place measured?** Straight across the border, in space. A cut that meets
-  a border at a glancing angle shows a picometer as much more.
+- **What if a card model wouldn't close without a small face?** A needle's ends may be too small,
+  and its sides never meet. Rule 1 outranks the least area, so such a face stays. Small forms are
+  left out from the smallest up, each unless the model would then be open, or beyond the largest
+  crystal's size. Refusing would be the other choice, but the visitor would get no model.
 
 ## Rules that must always hold
-1. The solid is closed and convex, and every edge is shared by exactly two faces.
+1. The solid is closed and convex, and every edge is shared by exactly two faces. So is a card
+   model.
 2. A face is shown only while it bounds the solid. One that touches it along an edge or at a corner
    isn't shown.
 3. Growth never changes an inner band.
@@ -27,7 +24,7 @@
    gone. The exception is a sliver about a picometer wide, which may still be listed where a buried
    band was cut away from the side, down to its last edge.
 5. Faces that are alike by symmetry stay alike, however long the crystal grows, and have alike
-   sectors.
+   sectors. A card model has all of a form's faces or none.
 6. A step that's refused leaves the crystal as it was.
 7. Rounding doesn't bring back a face that has vanished, however slowly the crystal changes.
    README.md has the one exception, which is a knife edge.
@@ -43,6 +40,9 @@
 13. Unbroken growth with one label and the same rates gives at most one piece per face in a cut, and
     takes no more memory for more frames or a changing saturation.
 14. Sectors don't change or slow a plain shape or slice, however often the rates change.
+15. Every face with at least the least area in today's shape is on the card model, in its own plane.
+    A smaller one is left out, unless rule 1 or rule 5 needs it. A vanished face is never on it.
+16. Asking for a card model changes nothing, and takes no longer for more bands.
 
 ## Other rules that a user would notice
 - A face that has vanished waits at its corner or edge, and comes back as soon as it's slow enough.
@@ -56,6 +56,16 @@
 - A rate of 0 holds a face still. No rate is negative, so one step never both grows and dissolves.
 - Neighboring bands with the same label are shown as one. A band has one label all the way round.
   Pieces aren't joined like that, so one face may have several with the same label.
+- A spell of growth is broken by any step with another label or other rates, and any step in a weak
+  fluid, even one too short to move a face. A pause at a saturation of 1 doesn't break it. Rates
+  that are all doubled count as other rates, so they cost pieces, though no border bends.
+- A face that dissolves to within a picometer of where the rates changed, under one label, may show
+  either side of that border. The margin doesn't take that film, as it does a band's.
+- A border's place is measured straight across it, in space. A cut that meets a border at a glancing
+  angle shows a picometer as much more.
+- The least area is compared with each face's `area` just as the shape gives it, with no margin.
+  Rounding can make alike faces differ, and then they all stay if the largest does. If either of two
+  small forms would close a model, and their areas are equal, rounding may choose which stays.
 - Miller indices are reduced, so (200) is (100). Two forms with the same faces are refused.
 - A symmetry that doesn't fit the cell, such as a five-fold axis, is refused. So are forms that
   don't enclose a solid, and a cell with under a millionth of the volume of a cube on its longest
