@@ -61,13 +61,18 @@ pub fn build(habit: Habit, history: History) -> Shape {
 
   walls = habit.walls(history.reach())
   solid = mesh.build(walls)
-  corners = solid.corners.map(point => habit.position(point))
+  var shape = blank(habit, walls, solid)
+  for at, facet in solid.facets {
+    shape.faces[at].bands = bands.across(facet.polygon, habit, history)
+  }
 
+  shape
+}
+
+// Rounds the mesh that some of a habit's walls bound, and leaves its faces without bands.
+pub fn blank(habit: Habit, walls: [Wall], solid: Mesh) -> Shape {
   var faces = List<Face>()
-  for done, facet in solid.facets {
-    invariant faces.size == done
-    invariant every at, face in faces { face.shows(solid.facets[at], walls, habit, history) }
-
+  for facet in solid.facets {
     wall = walls.get(facet.wall) else panic("a facet is part of a wall")
     form = habit.form_of(wall.indices) else panic("a wall is a face of some form")
     faces.push(Face {
@@ -77,9 +82,9 @@ pub fn build(habit: Habit, history: History) -> Shape {
       distance: habit.distance(wall),
       area: area_of(facet.polygon.points().map(point => habit.position(point))),
       corners: facet.corners,
-      bands: bands.across(facet.polygon, habit, history),
+      bands: [],
     })
   }
 
-  Shape { corners, edges: solid.edges, faces }
+  Shape { corners: solid.corners.map(point => habit.position(point)), edges: solid.edges, faces }
 }
