@@ -18,6 +18,7 @@ import ./growth/sectors { Sectors, Source }
 import ./growth/surface { Travel, is_in_step, is_near, keeps_up, less_margin, outermost, shared }
 import ./growth/vanished { hold_clear, stands_for }
 import ./view/bands { shows }
+import ./view/card { BadArea }
 import ./view/pieces { FaceSectors }
 import ./view/shape { Shape }
 import ./view/slice { BadPlane, SectorSlice, Slice }
@@ -223,6 +224,16 @@ export fn Crystal.shape(self) -> Shape {
   claim if @history is some(grown) { result.shows(@habit, grown) } else { result == Shape {} }
 
   shape.build(@habit, @history else return Shape {})
+}
+
+// Returns a simpler shape to fold from card, with no bands. Faces that have less than `least_area`
+// square millimeters in `shape` are left out, and their neighbors reach on to meet each other. A
+// small face only stays if an alike one is large enough, or the model wouldn't close without it.
+export fn Crystal.card_model(self, least_area: F64) -> Shape fails BadArea {
+  if least_area < 0.0 or not least_area.is_finite() { fail BadArea { area: least_area } }
+
+  grown = @history else return Shape {}
+  card.build(@habit, grown.reach(), least_area)
 }
 
 // Cuts along the plane that's `distance` from the seed's center in the direction of `normal`, whose

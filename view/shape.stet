@@ -23,7 +23,7 @@ pub data Face {
   // Positions in the shape's list of corners. They run counterclockwise, seen from outside.
   corners: List<Size>,
   // The first covers the whole face. There are more if it has dissolved into older bands, or stood
-  // still while its neighbors grew.
+  // still while its neighbors grew. A card model's faces have none.
   bands: List<Band>,
 }
 

@@ -1,0 +1,139 @@
+// Tests the card models, through the calls that the exhibit makes.
+
+import vectors { vec3 }
+import ./crystal { Crystal }
+import ./growth/fluid { Fluid }
+import ./growth/habit { Mineral }
+import ./samples { beveled_box, box, counts, expect_closed_and_convex, fluorite, quartz }
+import ./view/card { BadArea }
+import ./view/shape { Face, Shape }
+
+const fluorite_26 = Mineral { ..fluorite, forms: fluorite.forms + [[1, 1, 0]] }
+
+fn grown(mineral: Mineral, radius: F64, rates: [F64], seconds: F64) -> Crystal {
+  var crystal = Crystal.new(mineral, radius, 0)
+  crystal.advance(Fluid { label: 1, saturation: 2.0, rates }, seconds)
+  crystal
+}
+
+fn without_bands(shape: Shape) -> Shape {
+  Shape { ..shape, faces: shape.faces.map(face => Face { ..face, bands: [] }) }
+}
+
+// Expects a closed shape with just these forms, whose faces have these areas to four places.
+fn expect_areas(shape: Shape, areas: [(Int, F64)]) {
+  expect_closed_and_convex(shape)
+  expect Set.of(shape.faces.map(face => Int(face.form))).keys() == areas.map(each => each.0)
+  for (form, area) in areas {
+    expect shape.faces.all(face => face.form != form or face.area.is_near(area, 0.00005))
+  }
+}
+
+test "a box loses its narrow bevels, and is a cube" {
+  crystal = grown(beveled_box, 3.0, [1.0, 1.0, 1.0, 2.0], 1.9)
+  today = crystal.shape()
+  expect counts(today) == (10, 24, 16)
+  expect today.faces.all(face => face.form != 3 or face.area.is_near(1.225, 0.00005))
+  expect crystal.card_model(each(0.0, 1.0)) == without_bands(today)
+
+  model = crystal.card_model(2.0)
+  expect counts(model) == (6, 12, 8)
+  expect_areas(model, [(0, 96.04), (1, 96.04), (2, 96.04)])
+  expect model.corners.all(corner => (corner.abs() - vec3(4.9, 4.9, 4.9)).length() < 1e-8)
+}
+
+test "asking for a model changes nothing, and a face that has grown is on the next one" {
+  var crystal = grown(beveled_box, 3.0, [1.0, 1.0, 1.0, 2.0], 1.9)
+  today = crystal.shape()
+  for least_area in [0.0, 1.0, 2.0] { _ = crystal.card_model(least_area) }
+  expect crystal.shape() == today and today.faces.size == 10
+
+  crystal.advance(Fluid { label: 1, saturation: 2.0, rates: [1.0, 1.0, 1.0, 0.2] }, 1.0)
+  model = crystal.card_model(2.0)
+  expect model.faces.size == 10
+  expect model.faces.count(face => face.form == 3 and face.area.is_near(30.975, 0.00005)) == 4
+}
+
+test "the bevels reach on to meet where a side is left out" {
+  seed = Crystal.new(beveled_box, 3.0, 0)
+  expect_areas(seed.shape(), [(0, 18.0), (1, 12.0), (2, 30.0), (3, 15.0)])
+
+  model = seed.card_model(13.0)
+  expect counts(model) == (8, 18, 12)
+  expect_areas(model, [(0, 18.0), (2, 31.5), (3, 22.5)])
+  expect model.corners.count(corner => (corner.abs() - vec3(0.0, 3.75, 3.0)).length() < 1e-8) == 4
+}
+
+test "a fluorite seed without its cube is an octahedron" {
+  seed = Crystal.new(fluorite, 1.0, 0)
+  expect_areas(seed.shape(), [(0, 1.0718), (1, 1.2058)])
+  expect seed.card_model(1.0).faces.size == 14
+
+  model = seed.card_model(1.1)
+  expect counts(model) == (8, 12, 6)
+  expect_areas(model, [(1, 2.5981)])
+  expect model.corners.all(corner => corner.length().is_near(3.0.sqrt(), 1e-8))
+}
+
+test "faces are judged by their areas before any is left out" {
+  crystal = grown(fluorite_26, 1.0, [1.0, 2.0, 1.6], 1.0)
+  expect crystal.shape().faces.size == 26
+  expect_areas(crystal.shape(), [(0, 11.1989), (1, 0.2885), (2, 1.3881)])
+
+  expect counts(crystal.card_model(0.5)) == (18, 48, 32)
+  expect_areas(crystal.card_model(0.5), [(0, 11.2487), (2, 1.606)])
+  expect counts(crystal.card_model(1.5)) == (6, 12, 8)
+  expect_areas(crystal.card_model(1.5), [(0, 16.0)])
+}
+
+test "a bad least area is refused, even once the crystal is gone" {
+  var crystal = Crystal.new(beveled_box, 3.0, 0)
+  bad = each(-1.0, F64.nan(), F64.infinity(), -F64.infinity())
+  expect crystal.card_model(bad) fails BadArea { .. }
+
+  crystal.advance(Fluid { label: 1, saturation: 0.0, rates: [1.0, 1.0, 1.0, 1.0] }, 4.0)
+  expect crystal.is_gone()
+  expect crystal.card_model(each(0.0, -0.0, 2.0)) == Shape {}
+  expect crystal.card_model(bad) fails BadArea { .. }
+}
+
+test "a face with just the least area stays" {
+  seed = Crystal.new(beveled_box, 3.0, 0)
+  expect seed.card_model(12.0).faces.size == 10
+  expect seed.card_model(12.0.nextafter(13.0)).faces.size == 8
+}
+
+test "alike faces stay together, though rounding gives them different areas" {
+  seed = Crystal.new(quartz, 1.0, 0)
+  areas = seed.shape().faces.filter(face => face.form == 3).map(face => face.area)
+  largest = areas.max() else 0.0
+  expect areas.any(area => area < largest)
+  expect seed.card_model(largest).faces.size == 24
+  expect seed.card_model(largest.nextafter(1.0)).faces.size == 18
+}
+
+test "a vanished face doesn't come back where a small one is left out" {
+  // The octahedron waits at the corners where three faces of (110) meet.
+  crystal = grown(fluorite_26, 1.0, [1.0, 9.0, 1.6], 1.0)
+  expect counts(crystal.shape()) == (18, 48, 32)
+  expect_areas(crystal.card_model(2.0), [(0, 16.0)])
+}
+
+test "a needle keeps its small ends, but not its bevels" {
+  // The bevels are larger than the ends, and the sides are larger than the least area.
+  needle = grown(beveled_box, 3.0, [0.0, 0.0, 47.0, 1.0], 1.0)
+  expect_areas(needle.shape(), [(0, 550.0), (1, 533.3333), (2, 35.8333), (3, 41.6667)])
+  expect_areas(needle.card_model(50.0), [(0, 600.0), (1, 600.0), (2, 36.0)])
+}
+
+test "if every face is too small, the largest that close it stay" {
+  least_area = each(2.0, F64.max_value())
+  expect_areas(Crystal.new(fluorite, 1.0, 0).card_model(least_area), [(1, 2.5981)])
+  expect_areas(Crystal.new(box, 0.5, 0).card_model(least_area), [(0, 1.0), (1, 1.0), (2, 1.0)])
+}
+
+test "a small face stays if the model would be beyond the largest size without it" {
+  // The octahedron's corners would be 520 m or 537 m out, and the limit is 524 m.
+  (radius, face_count) = each((300_000.0, 8), (310_000.0, 14))
+  expect Crystal.new(fluorite, radius, 0).card_model(1.1 * radius * radius).faces.size == face_count
+}
