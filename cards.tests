@@ -1,10 +1,15 @@
 // Tests the card models, through the calls that the exhibit makes.
 
+import random
 import vectors { vec3 }
 import ./crystal { Crystal }
+import ./geometry/lattice { Vector }
 import ./growth/fluid { Fluid }
 import ./growth/habit { Mineral }
-import ./samples { beveled_box, box, counts, expect_closed_and_convex, fluorite, quartz }
+import ./samples {
+  Extras, Quarter, Scale, Steps, Stretch, awkward_mineral, beveled_box, box, counts,
+  expect_closed_and_convex, fluorite, minerals, quartz, signed_area,
+}
 import ./view/card { BadArea }
 import ./view/shape { Face, Shape }
 
@@ -136,4 +141,115 @@ test "a small face stays if the model would be beyond the largest size without i
   // The octahedron's corners would be 520 m or 537 m out, and the limit is 524 m.
   (radius, face_count) = each((300_000.0, 8), (310_000.0, 14))
   expect Crystal.new(fluorite, radius, 0).card_model(1.1 * radius * radius).faces.size == face_count
+}
+
+// The slow model knows only the normals and distances of some faces. Its corners are where any
+// three of their planes meet, unless another cuts that off.
+fn slow_corners(faces: [Face]) -> List<Vector> {
+  var corners = List<Vector>()
+  for i, a in faces {
+    for j, b in faces[..i] {
+      for c in faces[..j] {
+        (ab, bc, ca) =
+          (a.normal.cross(b.normal), b.normal.cross(c.normal), c.normal.cross(a.normal))
+        if ab.dot(c.normal).abs() < 1e-9 { continue }
+
+        place = (bc * a.distance + ca * b.distance + ab * c.distance) / ab.dot(c.normal)
+        if faces.all(face => face.normal.dot(place) < face.distance + 1e-12) { corners.push(place) }
+      }
+    }
+  }
+
+  corners
+}
+
+// Faces are open if they're all parallel, or some two meet in a line that none of them stops.
+fn are_open(faces: [Face]) -> Bool {
+  lines = faces
+    .flat_map(a => faces.map(b => a.normal.cross(b.normal)))
+    .filter(line => line.length() > 1e-9)
+  lines.is_empty() or lines.any(line => faces.all(face => face.normal.dot(line) < 1e-9))
+}
+
+fn are_among(points: [Vector], others: [Vector]) -> Bool {
+  points.all(point => others.any(other => (other - point).length() < 1e-7))
+}
+
+fn planes(faces: [Face]) -> List<Face> {
+  faces.map(face => Face { ..face, area: 0.0, corners: [], bands: [] })
+}
+
+// Expects the model to have today's large faces, and whole forms, with their planes and order.
+// Returns the faces of today's that it has.
+fn expect_large_faces(model: Shape, today: Shape, least_area: F64) -> List<Face> {
+  kept = today.faces.filter(face => model.faces.any(other => other.form == face.form))
+  expect planes(model.faces) == planes(kept)
+  expect today.faces.all(face => face.area < least_area or kept.has(face))
+  expect model.faces.all(face => face.bands.is_empty())
+  kept
+}
+
+// Each area of a face is a tie, and the next float up is a near miss.
+fn telling_areas(today: Shape) -> List<F64> {
+  Set.of(today.faces.map(face => face.area.bits()))
+    .keys()
+    .flat_map(bits => { [F64.from_bits(bits), F64.from_bits(bits + 1)] })
+}
+
+test "a model is what its planes bound, and has no small form that it can do without" (
+  which: Quarter,
+  steps: Steps,
+  seed: Int,
+) {
+  var rng = random.new(seed), crystal = Crystal.new(minerals[which], 1.0, 0)
+  for step in steps { crystal.advance(step.fluid(minerals[which]), 1.0) }
+
+  today = crystal.shape()
+  expect crystal.card_model(0.0) == without_bands(today)
+
+  least_area = rng.choice(telling_areas(today)) else return
+  model = crystal.card_model(least_area)
+  kept = expect_large_faces(model, today, least_area)
+  expect_closed_and_convex(model)
+
+  corners = slow_corners(kept)
+  expect are_among(corners, model.corners) and are_among(model.corners, corners)
+  for at, face in model.faces {
+    outline = face.corners.map(corner => model.corners[corner])
+    expect face.area.is_near(signed_area(outline, face.normal), 1e-9)
+    expect face.area > kept[at].area - 1e-9
+  }
+
+  for form in Set.of(kept.map(face => face.form)) {
+    is_large = kept.any(face => face.form == form and face.area >= least_area)
+    expect is_large or are_open(kept.filter(face => face.form != form))
+  }
+}
+
+test "the models of the most awkward minerals and sizes are closed" (
+  extras: Extras,
+  stretch: Stretch,
+  scales: List<Scale>,
+  seed: Int,
+) {
+  mineral = awkward_mineral(extras, stretch)
+  var rng = random.new(seed), crystal = Crystal.new(mineral, 1e-6, 0)
+  for label, scale in scales.first_items(5) {
+    fluid = Fluid {
+      label,
+      saturation: 3.0 * rng.float(),
+      rates: mineral.forms.map(_ => rng.float()),
+    }
+
+    crystal.advance(fluid, 10.0.powi(scale)) catch :too_large { continue }
+
+    today = crystal.shape()
+    expect crystal.card_model(0.0) == without_bands(today)
+    for least_area in telling_areas(today) {
+      model = crystal.card_model(least_area)
+      _ = expect_large_faces(model, today, least_area)
+      (faces, edges, corners) = counts(model)
+      expect corners - edges + faces == 2
+    }
+  }
 }
