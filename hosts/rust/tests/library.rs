@@ -64,6 +64,27 @@ fn a_crystal_is_still_usable_after_a_refused_step() {
 }
 
 #[test]
+fn a_card_model_is_a_blank_shape_and_a_bad_area_says_why() {
+    let mut crystal = Crystal::new(&fluorite(), 1.0, 0).unwrap();
+    let fluid = Fluid {
+        rates: vec![1.0, 2.0, 1.6],
+        ..cube_fluid()
+    };
+    crystal.advance(&fluid, 1.0).unwrap();
+    let model = crystal.card_model(0.5).unwrap();
+    assert_eq!(model.faces.len(), 18);
+    assert!(model.faces.iter().all(|face| face.bands.is_empty()));
+
+    let Err(stet::Error::Failed(failure)) = crystal.card_model(-1.0) else {
+        panic!("a negative area was accepted");
+    };
+    assert_eq!(
+        failure.to_string(),
+        "the least area can't be -1 square millimeters"
+    );
+}
+
+#[test]
 fn several_threads_can_draw_while_one_grows() {
     let crystal = RwLock::new(Crystal::new(&fluorite(), 0.1, 0).unwrap());
     thread::scope(|scope| {
@@ -72,6 +93,11 @@ fn several_threads_can_draw_while_one_grows() {
                 for _ in 0..100 {
                     let (faces, edges, corners) = counts(&crystal.read().unwrap());
                     assert_eq!(faces + corners, edges + 2);
+                    let model = crystal.read().unwrap().card_model(0.5).unwrap();
+                    assert_eq!(
+                        model.faces.len() + model.corners.len(),
+                        model.edges.len() + 2
+                    );
                 }
             });
         }

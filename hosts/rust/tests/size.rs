@@ -2,7 +2,7 @@
 
 use exhibit::minerals::fluorite;
 use std::time::Instant;
-use stet_crystal::{Cell, Crystal, Fluid, Mineral, Symmetry, Vector};
+use stet_crystal::{Cell, Crystal, Face, Fluid, Mineral, Symmetry, Vector};
 
 const SLANT: Vector = Vector {
     x: 0.3,
@@ -51,8 +51,25 @@ fn run(name: &str, mineral: &Mineral, frames: i64) -> (usize, usize) {
         crystal.slice(&face.normal, face.distance).unwrap()
     });
     assert_eq!(along.bands, face.bands);
+    look_at_models(name, &crystal, &faces);
 
     (shape.faces.len(), slice.unwrap().bands.len())
+}
+
+/// Asks for card models that leave out no form, the smallest one, and as many as can go.
+fn look_at_models(name: &str, crystal: &Crystal, faces: &[Face]) {
+    let smallest = faces.iter().map(|face| face.area).fold(f64::MAX, f64::min);
+    let [all, most, fewest] = [0.0, smallest * 1.001, f64::MAX].map(|least_area| {
+        let model = timed(&format!("{name}, card model for {least_area:.1e}"), || {
+            crystal.card_model(least_area).unwrap()
+        });
+        assert_eq!(
+            model.corners.len() + model.faces.len(),
+            model.edges.len() + 2
+        );
+        model.faces.len()
+    });
+    assert!(all == faces.len() && most < all && fewest <= most);
 }
 
 #[test]
