@@ -230,6 +230,15 @@ export fn Crystal.shape(self) -> Shape {
 // square millimeters in `shape` are left out, and their neighbors reach on to meet each other. A
 // small face only stays if an alike one is large enough, or the model wouldn't close without it.
 export fn Crystal.card_model(self, least_area: F64) -> Shape fails BadArea {
+  claim succeeds == (least_area >= 0.0 and least_area.is_finite())
+  claim if succeeds and @is_gone() { result == Shape {} }
+
+  // It's closed and convex. It has each face that's large enough, in its own plane, and no small
+  // form that it can do without.
+  claim if succeeds and not @is_gone() and @shape() returns today {
+    card.is_model_of(result, today, least_area, @habit)
+  }
+
   if least_area < 0.0 or not least_area.is_finite() { fail BadArea { area: least_area } }
 
   grown = @history else return Shape {}

@@ -35,34 +35,51 @@ pub data Shape { corners: List<Vector> = [], edges: List<Edge> = [], faces: List
 pub spec fn Shape.shows(self, habit: Habit, history: History) -> Bool {
   walls = habit.walls_at(history.reach())
   any solid: Mesh {
-    solid.is_surface_of(walls)
-      and identical(@corners, solid.corners.map(point => habit.position(point)))
-      and @edges == solid.edges
-      and @faces.size == solid.facets.size
-      and every at, face in @faces { face.shows(solid.facets[at], walls, habit, history) }
+    solid.is_surface_of(walls) and @rounds(solid, walls, habit) and every at, face in @faces {
+      bands.shows(face.bands, habit, history, walls[solid.facets[at].wall].plane())
+    }
   }
 }
 
-pub spec fn Face.shows(self, facet: Facet, walls: [Wall], habit: Habit, history: History) -> Bool {
+// Whether the shape is a mesh that's been rounded to floats, whatever bands it has.
+pub spec fn Shape.rounds(self, solid: Mesh, walls: [Wall], habit: Habit) -> Bool {
+  identical(@corners, solid.corners.map(point => habit.position(point)))
+    and @edges == solid.edges
+    and @faces.size == solid.facets.size
+    and every at, face in @faces { face.rounds(solid.facets[at], walls, habit) }
+}
+
+pub spec fn Face.rounds(self, facet: Facet, walls: [Wall], habit: Habit) -> Bool {
   wall = walls.get(facet.wall) else return false
+  @lies_in(wall, habit) and identical(@area, area(facet, habit)) and @corners == facet.corners
+}
+
+pub spec fn Face.lies_in(self, wall: Wall, habit: Habit) -> Bool {
   @indices == wall.indices
+    and habit.form_of(@indices) == @form
     and @form < habit.forms.size
     and habit.forms[@form].faces.has(@indices)
     and identical(@normal, habit.normal(@indices))
     and identical(@distance, habit.distance(wall))
-    and @corners == facet.corners
-    and bands.shows(@bands, habit, history, wall.plane())
 }
 
 pub fn build(habit: Habit, history: History) -> Shape {
   proved require history.reach().size == habit.forms.size
 
+  spec all = habit.walls(history.reach())
+
   claim result.shows(habit, history)
+  claim result.rounds(mesh.build(all), all, habit)
 
   walls = habit.walls(history.reach())
   solid = mesh.build(walls)
   var shape = blank(habit, walls, solid)
   for at, facet in solid.facets {
+    invariant shape.rounds(solid, walls, habit)
+    invariant every done in 0..at {
+      bands.shows(shape.faces[done].bands, habit, history, walls[solid.facets[done].wall].plane())
+    }
+
     shape.faces[at].bands = bands.across(facet.polygon, habit, history)
   }
 
@@ -71,8 +88,16 @@ pub fn build(habit: Habit, history: History) -> Shape {
 
 // Rounds the mesh that some of a habit's walls bound, and leaves its faces without bands.
 pub fn blank(habit: Habit, walls: [Wall], solid: Mesh) -> Shape {
+  claim result.rounds(solid, walls, habit)
+  claim every face in result.faces { face.bands.is_empty() }
+
   var faces = List<Face>()
-  for facet in solid.facets {
+  for done, facet in solid.facets {
+    invariant faces.size == done
+    invariant every at, face in faces {
+      face.rounds(solid.facets[at], walls, habit) and face.bands.is_empty()
+    }
+
     wall = walls.get(facet.wall) else panic("a facet is part of a wall")
     form = habit.form_of(wall.indices) else panic("a wall is a face of some form")
     faces.push(Face {
@@ -80,11 +105,15 @@ pub fn blank(habit: Habit, walls: [Wall], solid: Mesh) -> Shape {
       indices: wall.indices,
       normal: habit.normal(wall.indices),
       distance: habit.distance(wall),
-      area: area_of(facet.polygon.points().map(point => habit.position(point))),
+      area: area(facet, habit),
       corners: facet.corners,
       bands: [],
     })
   }
 
   Shape { corners: solid.corners.map(point => habit.position(point)), edges: solid.edges, faces }
+}
+
+pub fn area(facet: Facet, habit: Habit) -> F64 {
+  area_of(facet.polygon.points().map(point => habit.position(point)))
 }
