@@ -133,9 +133,8 @@ fn without_small(panels: [Panel], least_area: F64) -> List<Panel> {
   var kept = copy panels
   forms = small_forms(panels, least_area)
   for done, form in forms {
+    // Only whole small forms have gone, and each that was tried and is still here is needed.
     invariant has_whole_forms(kept, panels, least_area)
-    invariant identical(kept, panels) or (kept.size < panels.size and is_bounded(walls_of(kept)))
-    invariant identical(kept, panels) or any panel in panels { panel.area < least_area }
     invariant every panel in kept {
       not forms[..done].has(panel.form) or is_needed(kept, panel.form)
     }

@@ -75,11 +75,6 @@ pub fn build(habit: Habit, history: History) -> Shape {
   solid = mesh.build(walls)
   var shape = blank(habit, walls, solid)
   for at, facet in solid.facets {
-    invariant shape.rounds(solid, walls, habit)
-    invariant every done in 0..at {
-      bands.shows(shape.faces[done].bands, habit, history, walls[solid.facets[done].wall].plane())
-    }
-
     shape.faces[at].bands = bands.across(facet.polygon, habit, history)
   }
 

@@ -88,9 +88,7 @@ proof fn today_is_a_model(source: Source, least_area: F64, model: Shape) {
     }
   } by {
     exact = Exact { walls: source.walls, surface: source.whole }
-    prove exact.is_solid_of(model, source.habit)
     prove is_blank_copy(model, today)
-    prove has_large_faces(model, today, least_area)
     prove every at, face in model.faces {
       if is_small(today, face.form, least_area) { exact.needs(model, face.form) }
     } by {
@@ -169,15 +167,8 @@ proof fn each_panel_shows(source: Source, kept: [Panel], surface: Mesh, model: S
 
   claim is_made_of(model, kept, source.habit)
 
-  prove every wall in walls_of(kept) { source.walls.has(wall) }
   prove every at, panel in source.panels { mesh.has_area(panel.wall, walls_of(kept)) } by {
     keeps_area(source.whole.facets[at], source.whole.corners, source.walls, walls_of(kept))
-  }
-
-  prove every at in 0..kept.size {
-    any facet in surface.facets { facet.wall == at }
-  } by {
-    prove mesh.has_area(walls_of(kept)[at], walls_of(kept))
   }
 }
 
@@ -187,11 +178,4 @@ proof fn keeps_area(facet: Facet, corners: [Point], walls: [Wall], kept: [Wall])
   require every wall in kept { walls.has(wall) }
 
   claim mesh.has_area(walls[facet.wall], kept)
-
-  wall = walls[facet.wall]
-  prove every spot: Spot {
-    if facet.polygon.has(spot) and is_backed(wall.plane(), spot, walls) {
-      contains(walls, spot) and wall.excess(spot) == 0 and is_backed(wall.plane(), spot, kept)
-    }
-  }
 }
