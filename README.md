@@ -3,7 +3,7 @@
 A library for Rust that grows a crystal by pushing its flat faces outward at different speeds. Fast
 faces vanish, a weak fluid dissolves it, and each change of conditions leaves a band inside. It
 returns the current shape and any slice through it, by band or by the face that grew each part, and
-your program does the drawing.
+your program does the drawing. It can also leave the small faces off, for a card model.
 
 ## Try it
 This builds the crate, and runs a small exhibit that draws fluorite and quartz, by band and by
@@ -53,6 +53,9 @@ fn main() -> Result<(), Box<dyn std::error::Error>> {
     for deposit in crystal.volumes()? {
         println!("label {}, form {:?}: {} mm³", deposit.label, deposit.form, deposit.volume);
     }
+
+    // A model to cut out and fold, without the faces that have less than 2 mm².
+    println!("{} faces to fold", crystal.card_model(2.0)?.faces.len());
     Ok(())
 }
 ```
@@ -105,6 +108,25 @@ so an hour takes 40 MB, and 4 s for a sector slice. Rounding the slider's value 
 - If the rates of two faces that both move in one spell differ by a factor of over 1e400, the
   fastest and the slowest may be counted as nearer to the middle than they are.
 
+## Card models
+`card_model(least_area)` returns a simpler shape, to cut out and fold. Faces with less than that
+many square millimeters are left out, and their neighbors reach on to meet each other.
+- It goes by the areas that `shape()` gives, before any face is left out. A face with just the least
+  area stays, and a least area of 0 gives the shape's own corners, edges and faces.
+- A face that stays keeps its form, indices, normal, distance and place in the order. Its area and
+  corners are those that it has on the model, and its list of bands is empty.
+- A least area that's negative or isn't finite is refused with `BadArea`. Any other gives an empty
+  shape once the crystal is gone.
+
+**A small face can stay,** in two cases. So look at each face's `area` before you lay it out.
+- The model is always closed. Small forms are left out from the smallest up, but one stays if the
+  rest wouldn't meet without it, or only beyond the largest crystal's size. So a needle keeps its
+  ends, and even a least area that's more than every face's gives a solid.
+- Alike faces stay or go together. If rounding gives them different areas, the largest decides.
+
+With 26 faces a model takes up to about 0.2 ms, however many bands there are, so you can ask on
+every frame. With 986 faces it takes up to twice as long as a shape.
+
 ## Very near misses
 A miss by up to 0.00000001 mm, which is called the margin, counts as a tie. Anything more is real.
 - A dissolving face that comes within the margin of a band's end, on its near or its far side, takes
@@ -149,6 +171,16 @@ that exact solid, for every mineral and every series of steps.
 - It's convex. No corner is outside any face, and each face is a convex polygon in its own plane.
 - A face is shown if it has some area on the solid, and not if it only touches an edge or a corner.
 
+**A card model**
+- It's convex and within the size limit, and its faces have no bands.
+- Each face with at least the least area in the shape is on it, with the same form, indices, normal
+  and distance. It has no face that the shape lacks, and has all of a form's faces or none.
+- A form whose faces are all too small is only on it if the other faces would reach the size limit
+  without it, as they do if they're open.
+- If no face is too small, it's the shape without its bands.
+- A least area is refused just when it's negative or isn't finite. Any other gives an empty shape
+  once the crystal is gone.
+
 **The bands in a slice or on a face**
 - Painting them in order gives each point the label of the material just behind it, which is the
   label that the steps above speak of. Nothing is painted where there's no crystal, so a face can't
@@ -174,11 +206,11 @@ The arithmetic never overflows. The proofs stop where floats come in: reading th
 symmetry operations, sizing the seed, choosing a slice's exact plane, and rounding the results.
 
 ## What's checked on every call
-A shape, or a list of volumes, is only returned if every edge is shared by exactly two faces. It's
-proved that the check can't pass otherwise, but only tested that it always passes. `Crystal::new`
-checks that a cell's scale is in the range that the proofs need, and both kinds of slice that the
-rounded plane has a direction. If one of these ever failed, the call would end with an error, and no
-crystal would be changed.
+A shape, a card model or a list of volumes is only returned if every edge is shared by exactly two
+faces. It's proved that the check can't pass otherwise, but only tested that it always passes.
+`Crystal::new` checks that a cell's scale is in the range that the proofs need, and both kinds of
+slice that the rounded plane has a direction. If one of these ever failed, the call would end with
+an error, and no crystal would be changed.
 
 ## What's only tested
 - A shape always closes up, and has no spare corners or edges. This is compared with a slow model
@@ -202,6 +234,8 @@ crystal would be changed.
 - The volumes total the crystal's, and agree with a stack of slices.
 - Unbroken growth is one spell, with at most one piece for each face. Dissolved spells don't pile up
   in drawn stories that loop.
+- A card model's faces keep their order, the smallest forms are the first to go, and a least area of
+  0 leaves none out. Its corners are compared with a slow model that tries every three planes.
 - A good mineral, seed or plane is accepted, bad input is refused with the right reason, and the
   Rust caller works.
 
@@ -211,7 +245,7 @@ crystal would be changed.
 | crystal.stet | The calls that Rust sees |
 | growth/ | A mineral's faces, how a fluid moves them, and the records of bands and sectors |
 | geometry/ | Exact polygons and meshes, the unit cell and symmetry, and cuts in floats for borders |
-| view/ | Shapes, slices, pieces and volumes in floats, for drawing |
+| view/ | Shapes, card models, slices, pieces and volumes in floats, for drawing |
 | geometry/spots.stet, geometry/solid.stet, growth/solids.stet | The words that claims use for space and solids |
 | Each proofs/ folder | Lemmas, which you needn't read to know what's claimed |
 | hosts/rust/ | The small exhibit and its tests, which test/hosts.sh runs |
