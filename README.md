@@ -144,19 +144,24 @@ A miss by up to 0.00000001 mm, which is called the margin, counts as a tie. Anyt
   those, a few picometers wide, may still be listed. So may a piece or a volume that thin.
 
 ## What's proved
-The library keeps the solid in whole numbers, and only rounds it for drawing. The proofs are about
-that exact solid, for every mineral and every series of steps.
+The library keeps the solid in whole numbers that never overflow, and only rounds it for drawing.
+The proofs are about that exact solid, for every mineral and every series of steps. They don't cover
+the way into it or out of it, which is only tested: reading the cell and the symmetry operations,
+turning millimeters into whole numbers, choosing a slice's exact plane, and rounding the results.
+
+Distances below are those of each form's first face. A cell is accepted if it fits its symmetry to
+about 1 part in 10,000, and the form's other faces can then be out by as much.
 
 **A step**
-- It never panics and always ends, so it can't close the crystal unless memory runs out.
+- It never panics and always ends, so a step can't cost you the crystal unless memory runs out.
 - Each face moves by its rate times (saturation - 1) times the time, and never the wrong way. What's
   less than a picometer is carried to the next step, and no more is lost than floats round off.
   A face that would go far beyond the largest crystal may stop sooner, but still beyond it.
-- The new solid is within the margin of where the faces have got to, and only a hidden face is ever
-  moved beyond that place. It's only gone if nothing deeper than the margin would be left.
-- Dissolving leaves no film. No face that moved in stops within the margin of where a band began.
-  If anything is left of the crystal as it stood when a band ended, those faces couldn't take all of
-  that by going on for the margin.
+- The surface ends up within the margin of where that puts the faces, and only a vanished face is
+  ever moved farther out. The crystal is only gone if nothing deeper than the margin would be left.
+- A dissolving face never stops just short of a band's inner edge, within the margin. Nor is the
+  last of the seed, or of any earlier stage of the crystal, left if going on by the margin would
+  take it. The slivers under "Very near misses" can still remain.
 - Pulling a vanished face in to wait at its corner or edge doesn't change the solid.
 - No step changes the label of any point in the crystal, and only a weak fluid removes a point.
 - A point is only added by a strong fluid, and gets that fluid's label. So what has dissolved
@@ -172,7 +177,8 @@ that exact solid, for every mineral and every series of steps.
 - A face is shown if it has some area on the solid, and not if it only touches an edge or a corner.
 
 **A card model**
-- It's convex and within the size limit, and its faces have no bands.
+- It's convex and within the size limit, and its faces have no bands. That it isn't empty when every
+  face is too small is only tested.
 - Each face with at least the least area in the shape is on it, with the same form, indices, normal
   and distance. It has no face that the shape lacks, and has all of a form's faces or none.
 - A form whose faces are all too small is only on it if the other faces would reach the size limit
@@ -182,41 +188,35 @@ that exact solid, for every mineral and every series of steps.
   once the crystal is gone.
 
 **The bands in a slice or on a face**
-- Painting them in order gives each point the label of the material just behind it, which is the
-  label that the steps above speak of. Nothing is painted where there's no crystal, so a face can't
-  be seen from inside.
-- That leaves out the points on a line where the plane crosses a face, or the end of a band.
+- Painting them in order gives each point the label of the material just behind it, and paints
+  nothing where there's none. A point that's right on an outline may go either way.
 - Each band that's listed has some material with its label, and neighbors have different labels.
 
-**The record of sectors**
-- No step changes the spell that a point grew in, for as long as the point is there. A spell is a
-  label, the rates and where the faces began, which is all that decides a point's face.
-- A point that's added gets a spell with that fluid's label and rates. It begins at the surface,
-  unless it carries on the one that's under way.
+**Sectors.** A point keeps its face until it dissolves, but only the record behind that is proved.
+It has each spell's label, its rates and the surface that it began at. Working out faces, pieces and
+volumes from it is only tested, and so is all that the three sector calls return.
+- No step changes the spell that a point grew in, for as long as the point is there.
+- A point that's added gets a spell with that fluid's label and rates. That's the spell that's under
+  way, or else a new one that begins at the surface.
 - The spells fill the same solid as the bands, and give every point the same label.
-- However a spell has been cut, it has nothing inside where it began, and has everything between
-  there and any point of its own.
-- Dividing a spell among its faces is done in floats, so pieces and volumes are only tested.
+- A spell has nothing inside the surface that it began at, and no gaps from there outward, even once
+  part of it has dissolved.
 
 **A form** has every face that its operations lead to from its first one, no others, and none twice.
-All of them share one position, so they stay alike. That those are the operations and the face that
-you gave is only tested.
-
-The arithmetic never overflows. The proofs stop where floats come in: reading the cell and the
-symmetry operations, sizing the seed, choosing a slice's exact plane, and rounding the results.
+All of them move together, so they stay alike.
 
 ## What's checked on every call
 A shape, a card model or a list of volumes is only returned if every edge is shared by exactly two
-faces. It's proved that the check can't pass otherwise, but only tested that it always passes.
-`Crystal::new` checks that a cell's scale is in the range that the proofs need, and both kinds of
-slice that the rounded plane has a direction. If one of these ever failed, the call would end with
+faces. It's proved that this check catches any solid that breaks the rule, but only tested that none
+does. `Crystal::new` checks that a cell's scale is in the range that the proofs need, and each slice
+checks that its rounded plane has a direction. If one of these ever failed, the call would end with
 an error, and no crystal would be changed.
 
 ## What's only tested
 - A shape always closes up, and has no spare corners or edges. This is compared with a slow model
   that tries every three planes, and tried on the most awkward minerals, cells and sizes.
 - Cells and symmetry operations give the right faces at the right angles, in all 32 crystal classes.
-  So a millimeter is the right number of whole steps, and the seed has the right size.
+  A millimeter is the right length, and the seed has the right size.
 - A slice is cut where it was asked for, and has the right axes. One at a face's normal and distance
   has just that face's bands, and is empty from inside.
 - Corners, outlines, normals, distances and areas are right once they're rounded. Slices are
