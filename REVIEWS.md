@@ -37,3 +37,52 @@ These look deliberate. The beveled box has a cell of 4 by 3 by 5, three mirrors,
    Dissolve quartz's seed of radius 1 by 0.01 to 0.99 mm, grow it by 1 mm with the seed's own label,
    and cut where a face stopped. In about a quarter of those, the cut had no piece of the seed.
    The owner has already settled this film as a limit.
+
+## 2027-01-08, a second look
+**One bug was found.** All of this went through the built crate, from a Rust caller.
+
+### Bug: dissolving brings back a vanished face that has a rate of 0
+Take the beveled box with a seed of radius 1.
+1. Grow it at 0, 0, 0, 1 and saturation 2 for 1 s. (110) vanishes, which leaves a cube with 6 faces.
+2. Dissolve it at 0, 1, 0, 0 and saturation 0 for 0.5 s, in one step or in 60.
+
+**The right answer** is a plain box of 2 by 1 by 2 mm, with 6 faces, 8 corners and 12 edges. (110)
+has vanished and has a rate of 0, so it can't cut into an edge that's moving away from it. NOTES.md's
+rule 7 says that rounding doesn't bring back a vanished face, except on a knife edge, and this edge
+is square. README.md says that one only comes back once it would cut in by more than the margin.
+
+**The program gives** 10 faces, 16 corners and 24 edges. The four faces of (110) are back, with
+1.9e-9 mm² each, and stay while the crystal rests. `face_sectors()` and `card_model(0.0)` have them
+too. Dissolving for 0.49 s or 0.51 s gives the right 6 faces.
+
+The faces are too thin to draw, so the harm is a wrong count or list of faces, and spare corners and
+edges. It isn't the sliver that README.md allows for a face that has just shrunk to nothing, since
+these were already gone. It also happens in these cases.
+- **The exhibit's quartz.** Grow a seed of 2 at 1, 0.2, 2 and saturation 2 for 1 s, so that (011)
+  vanishes. Dissolve it at 1, 2, 0 and saturation 0 for 0.5 s. It should have the 6 faces of (101),
+  but has 12, with 1.3e-19 mm² for (011). A rate of 0.1 or 0.5 for (011) gives 12 as well.
+- **Slow frames, with no tie on paper.** Take fluorite with (100) and (111), and a seed of 1. Grow it
+  at 0.1, 0.1 and saturation 2 for 3,600 frames of 1/60 s, with labels 1 and 2 by turns, and then at
+  0, 10 for 1 s with label 3. Dissolve it at 1, 0 and saturation 0 for 3 s, and then at 0.1, 0 and
+  saturation 0.999 in frames of 1/60 s. It should stay a cube, but (111) is back on frame 47,875.
+- **950 of 140,000 drawn stories** with round rates and times, in five of seven minerals.
+
+### What else was tried, and was right
+- 42,000 stories with round rates, in one step and in 12. They had the same faces and the same bands
+  on them, slivers aside, and growth never brought back a fast face.
+- 157,000 cuts along simple directions, many of them through a corner or the center, on seeds of
+  1 mm and 30 m. Pieces had their bands' areas, and the volumes totaled the crystal's. Steps that
+  were refused left the shape as it was.
+- The boundary with Rust: 30,000 rounds of calls and refusals, crystals passed between 40,000
+  short-lived threads, stacks of 64 KB, 32 readers at once, and the least and greatest labels.
+  Memory didn't grow over the rounds or the threads.
+- An hour of frames for each of seven minerals, with wandering rates, growing and dissolving by
+  turns. No step took over 4 ms. A crystal that traveled 360 mm listed only the volumes that it had.
+- Card models of up to 1,154 forms with no symmetry, which took under twice as long as a shape.
+- The exhibit runs from a clean checkout. Its picture wasn't looked at, for want of an SVG viewer.
+
+### For the owner to decide
+6. **A traveling crystal slows `volumes()` too.** NOTES.md only gives the cost to a dissolving step.
+   Take a cell of 4 by 5 by 3, mirrors on (100) and (010), the forms (100), (010), (001), (00-1) and
+   (101), and a seed of 1. Grow (001) and (101) by 0.01 mm and dissolve (00-1) by as much, 36,000
+   times. About 200 spells are left, but `volumes()` takes 130 ms, where `face_sectors()` takes 3 ms.
