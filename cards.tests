@@ -8,7 +8,7 @@ import ./growth/fluid { Fluid }
 import ./growth/habit { Mineral }
 import ./samples {
   Extras, Quarter, Scale, Steps, Stretch, awkward_mineral, beveled_box, box, counts,
-  expect_closed_and_convex, fluorite, minerals, quartz, signed_area,
+  expect_closed_and_convex, fluorite, minerals, plain_quartz, quartz, signed_area,
 }
 import ./view/card { BadArea }
 import ./view/shape { Face, Shape }
@@ -25,10 +25,12 @@ fn without_bands(shape: Shape) -> Shape {
   Shape { ..shape, faces: shape.faces.map(face => Face { ..face, bands: [] }) }
 }
 
+fn forms_of(faces: [Face]) -> List<Int> { Set.of(faces.map(face => Int(face.form))).keys() }
+
 // Expects a closed shape with just these forms, whose faces have these areas to four places.
 fn expect_areas(shape: Shape, areas: [(Int, F64)]) {
   expect_closed_and_convex(shape)
-  expect Set.of(shape.faces.map(face => Int(face.form))).keys() == areas.map(each => each.0)
+  expect forms_of(shape.faces) == areas.map(each => each.0)
   for (form, area) in areas {
     expect shape.faces.all(face => face.form != form or face.area.is_near(area, 0.00005))
   }
@@ -141,6 +143,40 @@ test "a small face stays if the model would be beyond the largest size without i
   // The octahedron's corners would be 520 m or 537 m out, and the limit is 524 m.
   (radius, face_count) = each((300_000.0, 8), (310_000.0, 14))
   expect Crystal.new(fluorite, radius, 0).card_model(1.1 * radius * radius).faces.size == face_count
+}
+
+// Grows a seed of 0.1 mm for 600 frames, and returns the model after each.
+fn previews(mineral: Mineral, rates: [F64], least_area: F64) -> List<Shape> {
+  var crystal = Crystal.new(mineral, 0.1, 0), models = List<Shape>()
+  for _ in 0..600 {
+    crystal.advance(Fluid { label: 1, saturation: 2.0, rates }, 1.0 / 60.0)
+    models.push(crystal.card_model(least_area))
+  }
+
+  models
+}
+
+test "of two equal rhombohedra, the one that's listed first closes the model on every frame" {
+  mineral = each(plain_quartz, Mineral { ..quartz, forms: [[1, 0, 0], [0, 1, 1], [1, 0, 1]] })
+  models = previews(mineral, [0.01, 1.0, 1.0], 1.0)
+  for at, model in models {
+    expect forms_of(model.faces) == if at < 131 { [1] } else { [0, 1] }
+  }
+
+  expect counts(models[599]) == (12, 30, 20)
+  expect_areas(models[599], [(0, 7.4393), (1, 0.0747)])
+}
+
+test "a stouter quartz's model changes its forms just once too" {
+  for at, model in previews(plain_quartz, [0.2, 0.5, 0.5], 5.0) {
+    expect forms_of(model.faces) == if at < 248 { [1] } else { [0, 1] }
+  }
+}
+
+test "a rhombohedron that's really the smaller is the first to go" {
+  for model in previews(plain_quartz, [0.01, 1.001, 1.0], 1.0) {
+    expect forms_of(model.faces).has(2) and not forms_of(model.faces).has(1)
+  }
 }
 
 // The slow model knows only the normals and distances of some faces. Its corners are where any

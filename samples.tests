@@ -27,6 +27,9 @@ pub const quartz = Mineral {
   forms: [[1, 0, 0], [1, 0, 1], [0, 1, 1], [5, 1, 1]],
 }
 
+// Its forms are the prism and the two rhombohedra, which are mirror images.
+pub const plain_quartz = Mineral { ..quartz, forms: [[1, 0, 0], [1, 0, 1], [0, 1, 1]] }
+
 pub const pyrite = Mineral {
   cell: Cell { a: 5.417, b: 5.417, c: 5.417 },
   symmetry: [axis([0, 0, 1], 2), axis([1, 1, 1], 3), :center],
