@@ -8,7 +8,8 @@ import ./growth/fluid { Fluid }
 import ./growth/habit { Mineral }
 import ./samples {
   Extras, Quarter, Scale, Steps, Stretch, awkward_mineral, beveled_box, box, counts,
-  expect_closed_and_convex, fluorite, minerals, plain_quartz, quartz, signed_area,
+  expect_closed_and_convex, fluorite, minerals, plain_quartz, pyrite, quartz, signed_area,
+  sphalerite,
 }
 import ./view/card { BadArea }
 import ./view/shape { Face, Shape }
@@ -259,6 +260,57 @@ test "a model is what its planes bound, and has no small form that it can do wit
   for form in Set.of(kept.map(face => face.form)) {
     is_large = kept.any(face => face.form == form and face.area >= least_area)
     expect is_large or are_open(kept.filter(face => face.form != form))
+  }
+}
+
+fn are_tied(a: F64, b: F64) -> Bool { (a - b).abs() <= max(a, b) / 1_000_000.0 }
+
+// Returns the forms that a model should have. Small ones go from the smallest up, and the later of
+// two equal ones first, unless the rest would be open.
+fn slow_forms(today: Shape, least_area: F64) -> List<Int> {
+  areas = Map.of(today.faces, face => (Int(face.form), face.area))
+  var small = areas.entry_list().filter(form => form.value < least_area)
+  small.sort_with((a, b) => if are_tied(a.value, b.value) {
+    a.key > b.key
+  } else {
+    a.value < b.value
+  })
+
+  var kept = copy today.faces
+  for form in small {
+    rest = kept.filter(face => face.form != form.key)
+    if not are_open(rest) { kept = rest }
+  }
+
+  forms_of(kept)
+}
+
+// Each of these has forms that are equal while their rates are, and can stand in for each other.
+const twinned_forms = [
+  plain_quartz,
+  Mineral { ..sphalerite, forms: sphalerite.forms + [[1, 0, 0]] },
+  Mineral { ..pyrite, forms: [[2, 1, 0], [1, 2, 0], [1, 1, 1]] },
+  Mineral { ..box, forms: [[4, 3, 0], [4, 0, 5], [0, 3, 5]] },
+]
+
+test "ties go the same way on every frame and at every size, however the forms are listed" (
+  which: Quarter,
+  seed: Int,
+) {
+  var rng = random.new(seed), mineral = copy twinned_forms[which]
+  rng.shuffle(edit mineral.forms)
+  rates = mineral.forms.map(_ => if rng.below(4) == 0 { 0.75 } else { 1.0 })
+  size = 0.1 * 10.0.pow(4.0 * rng.float())
+  var unit = Crystal.new(mineral, 1.0, 0), scaled = Crystal.new(mineral, size, 0)
+  for _ in 0..6 {
+    today = unit.shape()
+    least_area = 2.0 * rng.float() * (today.faces.map(face => face.area).max() else 0.0)
+    expected = slow_forms(today, least_area)
+    expect forms_of(unit.card_model(least_area).faces) == expected
+    expect forms_of(scaled.card_model(least_area * size * size).faces) == expected
+
+    unit.advance(Fluid { label: 1, saturation: 2.0, rates }, 1.0 / 60.0)
+    scaled.advance(Fluid { label: 1, saturation: 2.0, rates }, size / 60.0)
   }
 }
 

@@ -2,11 +2,11 @@ import random
 import vectors { vec3 }
 import ./geometry/exact { Indices }
 import ./geometry/lattice { Cell }
-import ./geometry/symmetry { Axis }
 import ./growth/habit { steps_per_mm }
 import ./samples {
   Eighth, Extras, Quarter, Scale, Step, Steps, Stretch, awkward_mineral, minerals, painted, scatter,
-  calcite, counts, cube, expect_closed_and_convex, fluorite, kyanite, pyrite, quartz, tourmaline,
+  calcite, counts, cube, expect_closed_and_convex, fluorite, kyanite, pyrite, quartz, sphalerite,
+  tourmaline,
 }
 import ./view/bands { Band }
 
@@ -554,13 +554,6 @@ test "the same margin holds at the far side of a band, and of the crystal" {
 }
 
 test "a band whose last tip has dissolved is gone" {
-  // Each form is a tetrahedron, whose tips are three times as far out as its faces.
-  sphalerite = Mineral {
-    ..fluorite,
-    symmetry: [:rotoinversion(Axis { line: [0, 0, 1], fold: 4 }), fluorite.symmetry[1]],
-    forms: [[1, 1, 1], [-1, -1, -1]],
-  }
-
   size = F64(each(1..10)) / 10.0
   var crystal = Crystal.new(sphalerite, 3.0 * size, 0)
   crystal.advance(growing(1, [size, 0.0]), 1.0)

@@ -21,6 +21,13 @@ pub const fluorite = Mineral {
 
 pub const cube = Mineral { ..fluorite, forms: [[1, 0, 0]] }
 
+// Each form is a tetrahedron, whose tips are three times as far out as its faces.
+pub const sphalerite = Mineral {
+  ..fluorite,
+  symmetry: [:rotoinversion(Axis { line: [0, 0, 1], fold: 4 }), fluorite.symmetry[1]],
+  forms: [[1, 1, 1], [-1, -1, -1]],
+}
+
 pub const quartz = Mineral {
   cell: Cell { a: 4.913, b: 4.913, c: 5.405, gamma: 120.0 },
   symmetry: [axis([0, 0, 1], 3), axis([1, 0, 0], 2)],
