@@ -124,6 +124,17 @@ many square millimeters are left out, and their neighbors reach on to meet each 
   ends, and even a least area that's more than every face's gives a solid.
 - Alike faces stay or go together. If rounding gives them different areas, the largest decides.
 
+**Equal areas.** Two areas count as equal if they differ by no more than a millionth of the larger.
+Of small forms with equal areas, the one that's later in the mineral's list is the first to go. So
+list first the form that you'd rather keep. A tie goes the same way on every frame and at every size
+of seed, with these limits.
+- Faces are placed to a picometer, which can break a tie if one is under about 0.01 mm wide. That's
+  about 0.1 mm if the margin has moved it or a neighbor, and more if they're nearly parallel.
+- Areas that differ by almost exactly a millionth may count as equal or not.
+- In a chain of near ties, each may be equal to the next but not to the one after. So forms go in
+  the order of how many small forms are smaller, and then by the list. One that's really smaller
+  than another is always tried before it. A form is ranked by its smallest face.
+
 With 26 faces a model takes up to about 0.2 ms, however many bands there are, so you can ask on
 every frame. With 986 faces it takes up to twice as long as a shape.
 
@@ -234,8 +245,10 @@ an error, and no crystal would be changed.
 - The volumes total the crystal's, and agree with a stack of slices.
 - Unbroken growth is one spell, with at most one piece for each face. Dissolved spells don't pile up
   in drawn stories that loop.
-- A card model's faces keep their order, the smallest forms are the first to go, and a least area of
-  0 leaves none out. Its corners are compared with a slow model that tries every three planes.
+- A card model's faces keep their order, and a least area of 0 leaves none out. Its corners are
+  compared with a slow model that tries every three planes.
+- The smallest forms are the first to go, and a tie goes by the mineral's list. This is compared
+  with a slow model, frame by frame, for seeds from 0.1 mm to 1 m.
 - A good mineral, seed or plane is accepted, bad input is refused with the right reason, and the
   Rust caller works.
 

@@ -180,6 +180,16 @@ test "a rhombohedron that's really the smaller is the first to go" {
   }
 }
 
+test "in a chain of near ties, the later of the two smallest goes first" {
+  // Any two of these forms close it. Each has about 0.7 millionths less area than the next.
+  mineral = Mineral { ..box, forms: [[4, 3, 0], [4, 0, 5], [0, 3, 5]] }
+  crystal = grown(mineral, 1.0, [4.6e-7, 2.3e-7, 0.0], 1.0)
+  areas = Map.of(crystal.shape().faces, face => (face.form, face.area)).values()
+  expect are_tied(areas[0], areas[1]) and are_tied(areas[1], areas[2])
+  expect areas[0] < areas[2] and not are_tied(areas[0], areas[2])
+  expect forms_of(crystal.card_model(9.0).faces) == [0, 2]
+}
+
 // The slow model knows only the normals and distances of some faces. Its corners are where any
 // three of their planes meet, unless another cuts that off.
 fn slow_corners(faces: [Face]) -> List<Vector> {

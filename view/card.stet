@@ -147,22 +147,47 @@ fn without_small(panels: [Panel], least_area: F64) -> List<Panel> {
   kept
 }
 
-// Returns the forms whose faces are all too small, from the smallest up. Alike faces can differ by
-// rounding, so none is judged alone.
+// Returns the forms whose faces are all too small, in the order that they're to go. Alike faces can
+// differ by rounding, so none is judged alone.
 fn small_forms(panels: [Panel], least_area: F64) -> List<Size> {
   claim every form in result { are_small(panels, form, least_area) }
   claim every panel in panels {
     result.has(panel.form) or not are_small(panels, panel.form, least_area)
   }
 
-  var forms = List<Size>()
-  for panel in panels.sorted_by(panel => panel.area) {
-    if panels.all(other => other.form != panel.form or other.area < least_area) {
-      forms.push_unique(panel.form)
+  var forms = List<Size>(), areas = List<F64>()
+  sorted = panels.sorted_by(panel => panel.area)
+  for done, panel in sorted {
+    invariant every seen in sorted[..done] {
+      forms.has(seen.form) or not are_small(panels, seen.form, least_area)
+    }
+
+    if not forms.has(panel.form)
+        and panels.all(other => other.form != panel.form or other.area < least_area) {
+      forms.push(panel.form)
+      areas.push(panel.area)
     }
   }
 
-  forms
+  smallest_first(forms, areas)
 }
+
+// Sorts forms by how many are smaller, so equal ones tie. Of those, the later in the mineral's list
+// comes first.
+fn smallest_first(forms: [Size], areas: [F64]) -> List<Size> {
+  proved require areas.size == forms.size
+
+  claim every form in result { forms.has(form) }
+  claim every form in forms { result.has(form) }
+
+  ranked = List.filled_by(forms.size, at => {
+    (areas.count(other => is_less(other, areas[at])), forms[at])
+  })
+
+  ranked.sorted_by(((rank, form)) => (rank, -form)).map(((_, form)) => form)
+}
+
+// Areas count as equal if they differ by no more than a millionth of the larger.
+fn is_less(area: F64, other: F64) -> Bool { other - area > other / 1e6 }
 
 fn walls_of(panels: [Panel]) -> List<Wall> { panels.map(panel => panel.wall) }
