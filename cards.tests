@@ -7,34 +7,17 @@ import ./geometry/lattice { Vector }
 import ./growth/fluid { Fluid }
 import ./growth/habit { Mineral }
 import ./samples {
-  Extras, Quarter, Scale, Steps, Stretch, awkward_mineral, beveled_box, box, counts,
-  expect_closed_and_convex, fluorite, minerals, plain_quartz, pyrite, quartz, signed_area,
-  sphalerite,
+  Extras, Quarter, Scale, Steps, Stretch, awkward_mineral, beveled_box, box, counts, expect_areas,
+  expect_closed_and_convex, fluorite, forms_of, grown, minerals, plain_quartz, pyrite, quartz,
+  signed_area, sphalerite,
 }
 import ./view/card { BadArea }
 import ./view/shape { Face, Shape }
 
 const fluorite_26 = Mineral { ..fluorite, forms: fluorite.forms + [[1, 1, 0]] }
 
-fn grown(mineral: Mineral, radius: F64, rates: [F64], seconds: F64) -> Crystal {
-  var crystal = Crystal.new(mineral, radius, 0)
-  crystal.advance(Fluid { label: 1, saturation: 2.0, rates }, seconds)
-  crystal
-}
-
 fn without_bands(shape: Shape) -> Shape {
   Shape { ..shape, faces: shape.faces.map(face => Face { ..face, bands: [] }) }
-}
-
-fn forms_of(faces: [Face]) -> List<Int> { Set.of(faces.map(face => Int(face.form))).keys() }
-
-// Expects a closed shape with just these forms, whose faces have these areas to four places.
-fn expect_areas(shape: Shape, areas: [(Int, F64)]) {
-  expect_closed_and_convex(shape)
-  expect forms_of(shape.faces) == areas.map(each => each.0)
-  for (form, area) in areas {
-    expect shape.faces.all(face => face.form != form or face.area.is_near(area, 0.00005))
-  }
 }
 
 test "a box loses its narrow bevels, and is a cube" {

@@ -2,13 +2,14 @@
 
 import random
 import vectors { vec3 }
+import ./crystal { Crystal }
 import ./geometry/exact { Indices }
 import ./geometry/lattice { Cell, Vector }
 import ./geometry/symmetry { Axis, Symmetry }
 import ./growth/fluid { Fluid }
 import ./growth/habit { Mineral }
 import ./view/bands { Band }
-import ./view/shape { Shape }
+import ./view/shape { Face, Shape }
 
 fn axis(line: Indices, fold: Int) -> Symmetry { :rotation(Axis { line, fold }) }
 
@@ -73,6 +74,12 @@ pub const box = Mineral {
 // The normal of (110) is (0.6, 0.8, 0).
 pub const beveled_box = Mineral { ..box, forms: box.forms + [[1, 1, 0]] }
 
+pub fn grown(mineral: Mineral, radius: F64, rates: [F64], seconds: F64) -> Crystal {
+  var crystal = Crystal.new(mineral, radius, 0)
+  crystal.advance(Fluid { label: 1, saturation: 2.0, rates }, seconds)
+  crystal
+}
+
 pub fn counts(shape: Shape) -> (Int, Int, Int) {
   (shape.faces.size, shape.edges.size, shape.corners.size)
 }
@@ -101,6 +108,17 @@ pub fn expect_closed_and_convex(shape: Shape) {
       expect face.normal.dot(point).is_near(face.distance, 1e-9)
       expect (next - point).cross(after - next).dot(face.normal) > -1e-9
     }
+  }
+}
+
+pub fn forms_of(faces: [Face]) -> List<Int> { Set.of(faces.map(face => Int(face.form))).keys() }
+
+// Expects a closed shape with just these forms, whose faces have these areas to four places.
+pub fn expect_areas(shape: Shape, areas: [(Int, F64)]) {
+  expect_closed_and_convex(shape)
+  expect forms_of(shape.faces) == areas.map(each => each.0)
+  for (form, area) in areas {
+    expect shape.faces.all(face => face.form != form or face.area.is_near(area, 0.00005))
   }
 }
 

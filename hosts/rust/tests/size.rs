@@ -194,3 +194,34 @@ fn ten_thousand_loops_leave_the_same_sectors_as_ten() {
     });
     assert_eq!(early, late);
 }
+
+#[test]
+fn a_cube_stays_a_cube_while_its_corners_dissolve_slowly_through_many_bands() {
+    let mut mineral = fluorite();
+    mineral.forms.truncate(2);
+    let step = |crystal: &mut Crystal, label, saturation, rates: [f64; 2], seconds| {
+        let fluid = Fluid {
+            label,
+            saturation,
+            rates: rates.to_vec(),
+        };
+        crystal.advance(&fluid, seconds).unwrap();
+    };
+    let mut crystal = Crystal::new(&mineral, 1.0, 0).unwrap();
+    for frame in 0..3600 {
+        step(&mut crystal, 1 + frame % 2, 2.0, [0.1, 0.1], 1.0 / 60.0);
+    }
+    step(&mut crystal, 3, 2.0, [0.0, 10.0], 1.0);
+    step(&mut crystal, -1, 0.0, [1.0, 0.0], 3.0);
+
+    for frame in 1..=60_000 {
+        step(&mut crystal, -1, 0.999, [0.1, 0.0], 1.0 / 60.0);
+        // This has the shape's faces, without the cost of their bands.
+        let faces = crystal.card_model(0.0).unwrap().faces;
+        assert_eq!(faces.len(), 6, "on frame {frame}");
+    }
+
+    let faces = crystal.shape().unwrap().faces;
+    assert_eq!(faces.len(), 6);
+    assert!(faces.iter().all(|face| (face.area - 60.84).abs() < 0.00005));
+}
