@@ -9,7 +9,7 @@ import ./growth/habit { Mineral }
 import ./samples {
   Extras, Quarter, Scale, Steps, Stretch, awkward_mineral, beveled_box, box, counts, expect_areas,
   expect_closed_and_convex, fluorite, forms_of, grown, minerals, plain_quartz, pyrite, quartz,
-  signed_area, sphalerite,
+  signed_area, slow_corners, sphalerite,
 }
 import ./view/card { BadArea }
 import ./view/shape { Face, Shape }
@@ -171,26 +171,6 @@ test "in a chain of near ties, the later of the two smallest goes first" {
   expect are_tied(areas[0], areas[1]) and are_tied(areas[1], areas[2])
   expect areas[0] < areas[2] and not are_tied(areas[0], areas[2])
   expect forms_of(crystal.card_model(9.0).faces) == [0, 2]
-}
-
-// The slow model knows only the normals and distances of some faces. Its corners are where any
-// three of their planes meet, unless another cuts that off.
-fn slow_corners(faces: [Face]) -> List<Vector> {
-  var corners = List<Vector>()
-  for i, a in faces {
-    for j, b in faces[..i] {
-      for c in faces[..j] {
-        (ab, bc, ca) =
-          (a.normal.cross(b.normal), b.normal.cross(c.normal), c.normal.cross(a.normal))
-        if ab.dot(c.normal).abs() < 1e-9 { continue }
-
-        place = (bc * a.distance + ca * b.distance + ab * c.distance) / ab.dot(c.normal)
-        if faces.all(face => face.normal.dot(place) < face.distance + 1e-12) { corners.push(place) }
-      }
-    }
-  }
-
-  corners
 }
 
 // Faces are open if they're all parallel, or some two meet in a line that none of them stops.

@@ -122,6 +122,26 @@ pub fn expect_areas(shape: Shape, areas: [(Int, F64)]) {
   }
 }
 
+// This slow model knows only the normals and distances of some faces. Its corners are where any
+// three of their planes meet, unless another cuts that off.
+pub fn slow_corners(faces: [Face]) -> List<Vector> {
+  var corners = List<Vector>()
+  for i, a in faces {
+    for j, b in faces[..i] {
+      for c in faces[..j] {
+        (ab, bc, ca) =
+          (a.normal.cross(b.normal), b.normal.cross(c.normal), c.normal.cross(a.normal))
+        if ab.dot(c.normal).abs() < 1e-9 { continue }
+
+        place = (bc * a.distance + ca * b.distance + ab * c.distance) / ab.dot(c.normal)
+        if faces.all(face => face.normal.dot(place) < face.distance + 1e-12) { corners.push(place) }
+      }
+    }
+  }
+
+  corners
+}
+
 // It's negative unless the outline runs counterclockwise, seen from the side that `normal` is on.
 pub fn signed_area(outline: [Vector], normal: Vector) -> F64 {
   var twice = 0.0
