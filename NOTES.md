@@ -22,12 +22,13 @@
 4. A band that has dissolved is never shown again, however the time was divided into steps. What
    grows in its place is banded by the new fluid. A crystal that dissolves by its whole size is
    gone. The exception is a sliver about a picometer wide, which may still be listed where a buried
-   band was cut away from the side, down to its last edge.
+   band, or a vanished face's, was cut away from the side, down to its last edge.
 5. Faces that are alike by symmetry stay alike, however long the crystal grows, and have alike
    sectors. A card model has all of a form's faces or none.
 6. A step that's refused leaves the crystal as it was.
-7. Rounding doesn't bring back a face that has vanished, however slowly the crystal changes.
-   README.md has the one exception, which is a knife edge.
+7. A face that has vanished only comes back once the rates make it cut into its corner or edge by
+   more than the margin, however the time is divided into steps. Neither rounding nor taking a
+   band's last film brings it back. README.md has the one exception, which is a knife edge.
 8. A slice that lies in a face shows that face from outside, and nothing from inside.
 9. Growing and dissolving in one place, over and over, doesn't make a crystal slower or fill memory.
    That goes for its sectors as well as its bands.

@@ -142,17 +142,23 @@ every frame. With 986 faces it takes up to twice as long as a shape.
 A miss by up to 0.00000001 mm, which is called the margin, counts as a tie. Anything more is real.
 - A dissolving face that comes within the margin of a band's end, on its near or its far side, takes
   the rest of that band. So a crystal that's left with no more than that is gone.
+- Only a face that's shown takes a film. If a band ends at a corner or edge where a vanished face
+  waits, the faces that are dissolving go on by up to the margin to take it, and the corner stays
+  sharp.
 - Growth has no margin, and what the margin takes isn't counted as progress. So growing and
   dissolving still add up, however slow they are.
 - A face that has vanished only comes back once it would cut more than the margin into its corner or
-  edge. That isn't counted as progress either, so it's then where its rate has taken it. On a knife
-  edge of under about 4 degrees, rounding can exceed the margin, and bring it back in slow frames.
+  edge. That isn't counted as progress either, so it's then where its rate has taken it. Taking a
+  film doesn't count toward it. On a knife edge of under about 4 degrees, rounding can exceed the
+  margin, and bring it back in slow frames.
 - A cut that's within the margin of a face, or of where one stood when a band ended, lies in the
   nearest such face. It has to be parallel to that face, to within a billionth of a radian. It then
   shows what's just behind it, so a face is seen from outside and not from inside.
 - The margin doesn't cover a buried band that's cut away from the side, down to its last edge, a
   band that a plane just touches, or a face that has just shrunk to nothing. A sliver of any of
-  those, a few picometers wide, may still be listed. So may a piece or a volume that thin.
+  those, a few picometers wide, may still be listed. So may a piece or a volume that thin. The same
+  goes for the last edge of a vanished face's band, if it's cut away by a face that's within
+  about 2 degrees of square to that one.
 
 ## What's proved
 The library keeps the solid in whole numbers that never overflow, and only rounds it for drawing.
@@ -170,9 +176,9 @@ about 1 part in 10,000, and the form's other faces can then be out by as much.
   A face that would go far beyond the largest crystal may stop sooner, but still beyond it.
 - The surface ends up within the margin of where that puts the faces, and only a vanished face is
   ever moved farther out. The crystal is only gone if nothing deeper than the margin would be left.
-- A dissolving face never stops just short of a band's inner edge, within the margin. Nor is the
-  last of the seed, or of any earlier stage of the crystal, left if going on by the margin would
-  take it. The slivers under "Very near misses" can still remain.
+- A dissolving face that's shown never stops just short of a band's inner edge, within the margin.
+  Nor is the last of the seed, or of any earlier stage of the crystal, left if those faces would
+  take it by going on by the margin. The slivers under "Very near misses" can still remain.
 - Pulling a vanished face in to wait at its corner or edge doesn't change the solid.
 - No step changes the label of any point in the crystal, and only a weak fluid removes a point.
 - A point is only added by a strong fluid, and gets that fluid's label. So what has dissolved
@@ -237,6 +243,8 @@ an error, and no crystal would be changed.
   compared with a box of whole blocks, and tried on either side of the margin.
 - A face that's faster than its corner stays gone, and a slower one comes back, however short the
   frames are or however near the fluid is to saturation.
+- Taking a film doesn't bring back a vanished face, then or later, and a band that ends at a corner
+  is still taken. Each face that comes back is compared with where the rates put it on paper.
 - Dissolved bands don't pile up when a story is played over and over. One such story is tested.
 - Each point of a slice is in one piece, of the face that passed it last. This is compared with
   specks that work that out as the surface passes them. Pieces are convex and have the areas of the

@@ -82,6 +82,19 @@ test "a face that keeps up with a sharp tip stays gone after a film has been tak
   }
 }
 
+test "a fast bevel stays gone when a side makes up for a film, in the least step that it can take" {
+  // A step of (120) moves the edge by half of one of the bevel's.
+  mineral = Mineral { ..beveled_box, forms: [[1, 0, 0], [0, 0, 1], [1, 2, 0], [1, 1, 0]] }
+  var crystal = grown(mineral, 1.0, [0.0, 0.0, 0.0, 9.0], 1.0)
+  fluid = Fluid { label: 2, saturation: 2.0, rates: [0.0, 0.0, 1.0, 9.0] }
+  crystal.advance(fluid, 0.1)
+  dissolve(edit crystal, [0.0, 0.0, 1.0, 0.0], 0.1 - F64(each(1..10)) * 1e-9, 1)
+  for _ in 0..5 {
+    crystal.advance(fluid, 2e-10)
+    expect forms_of(crystal.shape().faces) == [0, 1, 2]
+  }
+}
+
 fn farthest(corners: [Vector], direction: Vector) -> F64 {
   corners.map(corner => direction.dot(corner)).max() else -F64.infinity()
 }

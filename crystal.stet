@@ -10,12 +10,14 @@ import ./geometry/lattice { Vector }
 import ./geometry/solid { encloses, limits, reaches_limit }
 import ./growth/fluid { BadStep, Fluid, Progress }
 import ./growth/habit {
-  BadMineral, Habit, Mineral, inside_stays_inside, smaller_reach_is_inside, tight_is_least,
+  BadMineral, Habit, Mineral, in_both, inside_stays_inside, smaller_reach_is_inside, tight_is_least,
   tight_is_small,
 }
 import ./growth/history { History, Layer, holds }
 import ./growth/sectors { Sectors, Source }
-import ./growth/surface { Travel, is_in_step, is_near, keeps_up, less_margin, outermost, shared }
+import ./growth/surface {
+  Travel, is_in_step, is_near, keeps_up, less_margin, leaves_no_film, outermost, overlap, shared,
+}
 import ./growth/vanished { hold_clear, stands_for }
 import ./view/bands { shows }
 import ./view/card { BadArea }
@@ -83,8 +85,9 @@ spec fn Crystal.follows(
         surface = bands.reach()
         travel = Travel { from: outermost(earlier.progress.reach, was.reach()), to }
         is_near(@habit, surface, to)
-          and (not is_dissolving or travel.leaves_no_film(@habit, was, surface))
-          and travel.leads_to(@habit, surface, moved.reach, @progress.reach)
+          and (not is_dissolving
+            or leaves_no_film(@habit, was, travel.deepest_shown(@habit, was.reach()), surface))
+          and @progress.reach == shared(moved.reach, to)
           and identical(@progress.leftover, moved.leftover)
       }
     }
@@ -101,6 +104,7 @@ export fn Crystal.new(mineral: Mineral, seed_radius: F64, seed_label: Int) -> Cr
 
   faces = Habit.new(mineral)
   reach = faces.around_sphere(seed_radius) else fail BadSeed { radius: seed_radius }
+  proof smaller_reach_is_inside(faces, less_margin(faces, reach), reach)
   seed = Layer { label: seed_label, reach }
   Crystal {
     habit: faces,
@@ -210,9 +214,8 @@ export fn Crystal.advance(edit self, fluid: Fluid, seconds: F64) fails BadStep {
     return
   }
 
-  start = travel.next_start(@habit, bands.reach(), moved.reach)
-  @progress = Progress { reach: start, leftover: moved.leftover }
-  proof smaller_reach_is_inside(@habit, outermost(@progress.reach, bands.reach()), travel.to)
+  @progress = Progress { reach: overlap(moved.reach, travel.to), leftover: moved.leftover }
+  proof next_is_ready(@habit, bands.reach(), @progress.reach, travel.to)
 }
 
 // Returns whether the whole crystal has dissolved. Nothing grows after that.

@@ -273,6 +273,7 @@ pub fn Habit.shows(self, reach: [Reach], form: Size) -> Bool {
   proved require reach.size == @forms.size, form < reach.size
 
   claim result or not @has_face(reach, form)
+  claim if @is_bounded(reach) and result { @has_face(reach, form) }
   claim never panics
 
   not @forms[form].first_face(reach[form], @walls(reach)).is_empty()

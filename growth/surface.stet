@@ -3,24 +3,29 @@
 // Times and rates are floats, so a face that should stop just where a band ends can stop a step
 // short, and the film that's left would color all of it. So dissolving also takes what's left of a
 // band within the margin. The faces' progress is counted without that, so slow changes add up.
+//
+// Only faces that are shown take a film. One that has vanished is never pushed into its corner.
 
 must only panic explicitly
 
 part proofs/films
 
 import ../geometry/exact { Reach, Spot, max_reach }
-import ./habit { Habit, smaller_reach_is_inside, tight_is_least, tight_is_small }
+import ./habit {
+  Habit, hidden_stays_hidden, smaller_reach_is_inside, tight_is_least, tight_is_small,
+}
 import ./history { History, holds, layers_nest }
 
 // The faces' progress in one step.
 pub data Travel { from: List<Reach>, to: List<Reach> } where from.size == to.size
 
-// Whether the surface is tight, and at the faces' progress or within the margin behind it.
+// Whether the surface is tight, and at the faces' progress or within the margin behind it. A face
+// that has vanished may be farther behind, since a sharp corner moves farther than its faces do.
 pub spec fn keeps_up(habit: Habit, surface: [Reach], progress: [Reach]) -> Bool {
   habit.is_tight(surface)
     and surface.size == habit.forms.size
-    and holds(progress, surface)
-    and every at, form in habit.forms { progress[at] <= surface[at] + form.margin_steps }
+    and progress.size == surface.size
+    and is_near(habit, surface, progress)
 }
 
 // Whether the surface is tight, and within the margin of the faces' progress on either side.
@@ -49,22 +54,6 @@ pub spec fn is_near(habit: Habit, surface: [Reach], solid: [Reach]) -> Bool {
   holds(solid, surface) and habit.covers(surface, less_margin(habit, solid))
 }
 
-// Whether the next step starts where the faces have got to, unless that's beyond where this one
-// ended, or more than the margin beyond the surface.
-pub spec fn Travel.leads_to(
-  self,
-  habit: Habit,
-  surface: [Reach],
-  moved: [Reach],
-  start: [Reach],
-) -> Bool {
-  require @to.size == habit.forms.size, surface.size == @to.size, moved.size == @to.size
-
-  start.size == @to.size and every at, form in habit.forms {
-    start[at] == min(moved[at], min(@to[at], surface[at] + form.margin_steps))
-  }
-}
-
 // Returns how deep dissolving may go. That's the margin farther in, for the faces that moved in.
 pub spec fn Travel.deepest(self, habit: Habit) -> [Reach] {
   require @to.size == habit.forms.size
@@ -78,12 +67,24 @@ pub spec fn shared(first: [Reach], second: [Reach]) -> [Reach] {
   range_list(0, min(first.size, second.size)).map(at => min(first[at], second[at]))
 }
 
-// Whether dissolving to `surface` leaves no film of any layer. No face that moved in stops within
-// the margin of where a band began, and each layer that's left at all goes deeper than the margin.
-pub spec fn Travel.leaves_no_film(self, habit: Habit, history: History, surface: [Reach]) -> Bool {
-  require @to.size == habit.forms.size, surface.size == @to.size, history.reach().size == @to.size
+// Returns how deep the faces that are still shown may go, while the rest keep clear.
+pub spec fn Travel.deepest_shown(self, habit: Habit, surface: [Reach]) -> [Reach] {
+  require @to.size == habit.forms.size, surface.size == @to.size
 
-  deepest = @deepest(habit)
+  range_list(0, @to.size)
+    .map(at => if habit.has_face(shared(surface, @to), at) { @deepest(habit)[at] } else { @to[at] })
+}
+
+// Whether dissolving to `surface` leaves no film of any layer. No face could get to where a band
+// began by going on to `deepest`, and each layer that's left at all goes deeper than that.
+pub spec fn leaves_no_film(
+  habit: Habit,
+  history: History,
+  deepest: [Reach],
+  surface: [Reach],
+) -> Bool {
+  require deepest.size == surface.size, history.reach().size == surface.size
+
   every layer in history.layers {
     (every at in 0..surface.size { not (deepest[at] <= layer.reach[at] < surface[at]) })
       and (habit.has_inside(shared(layer.reach, deepest))
@@ -98,14 +99,25 @@ pub fn Travel.grown(self, habit: Habit, surface: [Reach]) -> List<Reach> {
   claim habit.is_tight(result) and holds(result, surface) and is_near(habit, result, @to)
   claim if surface == @from { result == @to }
   claim every at in 0..surface.size {
-    if @to[at] <= @from[at] { result[at] == surface[at] }
+    if @to[at] <= @from[at]
+        and @to[at] <= surface[at] + habit.forms[at].margin_steps
+        and habit.has_face(surface, at) {
+      result[at] == surface[at]
+    }
   }
 
   claim never panics
 
-  // A face that stands still doesn't make up for a film that it lost.
+  // A face that stands still doesn't make up for a film that it lost. One that has vanished has to,
+  // or its corner would leave it behind when the others do.
   reach: List<Reach> = List.filled_by(@to.size, form => {
-    if @to[form] > @from[form] { @to[form] } else { surface[form] }
+    has_lost_film = surface[form] < @to[form] <= surface[form] + habit.forms[form].margin_steps
+    is_still = @to[form] <= @from[form]
+    if has_lost_film and is_still and habit.shows(surface, form) {
+      surface[form]
+    } else {
+      @to[form]
+    }
   })
 
   proof {
@@ -126,28 +138,36 @@ pub fn Travel.dissolved(self, habit: Habit, history: History) -> List<Reach>? {
   proved require @starts_at(habit, history.reach())
 
   // It goes as far as the faces did, and no more than the margin farther.
-  claim (result is not none) == habit.has_inside(spared)
+  claim result is not none or not habit.has_inside(spared)
   claim if result is some(surface) {
     habit.is_tight(surface)
       and holds(history.reach(), surface)
       and holds(@to, surface)
       and habit.covers(surface, spared)
-      and @leaves_no_film(habit, history, surface)
+      and leaves_no_film(habit, history, @deepest_shown(habit, history.reach()), surface)
   }
 
   claim never panics
 
   deepest = @overshoot(habit, 10)
   near = @past_near_sides(deepest, history)
-  reach = @past_far_sides(habit, deepest, history, near)
+  far = @past_far_sides(habit, deepest, history, near)
+  reach = @clear_of_vanished(habit, history.reach(), far)
   proof {
     smaller_reach_is_inside(habit, reach, history.reach())
     smaller_reach_is_inside(habit, spared, reach)
-    prove shared(history.reach(), reach) == reach
   }
 
   surface = @tighten(habit, reach)
-  proof if surface is some(tight) { less_leaves_no_film(self, habit, history, reach, tight) }
+  proof if surface is some(tight) {
+    spec shown = @deepest_shown(habit, history.reach())
+    if holds(far, reach) {
+      less_leaves_no_film(habit, history, deepest, far, shown, tight)
+    } else {
+      deepest_leaves_no_film(habit, history, shown, tight)
+    }
+  }
+
   surface
 }
 
@@ -217,6 +237,47 @@ fn Travel.past_far_sides(
   reach
 }
 
+// Taking a film mustn't bring back a face that has vanished. So the faces that are shown go on by
+// as few tenths of the margin as will take each corner that `wanted` would have cut off.
+fn Travel.clear_of_vanished(self, habit: Habit, surface: [Reach], wanted: [Reach]) -> List<Reach> {
+  spec spared = shared(surface, @deepest(habit))
+
+  proved require @starts_at(habit, surface)
+  proved require holds(shared(surface, @to), wanted), holds(wanted, spared)
+
+  claim holds(shared(surface, @to), result) and holds(result, spared)
+  claim holds(wanted, result) or holds(@deepest_shown(habit, surface), result)
+  claim every form in 0..surface.size {
+    if not habit.has_face(shared(surface, @to), form) { not habit.has_face(result, form) }
+  }
+
+  claim never panics
+
+  // Nearly every step takes no film.
+  exact = overlap(surface, @to)
+  if wanted == exact { return exact }
+
+  proof smaller_reach_is_inside(habit, exact, @to)
+  count = exact.size
+  is_shown = List.filled_by(count, form => habit.shows(exact, form))
+  for tenths in 0..11 {
+    ahead = overlap(wanted, @overshoot(habit, tenths))
+    reach: List<Reach> =
+      List.filled_by(count, form => if is_shown[form] { ahead[form] } else { wanted[form] })
+    if every form in 0..count { is_shown[form] or not habit.shows(reach, form) } { return reach }
+  }
+
+  // Some corner is more than the margin from being taken, so it stays for now.
+  deepest = overlap(exact, @overshoot(habit, 10))
+  reach: List<Reach> =
+    List.filled_by(count, form => if is_shown[form] { deepest[form] } else { exact[form] })
+  prove every form in 0..count { is_shown[form] or not habit.has_face(reach, form) } by {
+    if not is_shown[form] { hidden_stays_hidden(habit, reach, exact, form) }
+  }
+
+  reach
+}
+
 // Returns how many of the inner layers share no volume with a solid. The search is written out,
 // since the prover can't follow partition_point through a test that builds lists.
 fn count_lost(habit: Habit, history: History, reach: [Reach]) -> Size {
@@ -247,20 +308,6 @@ fn count_lost(habit: Habit, history: History, reach: [Reach]) -> Size {
   }
 
   low
-}
-
-// Returns where the next step starts from, which is within the margin of the new surface. Losing a
-// film can take a corner in by more than that. A face that waits there has to follow it, or the
-// next band that it grew would never quite dissolve.
-pub fn Travel.next_start(self, habit: Habit, surface: [Reach], moved: [Reach]) -> List<Reach> {
-  proved require holds(@to, surface), surface.size == habit.forms.size, moved.size == surface.size
-
-  claim @leads_to(habit, surface, moved, result)
-  claim never panics
-
-  List.filled_by(surface.size, form => {
-    min(moved[form], min(@to[form], surface[form] + habit.forms[form].margin_steps))
-  })
 }
 
 // Returns where the faces that moved in would be if they went on by some tenths of the margin.
@@ -300,7 +347,7 @@ pub fn outermost(first: [Reach], second: [Reach]) -> List<Reach> {
   List.filled_by(first.size, form => max(first[form], second[form]))
 }
 
-fn overlap(first: [Reach], second: [Reach]) -> List<Reach> {
+pub fn overlap(first: [Reach], second: [Reach]) -> List<Reach> {
   proved require first.size == second.size
 
   claim result == shared(first, second)

@@ -9,7 +9,7 @@ must only panic explicitly
 import ../geometry/exact { Reach, max_reach }
 import ./habit { Habit, hidden_stays_hidden }
 import ./history { holds }
-import ./surface { is_in_step, outermost }
+import ./surface { is_in_step, outermost, overlap, shared }
 
 // Whether faces that have gone from `from` to `moved` may stand here. None is more than the margin
 // farther out. One that's shown is only farther out if it already was, and isn't moving in.
@@ -22,10 +22,12 @@ pub spec fn stands_for(
 ) -> Bool {
   require surface.size == habit.forms.size, from.size == surface.size, moved.size == surface.size
 
+  // What's left once they've dissolved doesn't have any film that was taken earlier.
+  left = if holds(from, moved) { shared(standing, surface) } else { standing }
   holds(standing, moved) and every at, form in habit.forms {
     has_stayed = standing[at] == surface[at] and moved[at] >= from[at]
     standing[at] <= moved[at] + form.margin_steps
-      and (standing[at] == moved[at] or has_stayed or not habit.has_face(standing, at))
+      and (standing[at] == moved[at] or has_stayed or not habit.has_face(left, at))
   }
 }
 
@@ -60,15 +62,25 @@ pub fn hold_clear(
     if habit.shows(surface, form) { due[form] } else { clear }
   })
 
-  // One that shows even when it's held has really come back.
+  // One that shows even when it's held has really come back. Dissolving can't show it on a film
+  // that has already been taken.
+  left = if is_growing { copy held } else { overlap(held, surface) }
   standing: List<Reach> = List.filled_by(moved.size, form => {
-    if held[form] == due[form] or habit.shows(held, form) { due[form] } else { held[form] }
+    if held[form] == due[form] or habit.shows(left, form) { due[form] } else { held[form] }
   })
 
+  spec after = if holds(from, moved) { shared(standing, surface) } else { standing }
   prove every form in 0..moved.size {
-    standing[form] == due[form] or not habit.has_face(standing, form)
+    standing[form] == due[form] or not habit.has_face(after, form)
   } by {
-    if standing[form] != due[form] { hidden_stays_hidden(habit, standing, held, form) }
+    if standing[form] != due[form] {
+      hidden_stays_hidden(
+        habit,
+        after,
+        if is_growing and holds(from, moved) { surface } else { left },
+        form,
+      )
+    }
   }
 
   standing

@@ -46,6 +46,23 @@ proof fn travel_is_ready(habit: Habit, surface: [Reach], travel: Travel, moved: 
   }
 
   if holds(travel.from, moved) {
-    smaller_reach_is_inside(habit, less_margin(habit, travel.to), spared)
+    smaller_reach_is_inside(habit, less_margin(habit, travel.to), less_margin(habit, travel.from))
+    smaller_reach_is_inside(habit, less_margin(habit, travel.to), travel.deepest(habit))
+    in_both(habit, surface, travel.deepest(habit), spared, less_margin(habit, travel.to))
   }
+}
+
+// The next step starts no farther out than this one ended, so the surface is still near it.
+proof fn next_is_ready(habit: Habit, surface: [Reach], progress: [Reach], to: [Reach]) {
+  require habit.is_bounded(to),
+    habit.is_tight(surface),
+    is_near(habit, surface, to),
+    holds(to, progress)
+
+  spec from = outermost(progress, surface)
+
+  claim keeps_up(habit, surface, from) and habit.is_bounded(from)
+
+  smaller_reach_is_inside(habit, from, to)
+  smaller_reach_is_inside(habit, less_margin(habit, from), less_margin(habit, to))
 }

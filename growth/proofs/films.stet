@@ -38,23 +38,43 @@ proof fn shares_are_nested(habit: Habit, history: History, reach: [Reach]) {
   }
 }
 
+// Going farther in leaves no film either, and nor does asking for less depth.
 proof fn less_leaves_no_film(
-  travel: Travel,
   habit: Habit,
   history: History,
+  deepest: [Reach],
   outer: [Reach],
+  shallower: [Reach],
   inner: [Reach],
 ) {
-  require travel.to.size == habit.forms.size,
-    outer.size == travel.to.size,
+  require outer.size == habit.forms.size,
+    deepest.size == outer.size,
     history.reach().size == outer.size
-  require travel.leaves_no_film(habit, history, outer), holds(outer, inner)
+  require leaves_no_film(habit, history, deepest, outer)
+  require holds(outer, inner), holds(shallower, deepest)
 
-  claim travel.leaves_no_film(habit, history, inner)
+  claim leaves_no_film(habit, history, shallower, inner)
 
   prove every layer in history.layers {
-    if habit.has_inside(shared(layer.reach, inner)) { habit.has_inside(shared(layer.reach, outer)) }
+    habit.has_inside(shared(layer.reach, shallower))
+      or not habit.has_inside(shared(layer.reach, inner))
   } by {
     less_shares_less(habit, layer.reach, inner, outer)
+    less_shares_less(habit, layer.reach, deepest, shallower)
+  }
+}
+
+proof fn deepest_leaves_no_film(habit: Habit, history: History, deepest: [Reach], inner: [Reach]) {
+  require deepest.size == habit.forms.size,
+    history.reach().size == deepest.size,
+    holds(deepest, inner)
+
+  claim leaves_no_film(habit, history, deepest, inner)
+
+  prove every layer in history.layers {
+    habit.has_inside(shared(layer.reach, deepest))
+      or not habit.has_inside(shared(layer.reach, inner))
+  } by {
+    less_shares_less(habit, layer.reach, inner, deepest)
   }
 }

@@ -286,6 +286,21 @@ pub proof fn smaller_reach_is_inside(habit: Habit, inner: [Reach], outer: [Reach
   inside_stays_inside(habit, inner, outer)
 }
 
+// What's in each of two solids is in the part that they share.
+pub proof fn in_both(habit: Habit, first: [Reach], second: [Reach], both: [Reach], inner: [Reach]) {
+  require first.size == habit.forms.size, second.size == first.size, both.size == first.size
+  require every at in 0..both.size { both[at] == first[at] or both[at] == second[at] }
+  require habit.covers(first, inner), habit.covers(second, inner)
+
+  claim habit.covers(both, inner)
+  claim if habit.has_inside(inner) { habit.has_inside(both) }
+
+  contains_by_form(habit, first)
+  contains_by_form(habit, second)
+  contains_by_form(habit, both)
+  inside_stays_inside(habit, inner, both)
+}
+
 // If one solid holds another, then its inside holds the other's inside.
 pub proof fn inside_stays_inside(habit: Habit, inner: [Reach], outer: [Reach]) {
   require outer.size == habit.forms.size
