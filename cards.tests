@@ -94,6 +94,22 @@ test "a face with just the least area stays" {
   expect seed.card_model(12.0.nextafter(13.0)).faces.size == 8
 }
 
+test "a face that has the least area on paper stays, at any size" {
+  (radius, least_area) = each((1.0, 2.0), (1.0, 2.000001), (3.0, 18.0))
+  model = Crystal.new(beveled_box, radius, 0).card_model(least_area)
+  expect counts(model) == (8, 18, 12)
+
+  scale = radius * radius
+  expect_areas(model, [(0, 2.0 * scale), (2, 3.5 * scale), (3, 2.5 * scale)])
+}
+
+test "a face that misses the least area by five millionths is left out" {
+  seed = Crystal.new(beveled_box, 1.0, 0)
+  expect_areas(seed.shape(), [(0, 2.0), (1, 1.3333), (2, 3.3333), (3, 1.6667)])
+  expect counts(seed.card_model(2.00001)) == (6, 12, 8)
+  expect_areas(seed.card_model(2.00001), [(2, 4.1667), (3, 4.1667)])
+}
+
 test "alike faces stay together, though rounding gives them different areas" {
   seed = Crystal.new(quartz, 1.0, 0)
   areas = seed.shape().faces.filter(face => face.form == 3).map(face => face.area)
