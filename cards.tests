@@ -20,6 +20,17 @@ fn without_bands(shape: Shape) -> Shape {
   Shape { ..shape, faces: shape.faces.map(face => Face { ..face, bands: [] }) }
 }
 
+fn are_tied(a: F64, b: F64) -> Bool { (a - b).abs() <= max(a, b) / 1_000_000.0 }
+
+fn is_large(area: F64, least_area: F64) -> Bool { area > least_area or are_tied(area, least_area) }
+
+// Returns the greatest least area that a face with this area still has.
+fn last_tie(area: F64) -> F64 {
+  var tie = (area / 0.999999) * (1.0 + 1e-15)
+  while not are_tied(area, tie) { tie = tie.nextafter(0.0) }
+  tie
+}
+
 test "a box loses its narrow bevels, and is a cube" {
   crystal = grown(beveled_box, 3.0, [1.0, 1.0, 1.0, 2.0], 1.9)
   today = crystal.shape()
@@ -90,8 +101,8 @@ test "a bad least area is refused, even once the crystal is gone" {
 
 test "a face with just the least area stays" {
   seed = Crystal.new(beveled_box, 3.0, 0)
-  expect seed.card_model(12.0).faces.size == 10
-  expect seed.card_model(12.0.nextafter(13.0)).faces.size == 8
+  expect seed.card_model(each(12.0, 12.0.nextafter(13.0), 12.000012)).faces.size == 10
+  expect seed.card_model(12.0000121).faces.size == 8
 }
 
 test "a face that has the least area on paper stays, at any size" {
@@ -114,9 +125,9 @@ test "alike faces stay together, though rounding gives them different areas" {
   seed = Crystal.new(quartz, 1.0, 0)
   areas = seed.shape().faces.filter(face => face.form == 3).map(face => face.area)
   largest = areas.max() else 0.0
-  expect areas.any(area => area < largest)
-  expect seed.card_model(largest).faces.size == 24
-  expect seed.card_model(largest.nextafter(1.0)).faces.size == 18
+  expect areas.any(area => not is_large(area, last_tie(largest)))
+  expect seed.card_model(each(largest, last_tie(largest))).faces.size == 24
+  expect seed.card_model(last_tie(largest).nextafter(1.0)).faces.size == 18
 }
 
 test "a vanished face doesn't come back where a small one is left out" {
@@ -210,16 +221,17 @@ fn planes(faces: [Face]) -> List<Face> {
 fn expect_large_faces(model: Shape, today: Shape, least_area: F64) -> List<Face> {
   kept = today.faces.filter(face => model.faces.any(other => other.form == face.form))
   expect planes(model.faces) == planes(kept)
-  expect today.faces.all(face => face.area < least_area or kept.has(face))
+  expect today.faces.all(face => not is_large(face.area, least_area) or kept.has(face))
   expect model.faces.all(face => face.bands.is_empty())
   kept
 }
 
-// Each area of a face is a tie, and the next float up is a near miss.
+// Each area of a face is a tie, and so is up to a millionth more. The next float is a near miss.
 fn telling_areas(today: Shape) -> List<F64> {
-  Set.of(today.faces.map(face => face.area.bits()))
-    .keys()
-    .flat_map(bits => { [F64.from_bits(bits), F64.from_bits(bits + 1)] })
+  Set.of(today.faces.map(face => face.area.bits())).keys().flat_map(bits => {
+    area = F64.from_bits(bits)
+    [area, last_tie(area), last_tie(area).nextafter(F64.infinity())]
+  })
 }
 
 test "a model is what its planes bound, and has no small form that it can do without" (
@@ -247,18 +259,16 @@ test "a model is what its planes bound, and has no small form that it can do wit
   }
 
   for form in Set.of(kept.map(face => face.form)) {
-    is_large = kept.any(face => face.form == form and face.area >= least_area)
-    expect is_large or are_open(kept.filter(face => face.form != form))
+    has_large = kept.any(face => face.form == form and is_large(face.area, least_area))
+    expect has_large or are_open(kept.filter(face => face.form != form))
   }
 }
-
-fn are_tied(a: F64, b: F64) -> Bool { (a - b).abs() <= max(a, b) / 1_000_000.0 }
 
 // Returns the forms that a model should have. Small ones go from the smallest up, and the later of
 // two equal ones first, unless the rest would be open.
 fn slow_forms(today: Shape, least_area: F64) -> List<Int> {
   areas = Map.of(today.faces, face => (Int(face.form), face.area))
-  var small = areas.entry_list().filter(form => form.value < least_area)
+  var small = areas.entry_list().filter(form => not is_large(form.value, least_area))
   small.sort_with((a, b) => if are_tied(a.value, b.value) {
     a.key > b.key
   } else {
@@ -293,7 +303,10 @@ test "ties go the same way on every frame and at every size, however the forms a
   var unit = Crystal.new(mineral, 1.0, 0), scaled = Crystal.new(mineral, size, 0)
   for _ in 0..6 {
     today = unit.shape()
-    least_area = 2.0 * rng.float() * (today.faces.map(face => face.area).max() else 0.0)
+
+    // Half of the time, some face has just the least area.
+    some_area = rng.choice(today.faces)?.area else 0.0
+    least_area = some_area * if rng.below(2) == 0 { 1.0 } else { 4.0 * rng.float() }
     expected = slow_forms(today, least_area)
     expect forms_of(unit.card_model(least_area).faces) == expected
     expect forms_of(scaled.card_model(least_area * size * size).faces) == expected

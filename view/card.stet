@@ -20,10 +20,18 @@ pub BadArea is Shown {
 // A face of today's shape, with its exact wall.
 data Panel { wall: Wall, form: Size, area: F64 }
 
+// Whether two areas differ by no more than a millionth of the larger.
+spec fn are_equal(a: F64, b: F64) -> Bool { (a - b).abs() <= max(a, b) / 1_000_000.0 }
+
+spec fn is_too_small(area: F64, least_area: F64) -> Bool {
+  area < least_area and not are_equal(area, least_area)
+}
+
 // Whether a model is today's shape, less the small forms that it can do without.
 pub spec fn is_model_of(model: Shape, today: Shape, least_area: F64, habit: Habit) -> Bool {
   has_large_faces(model, today, least_area)
-    and ((any face in today.faces { face.area < least_area }) or is_blank_copy(model, today))
+    and ((any face in today.faces { is_too_small(face.area, least_area) })
+      or is_blank_copy(model, today))
     and any exact: Exact {
       exact.is_solid_of(model, habit) and every face in model.faces {
         not is_small(today, face.form, least_area) or exact.needs(model, face.form)
@@ -38,7 +46,8 @@ spec fn has_large_faces(model: Shape, today: Shape, least_area: F64) -> Bool {
   }
 
   has_no_others and every face in today.faces {
-    if face.area >= least_area or any kept in model.faces { kept.form == face.form } {
+    if not is_too_small(face.area, least_area)
+        or any kept in model.faces { kept.form == face.form } {
       any kept in model.faces { are_same(kept, face) }
     }
   }
@@ -59,7 +68,7 @@ spec fn are_same(a: Face, b: Face) -> Bool {
 }
 
 spec fn is_small(today: Shape, form: Int, least_area: F64) -> Bool {
-  every face in today.faces { face.form != form or face.area < least_area }
+  every face in today.faces { face.form != form or is_too_small(face.area, least_area) }
 }
 
 // A model before it's rounded.
@@ -128,7 +137,7 @@ fn without_small(panels: [Panel], least_area: F64) -> List<Panel> {
 
   claim is_choice(result, panels, least_area)
   claim identical(result, panels) or (result.size < panels.size and is_bounded(walls_of(result)))
-  claim identical(result, panels) or any panel in panels { panel.area < least_area }
+  claim identical(result, panels) or any panel in panels { is_too_small(panel.area, least_area) }
 
   var kept = copy panels
   forms = small_forms(panels, least_area)

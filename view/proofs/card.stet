@@ -9,7 +9,7 @@ spec fn are_among(panels: [Panel], others: [Panel]) -> Bool {
 }
 
 spec fn are_small(panels: [Panel], form: Int, least_area: F64) -> Bool {
-  every panel in panels { panel.form != form or panel.area < least_area }
+  every panel in panels { panel.form != form or is_too_small(panel.area, least_area) }
 }
 
 // Whether all that's been left out is whole forms that are too small.
@@ -106,7 +106,7 @@ proof fn simpler_is_a_model(
   model: Shape,
 ) {
   require source.is_real(), is_choice(kept, source.panels, least_area), is_bounded(walls_of(kept))
-  require any panel in source.panels { panel.area < least_area }
+  require any panel in source.panels { is_too_small(panel.area, least_area) }
   require surface.is_surface_of(walls_of(kept)), model.rounds(surface, walls_of(kept), source.habit)
   require every face in model.faces { face.bands.is_empty() }
 
@@ -119,7 +119,7 @@ proof fn simpler_is_a_model(
     prove exact.is_solid_of(model, source.habit)
     each_panel_shows(source, kept, surface, model)
     large_faces_stay(source, least_area, kept, model, today)
-    prove any face in today.faces { face.area < least_area }
+    prove any face in today.faces { is_too_small(face.area, least_area) }
     prove every at, face in model.faces {
       if is_small(today, face.form, least_area) { exact.needs(model, face.form) }
     } by {
