@@ -42,7 +42,8 @@
     takes no more memory for more frames or a changing saturation.
 14. Sectors don't change or slow a plain shape or slice, however often the rates change.
 15. Every face with at least the least area in today's shape is on the card model, in its own plane.
-    A smaller one is left out, unless rule 1 or rule 5 needs it. A vanished face is never on it.
+    So is one that's short of it by no more than a millionth. A smaller one is left out, unless
+    rule 1 or rule 5 needs it. A vanished face is never on it.
 16. Asking for a card model changes nothing, and takes no longer for more bands.
 17. A tie between areas goes the same way on every frame and at every size of seed, within the
     limits that README.md gives.
@@ -66,8 +67,8 @@
   either side of that border. The margin doesn't take that film, as it does a band's.
 - A border's place is measured straight across it, in space. A cut that meets a border at a glancing
   angle shows a picometer as much more.
-- The least area is compared with each face's `area` just as the shape gives it, with no margin.
-  Rounding can make alike faces differ, and then they all stay if the largest does.
+- Only a card model counts areas within a millionth as equal. Those that it or a shape reports
+  aren't rounded.
 - Miller indices are reduced, so (200) is (100). Two forms with the same faces are refused.
 - A symmetry that doesn't fit the cell, such as a five-fold axis, is refused. So are forms that
   don't enclose a solid, and a cell with under a millionth of the volume of a cube on its longest

@@ -111,8 +111,8 @@ so an hour takes 40 MB, and 4 s for a sector slice. Rounding the slider's value 
 ## Card models
 `card_model(least_area)` returns a simpler shape, to cut out and fold. Faces with less than that
 many square millimeters are left out, and their neighbors reach on to meet each other.
-- It goes by the areas that `shape()` gives, before any face is left out. A face with just the least
-  area stays, and a least area of 0 gives the shape's own corners, edges and faces.
+- It goes by the areas that `shape()` gives, before any face is left out. A least area of 0 gives
+  the shape's own corners, edges and faces.
 - A face that stays keeps its form, indices, normal, distance and place in the order. Its area and
   corners are those that it has on the model, and its list of bands is empty.
 - A least area that's negative or isn't finite is refused with `BadArea`. Any other gives an empty
@@ -125,9 +125,9 @@ many square millimeters are left out, and their neighbors reach on to meet each 
 - Alike faces stay or go together. If rounding gives them different areas, the largest decides.
 
 **Equal areas.** Two areas count as equal if they differ by no more than a millionth of the larger.
-Of small forms with equal areas, the one that's later in the mineral's list is the first to go. So
-list first the form that you'd rather keep. A tie goes the same way on every frame and at every size
-of seed, with these limits.
+A face whose area is equal to the least area stays. Of small forms with equal areas, the one that's
+later in the mineral's list is the first to go, so list first the form that you'd rather keep. A tie
+goes the same way on every frame and at every size of seed, with these limits.
 - Faces are placed to a picometer, which can break a tie if one is under about 0.01 mm wide. That's
   about 0.1 mm if the margin has moved it or a neighbor, and more if they're nearly parallel.
 - Areas that differ by almost exactly a millionth may count as equal or not.
@@ -196,8 +196,9 @@ about 1 part in 10,000, and the form's other faces can then be out by as much.
 **A card model**
 - It's convex and within the size limit, and its faces have no bands. That it isn't empty when every
   face is too small is only tested.
-- Each face with at least the least area in the shape is on it, with the same form, indices, normal
-  and distance. It has no face that the shape lacks, and has all of a form's faces or none.
+- Each face with at least the least area in the shape, or within a millionth of it, is on it with
+  the same form, indices, normal and distance. Any other counts as too small. It has no face that
+  the shape lacks, and has all of a form's faces or none.
 - A form whose faces are all too small is only on it if the other faces would reach the size limit
   without it, as they do if they're open.
 - If no face is too small, it's the shape without its bands.

@@ -232,6 +232,7 @@ export fn Crystal.shape(self) -> Shape {
 // Returns a simpler shape to fold from card, with no bands. Faces that have less than `least_area`
 // square millimeters in `shape` are left out, and their neighbors reach on to meet each other. A
 // small face only stays if an alike one is large enough, or the model wouldn't close without it.
+// Areas within a millionth count as equal, and of two equal forms the later is the first to go.
 export fn Crystal.card_model(self, least_area: F64) -> Shape fails BadArea {
   claim succeeds == (least_area >= 0.0 and least_area.is_finite())
   claim if succeeds and @is_gone() { result == Shape {} }

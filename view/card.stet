@@ -21,7 +21,7 @@ pub BadArea is Shown {
 data Panel { wall: Wall, form: Size, area: F64 }
 
 // Whether two areas differ by no more than a millionth of the larger.
-spec fn are_equal(a: F64, b: F64) -> Bool { (a - b).abs() <= max(a, b) / 1_000_000.0 }
+spec fn are_equal(a: F64, b: F64) -> Bool { max(a, b) - min(a, b) <= max(a, b) / 1_000_000.0 }
 
 spec fn is_too_small(area: F64, least_area: F64) -> Bool {
   area < least_area and not are_equal(area, least_area)
@@ -172,7 +172,7 @@ fn small_forms(panels: [Panel], least_area: F64) -> List<Size> {
     }
 
     if not forms.has(panel.form)
-        and panels.all(other => other.form != panel.form or other.area < least_area) {
+        and panels.all(other => other.form != panel.form or is_less(other.area, least_area)) {
       forms.push(panel.form)
       areas.push(panel.area)
     }
@@ -197,6 +197,10 @@ fn smallest_first(forms: [Size], areas: [F64]) -> List<Size> {
 }
 
 // Areas count as equal if they differ by no more than a millionth of the larger.
-fn is_less(area: F64, other: F64) -> Bool { other - area > other / 1e6 }
+fn is_less(area: F64, other: F64) -> Bool {
+  claim result == is_too_small(area, other)
+
+  area < other and other - area > other / 1e6
+}
 
 fn walls_of(panels: [Panel]) -> List<Wall> { panels.map(panel => panel.wall) }
