@@ -8,10 +8,6 @@
   on every frame.
 - **What follows when the whole crystal dissolves?** It stays gone, since there's nothing left to
   grow on. The exhibit starts a new seed.
-- **What if a card model wouldn't close without a small face?** A needle's ends may be too small,
-  and its sides never meet. Rule 1 outranks the least area, so such a face stays. Small forms are
-  left out from the smallest up, each unless the model would then be open, or beyond the largest
-  crystal's size. Refusing would be the other choice, but the visitor would get no model.
 
 ## Rules that must always hold
 1. The solid is closed and convex, and every edge is shared by exactly two faces. So is a card
@@ -56,7 +52,7 @@
   sliver too.
 - A crystal that travels, by growing at one end and dissolving at the other, keeps the bands and
   sectors that it has left behind. They're never shown, but each 100,000 bands or spells add about
-  4 ms to a dissolving step.
+  4 ms to a dissolving step. They slow `volumes` too, which takes about 130 ms after 36,000 spells.
 - A rate of 0 holds a face still. No rate is negative, so one step never both grows and dissolves.
 - Neighboring bands with the same label are shown as one. A band has one label all the way round.
   Pieces aren't joined like that, so one face may have several with the same label.
@@ -73,3 +69,5 @@
 - A symmetry that doesn't fit the cell, such as a five-fold axis, is refused. So are forms that
   don't enclose a solid, and a cell with under a millionth of the volume of a cube on its longest
   edge.
+- A cell that fits its symmetry to about 1 part in 10,000 is accepted, and alike faces may then
+  differ by as much.

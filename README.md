@@ -121,8 +121,11 @@ many square millimeters are left out, and their neighbors reach on to meet each 
 **A small face can stay,** in two cases. So look at each face's `area` before you lay it out.
 - The model is always closed. Small forms are left out from the smallest up, but one stays if the
   rest wouldn't meet without it, or only beyond the largest crystal's size. So a needle keeps its
-  ends, and even a least area that's more than every face's gives a solid.
+  ends and isn't refused, and even a least area that's more than every face's gives a solid.
 - Alike faces stay or go together. If rounding gives them different areas, the largest decides.
+
+**A model can reach far beyond its crystal,** if the faces that stay meet at a sharp angle. So check
+its size before you print it.
 
 **Equal areas.** Two areas count as equal if they differ by no more than a millionth of the larger.
 A face whose area is equal to the least area stays. Of small forms with equal areas, the one that's
@@ -130,6 +133,7 @@ later in the mineral's list is the first to go, so list first the form that you'
 goes the same way on every frame and at every size of seed, with these limits.
 - Faces are placed to a picometer, which can break a tie if one is under about 0.01 mm wide. That's
   about 0.1 mm if the margin has moved it or a neighbor, and more if they're nearly parallel.
+- In a cell that only nearly fits its symmetry, areas that should be equal may really differ.
 - Areas that differ by almost exactly a millionth may count as equal or not.
 - In a chain of near ties, each may be equal to the next but not to the one after. So forms go in
   the order of how many small forms are smaller, and then by the list. One that's really smaller
