@@ -185,10 +185,6 @@ fn Travel.past_near_sides(self, deepest: [Reach], history: History) -> List<Reac
 
   var reach = overlap(history.reach(), @to)
   for form, limit in deepest {
-    invariant every layer in history.layers {
-      every done in 0..form { not (deepest[done] <= layer.reach[done] < reach[done]) }
-    }
-
     if history.boundary_from(form, limit) is some(start) { reach[form] = min(reach[form], start) }
   }
 

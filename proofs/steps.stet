@@ -13,7 +13,6 @@ proof fn moved_is_bounded(habit: Habit, surface: [Reach], from: [Reach], moved: 
     }
   }
 
-  tight_is_small(habit, surface)
   if holds(from, moved) { smaller_reach_is_inside(habit, moved, from) }
   if holds(moved, from) {
     smaller_reach_is_inside(habit, surface, moved)
@@ -22,8 +21,6 @@ proof fn moved_is_bounded(habit: Habit, surface: [Reach], from: [Reach], moved: 
     // `is_within_limits` can only be trusted of a solid that's partly within them.
     prove every inner: Spot {
       if encloses(habit.walls_at(surface), inner) { encloses(limits(), inner) }
-    } by {
-      solid.inside_is_within_limits(habit.walls_at(surface), inner)
     }
   }
 }

@@ -60,7 +60,6 @@ proof fn less_leaves_no_film(
       or not habit.has_inside(shared(layer.reach, inner))
   } by {
     less_shares_less(habit, layer.reach, inner, outer)
-    less_shares_less(habit, layer.reach, deepest, shallower)
   }
 }
 
