@@ -11,7 +11,6 @@ import ./geometry/solid { encloses, limits, reaches_limit }
 import ./growth/fluid { BadStep, Fluid, Progress }
 import ./growth/habit {
   BadMineral, Habit, Mineral, in_both, inside_stays_inside, smaller_reach_is_inside, tight_is_least,
-  tight_is_small,
 }
 import ./growth/history { History, Layer, holds }
 import ./growth/sectors { Sectors, Source }
