@@ -3,10 +3,12 @@ import vectors { vec3 }
 import ./geometry/exact { Indices }
 import ./geometry/lattice { Cell }
 import ./growth/habit { steps_per_mm }
-import ./samples {
-  Eighth, Extras, Quarter, Scale, Step, Steps, Stretch, awkward_mineral, minerals, painted, scatter,
-  calcite, counts, cube, expect_closed_and_convex, fluorite, kyanite, pyrite, quartz, sphalerite,
-  tourmaline,
+import ./tests/helpers/drawn {
+  Eighth, Extras, Quarter, Scale, Step, Steps, Stretch, awkward_mineral, drawn_minerals, scatter,
+}
+import ./tests/helpers/measures { counts, expect_closed_and_convex, painted }
+import ./tests/helpers/minerals {
+  calcite, cube, fluorite, kyanite, pyrite, quartz, sphalerite, tourmaline,
 }
 import ./view/bands { Band }
 
@@ -123,9 +125,9 @@ test "a step that's refused says why, and changes nothing" {
 }
 
 test "the solid stays closed, convex and symmetric" (which: Quarter, steps: Steps) {
-  var crystal = Crystal.new(minerals[which], 1.0, 0)
+  var crystal = Crystal.new(drawn_minerals[which], 1.0, 0)
   for step in steps {
-    crystal.advance(step.fluid(minerals[which]), 1.0)
+    crystal.advance(step.fluid(drawn_minerals[which]), 1.0)
     if crystal.is_gone() { return }
 
     now = crystal.shape()
@@ -139,10 +141,11 @@ test "the solid stays closed, convex and symmetric" (which: Quarter, steps: Step
 }
 
 test "one long step gives the same shape as many short ones" (which: Quarter, steps: Steps) {
-  var coarse = Crystal.new(minerals[which], 1.1, 0), fine = Crystal.new(minerals[which], 1.1, 0)
+  var coarse = Crystal.new(drawn_minerals[which], 1.1, 0)
+  var fine = Crystal.new(drawn_minerals[which], 1.1, 0)
   for step in steps {
-    coarse.advance(step.fluid(minerals[which]), 1.0)
-    for _ in 0..10 { fine.advance(step.fluid(minerals[which]), 0.1) }
+    coarse.advance(step.fluid(drawn_minerals[which]), 1.0)
+    for _ in 0..10 { fine.advance(step.fluid(drawn_minerals[which]), 0.1) }
   }
 
   (expected, actual) = (coarse.shape().corners, fine.shape().corners)
@@ -213,7 +216,7 @@ test "a slice agrees with specks that watched the crystal grow" (
   steps: Steps,
   seed: Int,
 ) {
-  var rng = random.new(seed), crystal = Crystal.new(minerals[which], 1.0, 0)
+  var rng = random.new(seed), crystal = Crystal.new(drawn_minerals[which], 1.0, 0)
   normal = scatter(edit rng, 1.0).normalize_or_zero()
   distance = rng.normal()
 
@@ -226,7 +229,7 @@ test "a slice agrees with specks that watched the crystal grow" (
   seed_shape = crystal.shape()
   for edit speck in specks { speck.watch(seed_shape, 0) }
   for step in steps {
-    crystal.advance(step.fluid(minerals[which]), 1.0)
+    crystal.advance(step.fluid(drawn_minerals[which]), 1.0)
     (now, cut) = (crystal.shape(), crystal.slice(normal, distance))
     for edit speck in specks {
       speck.watch(now, step.label)
@@ -254,11 +257,11 @@ test "dissolving lays older bands bare on the faces" {
 }
 
 test "a face's bands agree with a slice just beneath it" (which: Quarter, steps: Steps, seed: Int) {
-  var rng = random.new(seed), crystal = Crystal.new(minerals[which], 1.0, 0)
+  var rng = random.new(seed), crystal = Crystal.new(drawn_minerals[which], 1.0, 0)
 
   // Uneven times keep one band's face from ending up within rounding of another's.
   for step in steps {
-    crystal.advance(step.fluid(minerals[which]), 0.5 + rng.float())
+    crystal.advance(step.fluid(drawn_minerals[which]), 0.5 + rng.float())
   }
 
   now = crystal.shape()
@@ -432,7 +435,7 @@ test "whatever grows and then dissolves as far is never seen again" (
   undone: Chapters,
   frames: Third,
 ) {
-  var crystal = Crystal.new(minerals[which], round_lengths[radius], 0)
+  var crystal = Crystal.new(drawn_minerals[which], round_lengths[radius], 0)
   crystal.play_chapter(kept, 1, 1.5)
   for chapter in undone { crystal.play_chapter(chapter, 2, 1.1) }
   for chapter in undone.reversed() { crystal.play_chapter(Chapter { ..chapter, frames }, -1, 0.9) }
@@ -504,7 +507,7 @@ test "a box shows the same bands as a model made of whole blocks" (
   size: Quarter,
   moves: Moves,
 ) {
-  expect_same_as_blocks(minerals[which].cell, round_lengths[size], moves)
+  expect_same_as_blocks(drawn_minerals[which].cell, round_lengths[size], moves)
 }
 
 test "a face that dissolves to the far side of a band leaves none of it" {
@@ -512,7 +515,7 @@ test "a face that dissolves to the far side of a band leaves none of it" {
   grow_top = Move { is_growing: true, blocks: [0, 0, 1, 0, 0, 0], frames }
   eat_bottom = Move { is_growing: false, blocks: [0, 0, 0, 0, 0, 1], frames }
   moves = [grow_top, grow_top, eat_bottom, eat_bottom, eat_bottom, eat_bottom]
-  expect_same_as_blocks(minerals[each(0..4)].cell, size, moves)
+  expect_same_as_blocks(drawn_minerals[each(0..4)].cell, size, moves)
 }
 
 test "a band dissolves away even if it began between two steps" {
@@ -531,7 +534,7 @@ const remnants = [(1e-6, true), (1.2e-8, true), (0.8e-8, false), (2e-9, false), 
 test "dissolving takes what's left of a band within the margin, and no more" {
   (left, is_kept) = remnants[each(0..remnants.size)]
   frames = each(1, 60)
-  mineral = minerals[each(0..4)]
+  mineral = drawn_minerals[each(0..4)]
   var crystal = Crystal.new(mineral, 0.7, 0)
   crystal.play(growing(1, mineral.forms.map(_ => 0.3)), 1.0, frames)
   crystal.play(dissolving(mineral.forms.map(_ => 0.3 - left)), 1.0, frames)
@@ -634,12 +637,12 @@ test "a slice in any face has its bands, even once it's been buried" (
   which: Quarter,
   steps: Steps,
 ) {
-  var crystal = Crystal.new(minerals[which], 0.7, 0)
-  for step in steps { crystal.advance(step.fluid(minerals[which]), 0.9) }
+  var crystal = Crystal.new(drawn_minerals[which], 0.7, 0)
+  for step in steps { crystal.advance(step.fluid(drawn_minerals[which]), 0.9) }
   expect_each_face_is_a_slice(crystal)
 
   faces = crystal.shape().faces
-  crystal.advance(growing(9, minerals[which].forms.map(_ => 0.3)), 1.0)
+  crystal.advance(growing(9, drawn_minerals[which].forms.map(_ => 0.3)), 1.0)
   for face in faces {
     cut = crystal.slice(face.normal, face.distance)
     expect labels(cut.bands) == [9] + labels(face.bands)
@@ -684,8 +687,8 @@ test "a cut that's tilted from a face by more than rounding stays tilted" {
 }
 
 test "a face's area is its outline's, and the faces balance" (which: Quarter, steps: Steps) {
-  var crystal = Crystal.new(minerals[which], 1.0, 0)
-  for step in steps { crystal.advance(step.fluid(minerals[which]), 1.0) }
+  var crystal = Crystal.new(drawn_minerals[which], 1.0, 0)
+  for step in steps { crystal.advance(step.fluid(drawn_minerals[which]), 1.0) }
 
   // Even pressure on a closed solid doesn't push it anywhere.
   now = crystal.shape()
@@ -803,10 +806,10 @@ test "however short the frames are, a face only comes back if it's slower than i
   last: Step,
   scale: Quarter,
 ) {
-  var crystal = Crystal.new(minerals[which], 1.0, 0)
-  for step in steps { crystal.advance(step.fluid(minerals[which]), 1.0) }
+  var crystal = Crystal.new(drawn_minerals[which], 1.0, 0)
+  for step in steps { crystal.advance(step.fluid(drawn_minerals[which]), 1.0) }
 
-  fluid = last.fluid(minerals[which])
+  fluid = last.fluid(drawn_minerals[which])
   allowed = List.filled_by(fluid.rates.size, form => crystal.may_show(form, fluid))
   for _ in 0..12 {
     crystal.advance(fluid, 3e-10 * 3.0.powi(scale))
@@ -868,7 +871,7 @@ test "a story that loops and leaves the same crystal keeps no more spells for it
   order: [Third; 3],
 ) {
   // Each chapter is undone, in some other order. The seed is large, so that no face vanishes.
-  var crystal = Crystal.new(minerals[which], 123.4, 0)
+  var crystal = Crystal.new(drawn_minerals[which], 123.4, 0)
   undone = List.filled_by(chapters.size, at => at).sorted_by(at => order[at])
   for _ in 0..12 {
     for at, chapter in chapters {

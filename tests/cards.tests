@@ -2,17 +2,18 @@
 
 import random
 import vectors { vec3 }
-import ./crystal { Crystal }
-import ./geometry/lattice { Vector }
-import ./growth/fluid { Fluid }
-import ./growth/habit { Mineral }
-import ./samples {
-  Extras, Quarter, Scale, Steps, Stretch, awkward_mineral, beveled_box, box, counts, expect_areas,
-  expect_closed_and_convex, fluorite, forms_of, grown, minerals, plain_quartz, pyrite, quartz,
-  signed_area, slow_corners, sphalerite,
+import ../crystal { Crystal }
+import ../geometry/lattice { Vector }
+import ../growth/fluid { Fluid }
+import ../growth/habit { Mineral }
+import ../view/card { BadArea }
+import ../view/shape { Face, Shape }
+import ./helpers/drawn { Extras, Quarter, Scale, Steps, Stretch, awkward_mineral, drawn_minerals }
+import ./helpers/growing { grown }
+import ./helpers/measures {
+  counts, expect_areas, expect_closed_and_convex, forms_of, signed_area, slow_corners,
 }
-import ./view/card { BadArea }
-import ./view/shape { Face, Shape }
+import ./helpers/minerals { beveled_box, box, fluorite, plain_quartz, pyrite, quartz, sphalerite }
 
 const fluorite_26 = Mineral { ..fluorite, forms: fluorite.forms + [[1, 1, 0]] }
 
@@ -239,8 +240,8 @@ test "a model is what its planes bound, and has no small form that it can do wit
   steps: Steps,
   seed: Int,
 ) {
-  var rng = random.new(seed), crystal = Crystal.new(minerals[which], 1.0, 0)
-  for step in steps { crystal.advance(step.fluid(minerals[which]), 1.0) }
+  var rng = random.new(seed), crystal = Crystal.new(drawn_minerals[which], 1.0, 0)
+  for step in steps { crystal.advance(step.fluid(drawn_minerals[which]), 1.0) }
 
   today = crystal.shape()
   expect crystal.card_model(0.0) == without_bands(today)

@@ -1,13 +1,14 @@
 // Tests the sectors with worked examples, through the calls that the exhibit makes.
 
 import vectors { vec3 }
-import ./crystal { Crystal }
-import ./geometry/exact { Indices }
-import ./geometry/lattice { Vector }
-import ./growth/fluid { Fluid }
-import ./growth/habit { Mineral }
-import ./samples { beveled_box, box, signed_area, surrounds }
-import ./view/pieces { Piece, Sector }
+import ../crystal { Crystal }
+import ../geometry/exact { Indices }
+import ../geometry/lattice { Vector }
+import ../growth/fluid { Fluid }
+import ../growth/habit { Mineral }
+import ../view/pieces { Piece, Sector }
+import ./helpers/measures { signed_area, surrounds }
+import ./helpers/minerals { beveled_box, box }
 
 const top = vec3(0.0, 0.0, 1.0)
 

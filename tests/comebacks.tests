@@ -1,15 +1,17 @@
 // Tests that a face which has vanished only comes back when the rates bring it back.
 
 import random
-import ./crystal { Crystal }
-import ./geometry/lattice { Vector }
-import ./growth/fluid { Fluid }
-import ./growth/habit { Mineral }
-import ./samples {
-  Eighth, beveled_box, counts, expect_areas, fluorite, forms_of, grown, kyanite, plain_quartz,
-  quartz, slow_corners, sphalerite, tourmaline,
+import ../crystal { Crystal }
+import ../geometry/lattice { Vector }
+import ../growth/fluid { Fluid }
+import ../growth/habit { Mineral }
+import ../view/shape { Face }
+import ./helpers/drawn { Eighth }
+import ./helpers/growing { grown }
+import ./helpers/measures { counts, expect_areas, forms_of, slow_corners }
+import ./helpers/minerals {
+  beveled_box, fluorite, kyanite, plain_quartz, quartz, sphalerite, tourmaline,
 }
-import ./view/shape { Face }
 
 fn dissolve(edit crystal: Crystal, rates: [F64], seconds: F64, frames: Int) {
   for _ in 0..frames {

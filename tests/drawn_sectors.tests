@@ -2,17 +2,18 @@
 
 import random
 import vectors { vec3 }
-import ./crystal { Crystal }
-import ./geometry/lattice { Vector }
-import ./growth/fluid { Fluid }
-import ./growth/habit { Habit, Mineral }
-import ./samples {
-  Extras, Quarter, Scale, Step, Steps, Stretch, awkward_mineral, beveled_box, minerals, scatter,
-  signed_area, surrounds,
+import ../crystal { Crystal }
+import ../geometry/lattice { Vector }
+import ../growth/fluid { Fluid }
+import ../growth/habit { Habit, Mineral }
+import ../view/bands { Band }
+import ../view/pieces { Piece, Sector }
+import ../view/shape { Shape }
+import ./helpers/drawn {
+  Extras, Quarter, Scale, Step, Steps, Stretch, awkward_mineral, drawn_minerals, scatter,
 }
-import ./view/bands { Band }
-import ./view/pieces { Piece, Sector }
-import ./view/shape { Shape }
+import ./helpers/measures { signed_area, surrounds }
+import ./helpers/minerals { beveled_box }
 
 fn played(mineral: Mineral, steps: [Step], frames: Int = 1) -> Crystal {
   var crystal = Crystal.new(mineral, 1.1, 0)
@@ -52,7 +53,7 @@ test "each point of a slice is in one piece, of the face that passed it last" (
   steps: Steps,
   seed: Int,
 ) {
-  (mineral, habit) = (minerals[which], Habit.new(minerals[which]))
+  (mineral, habit) = (drawn_minerals[which], Habit.new(drawn_minerals[which]))
   var rng = random.new(seed), crystal = Crystal.new(mineral, 1.0, 0)
   normal = scatter(edit rng, 1.0).normalize_or_zero()
   distance = rng.normal()
@@ -134,7 +135,7 @@ test "the pieces tile each face, and each cut along a mirror or an edge" (
   which: Quarter,
   steps: Steps,
 ) {
-  crystal = played(minerals[which], steps)
+  crystal = played(drawn_minerals[which], steps)
   expect_tiled_faces(crystal, 1e-7)
 
   // A face's first border runs through the center and its edge, if the two faces are alike.
@@ -171,7 +172,7 @@ test "the volumes total the crystal's, and agree with a stack of slices" (
   which: Quarter,
   steps: Steps,
 ) {
-  crystal = played(minerals[which], steps)
+  crystal = played(drawn_minerals[which], steps)
   whole = volume_of(crystal.shape())
   expect total_volume(crystal).is_near(whole, 1e-9)
 
@@ -180,7 +181,7 @@ test "the volumes total the crystal's, and agree with a stack of slices" (
 }
 
 test "the volumes of a needle with a thin cap agree with a fine stack of slices" {
-  var crystal = Crystal.new(minerals[2], 1.1, 0)
+  var crystal = Crystal.new(drawn_minerals[2], 1.1, 0)
   crystal.advance(Fluid { label: 0, saturation: 0.0, rates: [0.1875, 0.9375, 0.03125, 0.0] }, 1.0)
   crystal.advance(Fluid { label: 0, saturation: 2.0, rates: [0.0, 0.0, 0.125, 0.0] }, 1.0)
   expect gap_from_slices(crystal, 3000) <= 1e-5 * total_volume(crystal)
@@ -195,7 +196,7 @@ fn areas(pieces: [Piece], normal: Vector) -> List<(Int, Int, F64)> {
 }
 
 test "faces that are alike have alike sectors" (which: Quarter, steps: Steps) {
-  crystal = played(minerals[which], steps)
+  crystal = played(drawn_minerals[which], steps)
   (faces, divided) = (crystal.shape().faces, crystal.face_sectors())
   for at, face in faces {
     first = faces.find_where(other => other.form == face.form) else at
@@ -235,17 +236,20 @@ fn distance_to(outline: [Vector], point: Vector) -> F64 {
 const slant = vec3(0.31, 0.53, 0.79)
 
 test "one long step gives the same borders as many short ones" (which: Quarter, steps: Steps) {
-  coarse = played(minerals[which], steps).sector_slice(slant, 0.1).pieces
-  fine = played(minerals[which], steps, 23).sector_slice(slant, 0.1).pieces
+  coarse = played(drawn_minerals[which], steps).sector_slice(slant, 0.1).pieces
+  fine = played(drawn_minerals[which], steps, 23).sector_slice(slant, 0.1).pieces
   expect_among(coarse, fine, slant, 1e-6)
   expect_among(fine, coarse, slant, 1e-6)
 }
 
 test "unbroken growth has at most one piece for each face" (which: Quarter, step: Step, seed: Int) {
-  var rng = random.new(seed), crystal = Crystal.new(minerals[which], 1.0, 0)
+  var rng = random.new(seed), crystal = Crystal.new(drawn_minerals[which], 1.0, 0)
   for frame in 0..40 {
     saturation = if frame % 7 == 3 { 1.0 } else { 1.0 + rng.float() }
-    crystal.advance(Fluid { ..step.fluid(minerals[which]), saturation }, 0.1.powi(rng.below(12)))
+    crystal.advance(
+      Fluid { ..step.fluid(drawn_minerals[which]), saturation },
+      0.1.powi(rng.below(12)),
+    )
   }
 
   cut = crystal.sector_slice(scatter(edit rng, 1.0), rng.normal()).pieces

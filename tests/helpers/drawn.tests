@@ -1,0 +1,46 @@
+// The inputs that are drawn for a test with parameters. A story is a list of steps.
+
+import random
+import vectors { vec3 }
+import ../../geometry/exact { Indices }
+import ../../geometry/lattice { Cell, Vector }
+import ../../growth/fluid { Fluid }
+import ../../growth/habit { Mineral }
+import ./minerals { fluorite, kyanite, quartz, tourmaline }
+
+pub const drawn_minerals = [fluorite, quartz, tourmaline, kyanite]
+
+pub type Quarter = Int where 0 <= it <= 3
+pub type Eighth = Int where 0 <= it <= 7
+
+// A fluid, whose saturation is one of these.
+const saturations = [1.5, 2.0, 0.875, 0.5]
+
+pub data Step { label: Quarter, saturation: Quarter, rates: [Eighth; 4] }
+pub type Steps = List<Step> where it.size <= 6
+
+pub fn Step.fluid(self, mineral: Mineral) -> Fluid {
+  Fluid {
+    label: @label,
+    saturation: saturations[@saturation],
+    rates: @rates[..mineral.forms.size].map(rate => F64(rate) / 4.0),
+  }
+}
+
+pub fn scatter(edit rng: random.Rng, size: F64) -> Vector {
+  vec3(rng.normal(), rng.normal(), rng.normal()) * size
+}
+
+pub type Scale = Int where -10 <= it <= 6
+pub type Stretch = Int where 0 <= it <= 2
+pub type Extras = List<Indices> where it.size <= 6
+
+pub fn awkward_mineral(extras: Extras, stretch: Stretch) -> Mineral {
+  var forms: List<Indices> = [[1, 0, 0], [0, 1, 0], [0, 0, 1], [-999, -1000, -1]]
+  for [h, k, l] in extras {
+    if h.gcd(k).gcd(l) == 1 { forms.push_unique([h, k, l]) }
+  }
+
+  cell = Cell { ..kyanite.cell, b: kyanite.cell.b * 20.0.powi(stretch) }
+  Mineral { cell, symmetry: [], forms }
+}

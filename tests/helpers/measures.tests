@@ -1,0 +1,105 @@
+// Measures and checks what the library returns, without using any of its own geometry.
+
+import ../../geometry/lattice { Vector }
+import ../../view/bands { Band }
+import ../../view/shape { Face, Shape }
+
+pub fn counts(shape: Shape) -> (Int, Int, Int) {
+  (shape.faces.size, shape.edges.size, shape.corners.size)
+}
+
+fn has_side(corners: [Size], from: Size, to: Size) -> Bool {
+  corners.find(from) is some(at) and corners[(at + 1) % corners.size] == to
+}
+
+pub fn expect_closed_and_convex(shape: Shape) {
+  expect shape.corners.size - shape.edges.size + shape.faces.size == 2
+  expect shape.faces.sum(face => face.corners.size) == 2 * shape.edges.size
+  for edge in shape.edges {
+    (from, to) = (edge.from_corner, edge.to_corner)
+    expect shape.faces.count(face => face.corners.has(from) and face.corners.has(to)) == 2
+    expect has_side(shape.faces[edge.left_face].corners, from, to)
+    expect has_side(shape.faces[edge.right_face].corners, to, from)
+  }
+
+  for face in shape.faces {
+    expect shape.corners.all(corner => face.normal.dot(corner) < face.distance + 1e-9)
+
+    points = face.corners.map(corner => shape.corners[corner])
+    expect points.size >= 3
+    for at, point in points {
+      (next, after) = (points[(at + 1) % points.size], points[(at + 2) % points.size])
+      expect face.normal.dot(point).is_near(face.distance, 1e-9)
+      expect (next - point).cross(after - next).dot(face.normal) > -1e-9
+    }
+  }
+}
+
+pub fn forms_of(faces: [Face]) -> List<Int> { Set.of(faces.map(face => Int(face.form))).keys() }
+
+// Expects a closed shape with just these forms, whose faces have these areas to four places.
+pub fn expect_areas(shape: Shape, areas: [(Int, F64)]) {
+  expect_closed_and_convex(shape)
+  expect forms_of(shape.faces) == areas.map(each => each.0)
+  for (form, area) in areas {
+    expect shape.faces.all(face => face.form != form or face.area.is_near(area, 0.00005))
+  }
+}
+
+// This slow model knows only the normals and distances of some faces. Its corners are where any
+// three of their planes meet, unless another cuts that off.
+pub fn slow_corners(faces: [Face]) -> List<Vector> {
+  var corners = List<Vector>()
+  for i, a in faces {
+    for j, b in faces[..i] {
+      for c in faces[..j] {
+        (ab, bc, ca) =
+          (a.normal.cross(b.normal), b.normal.cross(c.normal), c.normal.cross(a.normal))
+        if ab.dot(c.normal).abs() < 1e-9 { continue }
+
+        place = (bc * a.distance + ca * b.distance + ab * c.distance) / ab.dot(c.normal)
+        if faces.all(face => face.normal.dot(place) < face.distance + 1e-12) { corners.push(place) }
+      }
+    }
+  }
+
+  corners
+}
+
+// It's negative unless the outline runs counterclockwise, seen from the side that `normal` is on.
+pub fn signed_area(outline: [Vector], normal: Vector) -> F64 {
+  var twice = 0.0
+  for at in 2..outline.size {
+    twice += (outline[at - 1] - outline[0]).cross(outline[at] - outline[0]).dot(normal)
+  }
+
+  twice / 2.0 / normal.length()
+}
+
+// Whether a point in an outline's plane is inside it, by counting the turns that it makes round it.
+pub fn surrounds(outline: [Vector], normal: Vector, point: Vector) -> Bool {
+  var angle = 0.0
+  for at, corner in outline {
+    (from, to) = (corner - point, outline[(at + 1) % outline.size] - point)
+    angle += (from.cross(to).dot(normal) / normal.length()).atan2(from.dot(to))
+  }
+
+  angle > 3.0
+}
+
+// Returns the label that painting the bands in order leaves at a point in their plane.
+pub fn painted(bands: [Band], normal: Vector, point: Vector) -> Int? {
+  var label: Int? = none
+  for band in bands {
+    // A side that's too short to have a direction in floats is left out.
+    var turns = List<F64>()
+    for at, corner in band.outline {
+      side = band.outline[(at + 1) % band.outline.size] - corner
+      if side.length() > 1e-7 { turns.push(side.cross(point - corner).dot(normal)) }
+    }
+
+    if turns.size >= 3 and turns.all(turn => turn >= 0.0) { label = band.label }
+  }
+
+  label
+}
