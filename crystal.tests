@@ -3,10 +3,14 @@ import vectors { vec3 }
 import ./geometry/exact { Indices }
 import ./geometry/lattice { Cell }
 import ./growth/habit { steps_per_mm }
+import ./tests/helpers/crystals { dissolving, growing, grown, play }
 import ./tests/helpers/drawn {
-  Eighth, Extras, Quarter, Scale, Step, Steps, Stretch, awkward_mineral, drawn_minerals, scatter,
+  Eighth, Extras, Quarter, Scale, Step, Steps, Stretch, awkward_mineral, drawn_minerals, played,
+  scatter,
 }
-import ./tests/helpers/measures { counts, expect_closed_and_convex, painted }
+import ./tests/helpers/measures {
+  counts, expect_closed_and_convex, forms_of, painted, signed_area, top,
+}
 import ./tests/helpers/minerals {
   calcite, cube, fluorite, kyanite, pyrite, quartz, sphalerite, tourmaline,
 }
@@ -32,26 +36,12 @@ test "a seed of no size, or of too great a size, is refused" {
   expect Crystal.new(fluorite, radius, 0) fails BadSeed { .. }
 }
 
-fn growing(label: Int, rates: [F64]) -> Fluid { Fluid { label, saturation: 2.0, rates } }
-
-fn dissolving(rates: [F64]) -> Fluid { Fluid { label: -1, saturation: 0.0, rates } }
-
-fn shown_forms(crystal: Crystal) -> List<Size> {
-  var forms = crystal.shape().faces.map(face => face.form)
-  forms.dedup()
-  forms
-}
-
 fn distance_of(crystal: Crystal, form: Size) -> F64 {
   crystal.shape().faces.first_where(face => face.form == form)?.distance else F64.nan()
 }
 
 // A cube whose faces are 2 mm from its center.
-fn fluorite_cube() -> Crystal {
-  var crystal = Crystal.new(fluorite, 1.0, 0)
-  crystal.advance(growing(1, [1.0, 9.0]), 1.0)
-  crystal
-}
+fn fluorite_cube() -> Crystal { grown(fluorite, 1.0, [1.0, 9.0], 1.0) }
 
 test "a face moves at its rate times the excess saturation" {
   var crystal = Crystal.new(kyanite, 1.0, 0)
@@ -70,11 +60,11 @@ test "the fast faces vanish" {
 
 test "a vanished face comes back as soon as it's slow enough" {
   var crystal = fluorite_cube()
-  expect shown_forms(crystal) == [0]
+  expect forms_of(crystal.shape().faces) == [0]
   crystal.advance(growing(2, [1.0, 1.75]), 1.0)  // The corners move at the square root of 3.
-  expect shown_forms(crystal) == [0]
+  expect forms_of(crystal.shape().faces) == [0]
   crystal.advance(growing(2, [1.0, 1.7]), 0.001)
-  expect shown_forms(crystal) == [0, 1]
+  expect forms_of(crystal.shape().faces) == [0, 1]
 }
 
 test "dissolving takes the corners first" {
@@ -109,7 +99,7 @@ test "a face can be as fast as the caller likes" {
   var crystal = fluorite_cube()
   fluid = Fluid { label: 1, saturation: 3.0, rates: [0.5, F64.max_value()] }
   for seconds in [1.0, 0.0, 1.0] { crystal.advance(fluid, seconds) }
-  expect shown_forms(crystal) == [0] and distance_of(crystal, 0) == 4.0
+  expect forms_of(crystal.shape().faces) == [0] and distance_of(crystal, 0) == 4.0
 }
 
 test "a step that's refused says why, and changes nothing" {
@@ -141,19 +131,11 @@ test "the solid stays closed, convex and symmetric" (which: Quarter, steps: Step
 }
 
 test "one long step gives the same shape as many short ones" (which: Quarter, steps: Steps) {
-  var coarse = Crystal.new(drawn_minerals[which], 1.1, 0)
-  var fine = Crystal.new(drawn_minerals[which], 1.1, 0)
-  for step in steps {
-    coarse.advance(step.fluid(drawn_minerals[which]), 1.0)
-    for _ in 0..10 { fine.advance(step.fluid(drawn_minerals[which]), 0.1) }
-  }
-
-  (expected, actual) = (coarse.shape().corners, fine.shape().corners)
+  expected = played(drawn_minerals[which], 1.1, steps).shape().corners
+  actual = played(drawn_minerals[which], 1.1, steps, 10).shape().corners
   expect expected.all(corner => actual.any(other => (other - corner).length() < 1e-6))
   expect actual.all(corner => expected.any(other => (other - corner).length() < 1e-6))
 }
-
-const top = vec3(0.0, 0.0, 1.0)
 
 // Cubes that are 1, 2 and 3 mm from the center, with those numbers as their labels.
 fn nested_cubes() -> Crystal {
@@ -293,7 +275,7 @@ test "a vanished face stays gone while its corner slides along it" {
     crystal.advance(Fluid { label: 1, saturation: 1.5, rates }, 0.5 + rng.float())
   }
 
-  expect shown_forms(crystal) == [0, 1, 2]
+  expect forms_of(crystal.shape().faces) == [0, 1, 2]
   expect_closed_and_convex(crystal.shape())
 }
 
@@ -318,10 +300,6 @@ test "the most awkward minerals and sizes stay closed, or are refused as too lar
   }
 }
 
-fn Crystal.play(edit self, fluid: Fluid, seconds: F64, frames: Int) {
-  for _ in 0..frames { @advance(fluid, seconds / F64(frames)) }
-}
-
 fn labels(bands: [Band]) -> List<Int> { bands.map(band => band.label) }
 
 // Expects a form to have `count` faces at this distance, each with just the one band.
@@ -338,10 +316,10 @@ fn expect_faces(crystal: Crystal, form: Size, count: Int, distance: F64, label: 
 fn etched_cube(seconds: F64, frames: Int) -> Crystal {
   var crystal = Crystal.new(cube, 1.0, 0)
   for label in [1, 2] {
-    crystal.play(Fluid { label, saturation: 1.5, rates: [0.6] }, 1.0, frames)
+    play(edit crystal, Fluid { label, saturation: 1.5, rates: [0.6] }, 1.0, frames)
   }
 
-  crystal.play(Fluid { label: -1, saturation: 0.5, rates: [0.6] }, seconds, frames)
+  play(edit crystal, Fluid { label: -1, saturation: 0.5, rates: [0.6] }, seconds, frames)
   crystal
 }
 
@@ -351,7 +329,7 @@ test "a band that has just dissolved is on no face, and in no later slice" {
   expect_faces(crystal, 0, 6, 1.3, 1)
   expect labels(crystal.slice(top, 0.0).bands) == [1, 0]
 
-  crystal.play(Fluid { label: 3, saturation: 1.5, rates: [0.6] }, 1.0, frames)
+  play(edit crystal, Fluid { label: 3, saturation: 1.5, rates: [0.6] }, 1.0, frames)
   cut = crystal.slice(top, 0.0)
   expect labels(cut.bands) == [3, 1, 0]
   for at, size in [1.6, 1.3, 1.0] {
@@ -365,7 +343,7 @@ test "the frames don't decide whether a band has dissolved" {
   frames = each(1, 60)
   var crystal = Crystal.new(cube, 1.0, 0)
   for fluid in [growing(1, [1.0]), growing(2, [1.0]), dissolving([1.0])] {
-    crystal.play(fluid, 1.0, frames)
+    play(edit crystal, fluid, 1.0, frames)
   }
 
   expect_faces(crystal, 0, 6, 2.0, 1)
@@ -379,16 +357,16 @@ test "a band that has nearly dissolved is still shown" {
 
 test "a band can grow and dissolve too slowly to see in one frame" {
   var crystal = etched_cube(1.0, 1)
-  crystal.play(growing(3, [1e-10]), 20_000.0, 20_000)
+  play(edit crystal, growing(3, [1e-10]), 20_000.0, 20_000)
   expect_faces(crystal, 0, 6, 1.300002, 3)
-  crystal.play(dissolving([1e-10]), 20_000.0, 20_000)
+  play(edit crystal, dissolving([1e-10]), 20_000.0, 20_000)
   expect_faces(crystal, 0, 6, 1.3, 1)
 }
 
 test "a band dissolves from one form while another cuts in deeper" {
   var crystal = Crystal.new(fluorite, 0.1, 0)
   for (label, saturation) in [(1, 1.5), (2, 1.5), (-1, 0.5)] {
-    crystal.play(Fluid { label, saturation, rates: [0.4, 0.2] }, 10.0, 600)
+    play(edit crystal, Fluid { label, saturation, rates: [0.4, 0.2] }, 10.0, 600)
   }
 
   expect_faces(crystal, 0, 6, 1.63730670, 1)
@@ -398,7 +376,7 @@ test "a band dissolves from one form while another cuts in deeper" {
 test "a seed that dissolves by its radius is gone" {
   radius = each(0.3, 0.5, 0.7)
   var crystal = Crystal.new(cube, radius, 0)
-  crystal.play(dissolving([radius]), 1.0, each(1, 60))
+  play(edit crystal, dissolving([radius]), 1.0, each(1, 60))
   expect crystal.is_gone() and counts(crystal.shape()) == (0, 0, 0)
 }
 
@@ -415,7 +393,7 @@ type Chapters = List<Chapter> where 1 <= it.size <= 3
 
 fn Crystal.play_chapter(edit self, chapter: Chapter, label: Int, saturation: F64) {
   rates = chapter.rates[..@habit.forms.size].map(rate => F64(rate) / 10.0)
-  @play(Fluid { label, saturation, rates }, 1.0, frame_counts[chapter.frames])
+  play(edit self, Fluid { label, saturation, rates }, 1.0, frame_counts[chapter.frames])
 }
 
 // Returns the labels on the faces, and in three slices through the center.
@@ -484,7 +462,7 @@ fn expect_same_as_blocks(cell: Cell, block_size: F64, moves: [Move]) {
     model.move_to(sides, at + 1)
 
     rates = move.blocks.map(count => F64(count) * block_size)
-    crystal.play(Fluid { label: at + 1, saturation, rates }, 10.0, frame_counts[move.frames])
+    play(edit crystal, Fluid { label: at + 1, saturation, rates }, 10.0, frame_counts[move.frames])
     expect crystal.is_gone() == model.blocks.is_empty()
     if crystal.is_gone() { return }
 
@@ -523,8 +501,8 @@ test "a band dissolves away even if it began between two steps" {
   var crystal = Crystal.new(cube, 1.0, 0)
   crystal.advance(growing(1, [0.25 + half_step]), 1.0)
   rate = F64(each(1..10)) / 10.0
-  crystal.play(growing(2, [rate]), 1.0, each(1, 7, 60))
-  crystal.play(dissolving([rate]), 1.0, each(1, 7, 60))
+  play(edit crystal, growing(2, [rate]), 1.0, each(1, 7, 60))
+  play(edit crystal, dissolving([rate]), 1.0, each(1, 7, 60))
   expect_faces(crystal, 0, 6, 1.25, 1)
 }
 
@@ -536,11 +514,11 @@ test "dissolving takes what's left of a band within the margin, and no more" {
   frames = each(1, 60)
   mineral = drawn_minerals[each(0..4)]
   var crystal = Crystal.new(mineral, 0.7, 0)
-  crystal.play(growing(1, mineral.forms.map(_ => 0.3)), 1.0, frames)
-  crystal.play(dissolving(mineral.forms.map(_ => 0.3 - left)), 1.0, frames)
+  play(edit crystal, growing(1, mineral.forms.map(_ => 0.3)), 1.0, frames)
+  play(edit crystal, dissolving(mineral.forms.map(_ => 0.3 - left)), 1.0, frames)
   expect crystal.shape().faces.all(face => labels(face.bands) == [if is_kept { 1 } else { 0 }])
 
-  crystal.play(dissolving(mineral.forms.map(_ => 0.7)), 1.0, frames)
+  play(edit crystal, dissolving(mineral.forms.map(_ => 0.7)), 1.0, frames)
   expect crystal.is_gone() == not is_kept
 }
 
@@ -549,10 +527,10 @@ test "the same margin holds at the far side of a band, and of the crystal" {
   var crystal = Crystal.new(Mineral { ..kyanite, symmetry: [], forms: box_faces }, 0.7, 0)
   crystal.advance(growing(1, [0.0, 0.0, 0.3, 0.0, 0.0, 0.0]), 1.0)
   from_below = dissolving([0.0, 0.0, 0.0, 0.0, 0.0, 1.0])
-  crystal.play(from_below, 1.4 - left, each(1, 60))
+  play(edit crystal, from_below, 1.4 - left, each(1, 60))
   expect_faces(crystal, 5, 1, left - 0.7, if is_kept { 0 } else { 1 })
 
-  crystal.play(from_below, 0.3, each(1, 60))
+  play(edit crystal, from_below, 0.3, each(1, 60))
   expect crystal.is_gone() == not is_kept
 }
 
@@ -560,7 +538,7 @@ test "a band whose last tip has dissolved is gone" {
   size = F64(each(1..10)) / 10.0
   var crystal = Crystal.new(sphalerite, 3.0 * size, 0)
   crystal.advance(growing(1, [size, 0.0]), 1.0)
-  crystal.play(dissolving([0.0, 2.0 * size]), 1.0, each(1, 60))
+  play(edit crystal, dissolving([0.0, 2.0 * size]), 1.0, each(1, 60))
   expect crystal.seen_labels() == Set.of([0])
 }
 
@@ -572,9 +550,9 @@ test "steps that are far smaller than the margin add up, through bands and back 
   }
 
   expect distance_of(crystal, 0).is_near(1.3 + 2e-7, 1e-8)
-  crystal.play(dissolving([1e-10]), 1000.0, 1000)
+  play(edit crystal, dissolving([1e-10]), 1000.0, 1000)
   expect distance_of(crystal, 0).is_near(1.3 + 1e-7, 1e-8)
-  crystal.play(dissolving([1e-10]), 1000.0, 1000)
+  play(edit crystal, dissolving([1e-10]), 1000.0, 1000)
   expect_faces(crystal, 0, 6, 1.3, 1)
 }
 
@@ -601,12 +579,6 @@ test "a near miss doesn't keep a later band from dissolving" {
   expect not crystal.seen_labels().has(4)
 }
 
-fn area(outline: [Vector]) -> F64 {
-  var twice = vec3(0.0, 0.0, 0.0)
-  for at, point in outline { twice += point.cross(outline[(at + 1) % outline.size]) }
-  twice.length() / 2.0
-}
-
 test "a slice in a slanted face shows it from outside, and nothing from inside" {
   (mineral, form, face_count, corner_count, expected_area, places) =
     each((pyrite, 0, 12, 5, 1.3975, 4), (calcite, 0, 6, 4, 4.384, 3), (quartz, 3, 6, 5, 0.3525, 4))
@@ -618,7 +590,7 @@ test "a slice in a slanted face shows it from outside, and nothing from inside" 
     cut = seed.slice(face.normal, face.distance)
     expect labels(cut.bands) == [0]
     expect cut.bands[0].outline.size == corner_count
-    expect area(cut.bands[0].outline).round_to(places) == expected_area
+    expect signed_area(cut.bands[0].outline, face.normal).round_to(places) == expected_area
     expect seed.slice(-face.normal, -face.distance).bands.is_empty()
     expect seed.slice(face.normal, face.distance + 1e-6).bands.is_empty()
     expect labels(seed.slice(face.normal, face.distance - 1e-6).bands) == [0]
@@ -647,7 +619,8 @@ test "a slice in any face has its bands, even once it's been buried" (
     cut = crystal.slice(face.normal, face.distance)
     expect labels(cut.bands) == [9] + labels(face.bands)
     for at, band in face.bands {
-      expect area(cut.bands[at + 1].outline).is_near(area(band.outline), 1e-9)
+      buried = signed_area(cut.bands[at + 1].outline, face.normal)
+      expect buried.is_near(signed_area(band.outline, face.normal), 1e-9)
     }
 
     expect labels(crystal.slice(-face.normal, -face.distance).bands) == [9]
@@ -687,14 +660,14 @@ test "a cut that's tilted from a face by more than rounding stays tilted" {
 }
 
 test "a face's area is its outline's, and the faces balance" (which: Quarter, steps: Steps) {
-  var crystal = Crystal.new(drawn_minerals[which], 1.0, 0)
-  for step in steps { crystal.advance(step.fluid(drawn_minerals[which]), 1.0) }
+  crystal = played(drawn_minerals[which], 1.0, steps)
 
   // Even pressure on a closed solid doesn't push it anywhere.
   now = crystal.shape()
   var push = vec3(0.0, 0.0, 0.0)
   for face in now.faces {
-    expect face.area.is_near(area(face.corners.map(corner => now.corners[corner])), 1e-9)
+    outline = face.corners.map(corner => now.corners[corner])
+    expect face.area.is_near(signed_area(outline, face.normal), 1e-9)
     push += face.normal * face.area
   }
 
@@ -788,7 +761,7 @@ test "a vanished face doesn't flicker back in a fluid that's all but saturated" 
 
 // Whether a form is shown, or would come back if the others that have vanished kept out of its way.
 fn Crystal.may_show(self, form: Size, fluid: Fluid) -> Bool {
-  shown = shown_forms(self)
+  shown = forms_of(@shape().faces)
   out_of_the_way = if fluid.saturation > 1.0 { 1000.0 } else { 0.0 }
   rates = List.filled_by(fluid.rates.size, other => {
     if other == form or shown.has(other) { fluid.rates[other] } else { out_of_the_way }
@@ -797,7 +770,7 @@ fn Crystal.may_show(self, form: Size, fluid: Fluid) -> Bool {
   // It's long enough for a slow face to cut in clearly, and too short for it to vanish again.
   var later = copy self
   later.advance(Fluid { ..fluid, rates }, 1e-4)
-  shown.has(form) or shown_forms(later).has(form)
+  shown.has(form) or forms_of(later.shape().faces).has(form)
 }
 
 test "however short the frames are, a face only comes back if it's slower than its corner" (
@@ -806,29 +779,27 @@ test "however short the frames are, a face only comes back if it's slower than i
   last: Step,
   scale: Quarter,
 ) {
-  var crystal = Crystal.new(drawn_minerals[which], 1.0, 0)
-  for step in steps { crystal.advance(step.fluid(drawn_minerals[which]), 1.0) }
-
+  var crystal = played(drawn_minerals[which], 1.0, steps)
   fluid = last.fluid(drawn_minerals[which])
   allowed = List.filled_by(fluid.rates.size, form => crystal.may_show(form, fluid))
   for _ in 0..12 {
     crystal.advance(fluid, 3e-10 * 3.0.powi(scale))
-    expect shown_forms(crystal).all(form => allowed[form])
+    expect forms_of(crystal.shape().faces).all(form => allowed[form])
   }
 }
 
 test "a vanished face that's slow enough comes back in the shortest frames, and loses no time" {
   (fluid, expected) = each((growing(2, [1.0, 1.5]), 1.5e-6), (dissolving([1.0, 2.0]), -2e-6))
   var crystal = fluorite_cube()
-  crystal.play(fluid, 1e-6, each(1, 5000))
+  play(edit crystal, fluid, 1e-6, each(1, 5000))
   expect distance_of(crystal, 1).is_near(2.0 * 3.0.sqrt() + expected, 2e-9)
 }
 
 test "a vanished face that's held clear of its corner comes back just past the margin" {
   (depth, is_shown) = remnants[each(0..remnants.size)]
   var crystal = fluorite_cube()
-  crystal.play(dissolving([0.0, depth]), 1.0, each(1, 60))
-  expect shown_forms(crystal).has(1) == is_shown
+  play(edit crystal, dissolving([0.0, depth]), 1.0, each(1, 60))
+  expect forms_of(crystal.shape().faces).has(1) == is_shown
 
   // Wherever that left it, a rate of 0 holds it still.
   crystal.advance(growing(2, [1.0, 0.0]), 1.0)

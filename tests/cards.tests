@@ -8,10 +8,12 @@ import ../growth/fluid { Fluid }
 import ../growth/habit { Mineral }
 import ../view/card { BadArea }
 import ../view/shape { Face, Shape }
-import ./helpers/drawn { Extras, Quarter, Scale, Steps, Stretch, awkward_mineral, drawn_minerals }
-import ./helpers/growing { grown }
+import ./helpers/crystals { dissolving, growing, grown }
+import ./helpers/drawn {
+  Extras, Quarter, Scale, Steps, Stretch, awkward_mineral, drawn_minerals, played,
+}
 import ./helpers/measures {
-  counts, expect_areas, expect_closed_and_convex, forms_of, signed_area, slow_corners,
+  counts, expect_closed_and_convex, expect_face_areas, forms_of, signed_area, slow_corners,
 }
 import ./helpers/minerals { beveled_box, box, fluorite, plain_quartz, pyrite, quartz, sphalerite }
 
@@ -41,7 +43,7 @@ test "a box loses its narrow bevels, and is a cube" {
 
   model = crystal.card_model(2.0)
   expect counts(model) == (6, 12, 8)
-  expect_areas(model, [(0, 96.04), (1, 96.04), (2, 96.04)])
+  expect_face_areas(model, [(0, 96.04), (1, 96.04), (2, 96.04)])
   expect model.corners.all(corner => (corner.abs() - vec3(4.9, 4.9, 4.9)).length() < 1e-8)
 }
 
@@ -51,7 +53,7 @@ test "asking for a model changes nothing, and a face that has grown is on the ne
   for least_area in [0.0, 1.0, 2.0] { _ = crystal.card_model(least_area) }
   expect crystal.shape() == today and today.faces.size == 10
 
-  crystal.advance(Fluid { label: 1, saturation: 2.0, rates: [1.0, 1.0, 1.0, 0.2] }, 1.0)
+  crystal.advance(growing(1, [1.0, 1.0, 1.0, 0.2]), 1.0)
   model = crystal.card_model(2.0)
   expect model.faces.size == 10
   expect model.faces.count(face => face.form == 3 and face.area.is_near(30.975, 0.00005)) == 4
@@ -59,34 +61,34 @@ test "asking for a model changes nothing, and a face that has grown is on the ne
 
 test "the bevels reach on to meet where a side is left out" {
   seed = Crystal.new(beveled_box, 3.0, 0)
-  expect_areas(seed.shape(), [(0, 18.0), (1, 12.0), (2, 30.0), (3, 15.0)])
+  expect_face_areas(seed.shape(), [(0, 18.0), (1, 12.0), (2, 30.0), (3, 15.0)])
 
   model = seed.card_model(13.0)
   expect counts(model) == (8, 18, 12)
-  expect_areas(model, [(0, 18.0), (2, 31.5), (3, 22.5)])
+  expect_face_areas(model, [(0, 18.0), (2, 31.5), (3, 22.5)])
   expect model.corners.count(corner => (corner.abs() - vec3(0.0, 3.75, 3.0)).length() < 1e-8) == 4
 }
 
 test "a fluorite seed without its cube is an octahedron" {
   seed = Crystal.new(fluorite, 1.0, 0)
-  expect_areas(seed.shape(), [(0, 1.0718), (1, 1.2058)])
+  expect_face_areas(seed.shape(), [(0, 1.0718), (1, 1.2058)])
   expect seed.card_model(1.0).faces.size == 14
 
   model = seed.card_model(1.1)
   expect counts(model) == (8, 12, 6)
-  expect_areas(model, [(1, 2.5981)])
+  expect_face_areas(model, [(1, 2.5981)])
   expect model.corners.all(corner => corner.length().is_near(3.0.sqrt(), 1e-8))
 }
 
 test "faces are judged by their areas before any is left out" {
   crystal = grown(fluorite_26, 1.0, [1.0, 2.0, 1.6], 1.0)
   expect crystal.shape().faces.size == 26
-  expect_areas(crystal.shape(), [(0, 11.1989), (1, 0.2885), (2, 1.3881)])
+  expect_face_areas(crystal.shape(), [(0, 11.1989), (1, 0.2885), (2, 1.3881)])
 
   expect counts(crystal.card_model(0.5)) == (18, 48, 32)
-  expect_areas(crystal.card_model(0.5), [(0, 11.2487), (2, 1.606)])
+  expect_face_areas(crystal.card_model(0.5), [(0, 11.2487), (2, 1.606)])
   expect counts(crystal.card_model(1.5)) == (6, 12, 8)
-  expect_areas(crystal.card_model(1.5), [(0, 16.0)])
+  expect_face_areas(crystal.card_model(1.5), [(0, 16.0)])
 }
 
 test "a bad least area is refused, even once the crystal is gone" {
@@ -94,7 +96,7 @@ test "a bad least area is refused, even once the crystal is gone" {
   bad = each(-1.0, F64.nan(), F64.infinity(), -F64.infinity())
   expect crystal.card_model(bad) fails BadArea { .. }
 
-  crystal.advance(Fluid { label: 1, saturation: 0.0, rates: [1.0, 1.0, 1.0, 1.0] }, 4.0)
+  crystal.advance(dissolving([1.0, 1.0, 1.0, 1.0]), 4.0)
   expect crystal.is_gone()
   expect crystal.card_model(each(0.0, -0.0, 2.0)) == Shape {}
   expect crystal.card_model(bad) fails BadArea { .. }
@@ -112,14 +114,14 @@ test "a face that has the least area on paper stays, at any size" {
   expect counts(model) == (8, 18, 12)
 
   scale = radius * radius
-  expect_areas(model, [(0, 2.0 * scale), (2, 3.5 * scale), (3, 2.5 * scale)])
+  expect_face_areas(model, [(0, 2.0 * scale), (2, 3.5 * scale), (3, 2.5 * scale)])
 }
 
 test "a face that misses the least area by five millionths is left out" {
   seed = Crystal.new(beveled_box, 1.0, 0)
-  expect_areas(seed.shape(), [(0, 2.0), (1, 1.3333), (2, 3.3333), (3, 1.6667)])
+  expect_face_areas(seed.shape(), [(0, 2.0), (1, 1.3333), (2, 3.3333), (3, 1.6667)])
   expect counts(seed.card_model(2.00001)) == (6, 12, 8)
-  expect_areas(seed.card_model(2.00001), [(2, 4.1667), (3, 4.1667)])
+  expect_face_areas(seed.card_model(2.00001), [(2, 4.1667), (3, 4.1667)])
 }
 
 test "alike faces stay together, though rounding gives them different areas" {
@@ -135,20 +137,20 @@ test "a vanished face doesn't come back where a small one is left out" {
   // The octahedron waits at the corners where three faces of (110) meet.
   crystal = grown(fluorite_26, 1.0, [1.0, 9.0, 1.6], 1.0)
   expect counts(crystal.shape()) == (18, 48, 32)
-  expect_areas(crystal.card_model(2.0), [(0, 16.0)])
+  expect_face_areas(crystal.card_model(2.0), [(0, 16.0)])
 }
 
 test "a needle keeps its small ends, but not its bevels" {
   // The bevels are larger than the ends, and the sides are larger than the least area.
   needle = grown(beveled_box, 3.0, [0.0, 0.0, 47.0, 1.0], 1.0)
-  expect_areas(needle.shape(), [(0, 550.0), (1, 533.3333), (2, 35.8333), (3, 41.6667)])
-  expect_areas(needle.card_model(50.0), [(0, 600.0), (1, 600.0), (2, 36.0)])
+  expect_face_areas(needle.shape(), [(0, 550.0), (1, 533.3333), (2, 35.8333), (3, 41.6667)])
+  expect_face_areas(needle.card_model(50.0), [(0, 600.0), (1, 600.0), (2, 36.0)])
 }
 
 test "if every face is too small, the largest that close it stay" {
   least_area = each(2.0, F64.max_value())
-  expect_areas(Crystal.new(fluorite, 1.0, 0).card_model(least_area), [(1, 2.5981)])
-  expect_areas(Crystal.new(box, 0.5, 0).card_model(least_area), [(0, 1.0), (1, 1.0), (2, 1.0)])
+  expect_face_areas(Crystal.new(fluorite, 1.0, 0).card_model(least_area), [(1, 2.5981)])
+  expect_face_areas(Crystal.new(box, 0.5, 0).card_model(least_area), [(0, 1.0), (1, 1.0), (2, 1.0)])
 }
 
 test "a small face stays if the model would be beyond the largest size without it" {
@@ -161,7 +163,7 @@ test "a small face stays if the model would be beyond the largest size without i
 fn previews(mineral: Mineral, rates: [F64], least_area: F64) -> List<Shape> {
   var crystal = Crystal.new(mineral, 0.1, 0), models = List<Shape>()
   for _ in 0..600 {
-    crystal.advance(Fluid { label: 1, saturation: 2.0, rates }, 1.0 / 60.0)
+    crystal.advance(growing(1, rates), 1.0 / 60.0)
     models.push(crystal.card_model(least_area))
   }
 
@@ -176,7 +178,7 @@ test "of two equal rhombohedra, the one that's listed first closes the model on 
   }
 
   expect counts(models[599]) == (12, 30, 20)
-  expect_areas(models[599], [(0, 7.4393), (1, 0.0747)])
+  expect_face_areas(models[599], [(0, 7.4393), (1, 0.0747)])
 }
 
 test "a stouter quartz's model changes its forms just once too" {
@@ -240,9 +242,7 @@ test "a model is what its planes bound, and has no small form that it can do wit
   steps: Steps,
   seed: Int,
 ) {
-  var rng = random.new(seed), crystal = Crystal.new(drawn_minerals[which], 1.0, 0)
-  for step in steps { crystal.advance(step.fluid(drawn_minerals[which]), 1.0) }
-
+  var rng = random.new(seed), crystal = played(drawn_minerals[which], 1.0, steps)
   today = crystal.shape()
   expect crystal.card_model(0.0) == without_bands(today)
 
@@ -312,8 +312,8 @@ test "ties go the same way on every frame and at every size, however the forms a
     expect forms_of(unit.card_model(least_area).faces) == expected
     expect forms_of(scaled.card_model(least_area * size * size).faces) == expected
 
-    unit.advance(Fluid { label: 1, saturation: 2.0, rates }, 1.0 / 60.0)
-    scaled.advance(Fluid { label: 1, saturation: 2.0, rates }, size / 60.0)
+    unit.advance(growing(1, rates), 1.0 / 60.0)
+    scaled.advance(growing(1, rates), size / 60.0)
   }
 }
 

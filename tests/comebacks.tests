@@ -6,26 +6,20 @@ import ../geometry/lattice { Vector }
 import ../growth/fluid { Fluid }
 import ../growth/habit { Mineral }
 import ../view/shape { Face }
+import ./helpers/crystals { dissolving, growing, grown, play }
 import ./helpers/drawn { Eighth }
-import ./helpers/growing { grown }
-import ./helpers/measures { counts, expect_areas, forms_of, slow_corners }
+import ./helpers/measures { counts, expect_face_areas, forms_of, slow_corners }
 import ./helpers/minerals {
   beveled_box, fluorite, kyanite, plain_quartz, quartz, sphalerite, tourmaline,
 }
 
-fn dissolve(edit crystal: Crystal, rates: [F64], seconds: F64, frames: Int) {
-  for _ in 0..frames {
-    crystal.advance(Fluid { label: -1, saturation: 0.0, rates }, seconds / F64(frames))
-  }
-}
-
 test "a bevel stays gone when its edge dissolves to where the seed's bevel was" {
   var crystal = grown(beveled_box, 1.0, [0.0, 0.0, 0.0, 1.0], 1.0)
-  dissolve(edit crystal, [0.0, 1.0, 0.0, 0.0], 0.5, each(1, 60))
+  play(edit crystal, dissolving([0.0, 1.0, 0.0, 0.0]), 0.5, each(1, 60))
   today = crystal.shape()
   expect counts(today) == (6, 12, 8)
-  expect_areas(today, [(0, 2.0), (1, 4.0), (2, 2.0)])
-  expect_areas(crystal.card_model(0.0), [(0, 2.0), (1, 4.0), (2, 2.0)])
+  expect_face_areas(today, [(0, 2.0), (1, 4.0), (2, 2.0)])
+  expect_face_areas(crystal.card_model(0.0), [(0, 2.0), (1, 4.0), (2, 2.0)])
   expect crystal.face_sectors().map(face => face.indices) == today.faces.map(face => face.indices)
 
   // The band that filled in the bevel has just dissolved, so no sliver of it is left either.
@@ -35,23 +29,23 @@ test "a bevel stays gone when its edge dissolves to where the seed's bevel was" 
 
 test "a bevel that's faster than its edge does cut in" {
   var crystal = grown(beveled_box, 1.0, [0.0, 0.0, 0.0, 1.0], 1.0)
-  dissolve(edit crystal, [0.0, 1.0, 0.0, 1.0], 0.5, each(1, 60))
+  play(edit crystal, dissolving([0.0, 1.0, 0.0, 1.0]), 0.5, each(1, 60))
   expect counts(crystal.shape()) == (10, 24, 16)
-  expect_areas(crystal.shape(), [(0, 1.5), (1, 3.3333), (2, 1.9583), (3, 0.4167)])
+  expect_face_areas(crystal.shape(), [(0, 1.5), (1, 3.3333), (2, 1.9583), (3, 0.4167)])
 }
 
 test "quartz dissolves to one rhombohedron, and the other stays gone" {
   var crystal = grown(plain_quartz, 2.0, [1.0, 0.2, 2.0], 1.0)
-  dissolve(edit crystal, [1.0, 2.0, each(0.0, 0.1, 0.5)], 0.5, each(1, 60))
+  play(edit crystal, dissolving([1.0, 2.0, each(0.0, 0.1, 0.5)]), 0.5, each(1, 60))
   expect counts(crystal.shape()) == (6, 12, 8)
-  expect_areas(crystal.shape(), [(1, 5.8054)])
+  expect_face_areas(crystal.shape(), [(1, 5.8054)])
 }
 
 test "a band that's left only at the corners dissolves away, and they stay sharp" {
   (mineral, tip) = each((fluorite, 3.0.sqrt()), (sphalerite, 3.0))
   radius = F64(each(1..10)) / 10.0
   var crystal = grown(mineral, radius, [0.0, 9.0], 1.0)
-  dissolve(edit crystal, [1.0, 0.0], radius - radius / tip, each(1, 60))
+  play(edit crystal, dissolving([1.0, 0.0]), radius - radius / tip, each(1, 60))
   expect forms_of(crystal.shape().faces) == [0]
   expect crystal.volumes().map(deposit => deposit.label) == [0]
 }
@@ -59,7 +53,7 @@ test "a band that's left only at the corners dissolves away, and they stay sharp
 test "a bevel doesn't take a film that the dissolving side is more than the margin from" {
   // The edge is 0.8 times as far from the seed's bevel as the side is from taking it there.
   var crystal = grown(beveled_box, 1.0, [0.0, 0.0, 0.0, 1.0], 1.0)
-  dissolve(edit crystal, [0.0, 1.0, 0.0, 0.0], 0.5 - 1.1e-8, 1)
+  crystal.advance(dissolving([0.0, 1.0, 0.0, 0.0]), 0.5 - 1.1e-8)
   expect counts(crystal.shape()) == (6, 12, 8)
   expect crystal.volumes().map(deposit => deposit.label) == [0, 1]
 }
@@ -68,9 +62,9 @@ test "a bevel doesn't take a film that the dissolving side is more than the marg
 // moved its tips by more than twice the margin. The face that waits there has cut in by `depth`.
 fn tetrahedron_without_film(depth: F64) -> Crystal {
   var crystal = grown(sphalerite, 1.0, [1.0, 9.0], 1.0)
-  crystal.advance(Fluid { label: 2, saturation: 2.0, rates: [1.0, 9.0] }, 1.0)
-  dissolve(edit crystal, [0.0, 1.0], depth, 1)
-  dissolve(edit crystal, [1.0, 3.0], 1.0 - 8e-9, 1)
+  crystal.advance(growing(2, [1.0, 9.0]), 1.0)
+  crystal.advance(dissolving([0.0, 1.0]), depth)
+  crystal.advance(dissolving([1.0, 3.0]), 1.0 - 8e-9)
   crystal
 }
 
@@ -88,9 +82,9 @@ test "a fast bevel stays gone when a side makes up for a film, in the least step
   // A step of (120) moves the edge by half of one of the bevel's.
   mineral = Mineral { ..beveled_box, forms: [[1, 0, 0], [0, 0, 1], [1, 2, 0], [1, 1, 0]] }
   var crystal = grown(mineral, 1.0, [0.0, 0.0, 0.0, 9.0], 1.0)
-  fluid = Fluid { label: 2, saturation: 2.0, rates: [0.0, 0.0, 1.0, 9.0] }
+  fluid = growing(2, [0.0, 0.0, 1.0, 9.0])
   crystal.advance(fluid, 0.1)
-  dissolve(edit crystal, [0.0, 0.0, 1.0, 0.0], 0.1 - F64(each(1..10)) * 1e-9, 1)
+  crystal.advance(dissolving([0.0, 0.0, 1.0, 0.0]), 0.1 - F64(each(1..10)) * 1e-9)
   for _ in 0..5 {
     crystal.advance(fluid, 2e-10)
     expect forms_of(crystal.shape().faces) == [0, 1, 2]
@@ -115,8 +109,9 @@ fn pushed(faces: [Face], fluid: Fluid, seconds: F64) -> List<Face> {
   })
 }
 
-// Expects each form that comes back to cut in by the margin, less half of it for rounding.
-fn Watched.play(edit self, fluid: Fluid, seconds: F64, frames: Int) {
+// Takes some frames that each last `seconds`. Expects each form that comes back to cut in by the
+// margin, less half of it for rounding.
+fn Watched.run(edit self, fluid: Fluid, seconds: F64, frames: Int) {
   var shown = @crystal.shape().faces
   for _ in 0..frames {
     // A face that has only just come back may still be held a little farther out than on paper.
@@ -185,7 +180,7 @@ test "a face only comes back if it cuts in on paper, however near a step ends to
   var watched = Watched { crystal, on_paper: crystal.shape().faces }
   var stages: List<List<Vector>> = [crystal.shape().corners]
   for label in 1..3 {
-    watched.play(round_fluid(edit rng, mineral, label, 2.0), 1.0, 1)
+    watched.run(round_fluid(edit rng, mineral, label, 2.0), 1.0, 1)
     stages.push(watched.crystal.shape().corners)
   }
 
@@ -196,12 +191,12 @@ test "a face only comes back if it cuts in on paper, however near a step ends to
     height = if rng.below(4) > 0 { farthest(stage, normal) } else { -farthest(stage, -normal) }
     weak = round_fluid(edit rng, mineral, -1, 0.0)
     seconds = time_to_reach(watched.crystal, weak, normal, height) else continue
-    watched.play(weak, max(seconds - 1e-8 * rng.float(), 0.0), 1)
+    watched.run(weak, max(seconds - 1e-8 * rng.float(), 0.0), 1)
 
     // Then it creeps in or out, by a few picometers a frame.
     for _ in 0..3 {
       fluid = round_fluid(edit rng, mineral, label, if rng.below(2) == 0 { 0.0 } else { 2.0 })
-      watched.play(fluid, 4e-9 * rng.float(), 6)
+      watched.run(fluid, 4e-9 * rng.float(), 6)
     }
   }
 }

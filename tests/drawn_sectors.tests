@@ -5,24 +5,16 @@ import vectors { vec3 }
 import ../crystal { Crystal }
 import ../geometry/lattice { Vector }
 import ../growth/fluid { Fluid }
-import ../growth/habit { Habit, Mineral }
+import ../growth/habit { Habit }
 import ../view/bands { Band }
 import ../view/pieces { Piece, Sector }
 import ../view/shape { Shape }
+import ./helpers/crystals { dissolving, growing }
 import ./helpers/drawn {
-  Extras, Quarter, Scale, Step, Steps, Stretch, awkward_mineral, drawn_minerals, scatter,
+  Extras, Quarter, Scale, Step, Steps, Stretch, awkward_mineral, drawn_minerals, played, scatter,
 }
 import ./helpers/measures { signed_area, surrounds }
 import ./helpers/minerals { beveled_box }
-
-fn played(mineral: Mineral, steps: [Step], frames: Int = 1) -> Crystal {
-  var crystal = Crystal.new(mineral, 1.1, 0)
-  for step in steps {
-    for _ in 0..frames { crystal.advance(step.fluid(mineral), 1.0 / F64(frames)) }
-  }
-
-  crystal
-}
 
 // A speck of space, which knows nothing of spells. When the surface passes over it, it takes the
 // fluid's label, and the face that was the last to get there from the shape before.
@@ -135,7 +127,7 @@ test "the pieces tile each face, and each cut along a mirror or an edge" (
   which: Quarter,
   steps: Steps,
 ) {
-  crystal = played(drawn_minerals[which], steps)
+  crystal = played(drawn_minerals[which], 1.1, steps)
   expect_tiled_faces(crystal, 1e-7)
 
   // A face's first border runs through the center and its edge, if the two faces are alike.
@@ -172,7 +164,7 @@ test "the volumes total the crystal's, and agree with a stack of slices" (
   which: Quarter,
   steps: Steps,
 ) {
-  crystal = played(drawn_minerals[which], steps)
+  crystal = played(drawn_minerals[which], 1.1, steps)
   whole = volume_of(crystal.shape())
   expect total_volume(crystal).is_near(whole, 1e-9)
 
@@ -182,8 +174,8 @@ test "the volumes total the crystal's, and agree with a stack of slices" (
 
 test "the volumes of a needle with a thin cap agree with a fine stack of slices" {
   var crystal = Crystal.new(drawn_minerals[2], 1.1, 0)
-  crystal.advance(Fluid { label: 0, saturation: 0.0, rates: [0.1875, 0.9375, 0.03125, 0.0] }, 1.0)
-  crystal.advance(Fluid { label: 0, saturation: 2.0, rates: [0.0, 0.0, 0.125, 0.0] }, 1.0)
+  crystal.advance(dissolving([0.1875, 0.9375, 0.03125, 0.0]), 1.0)
+  crystal.advance(growing(0, [0.0, 0.0, 0.125, 0.0]), 1.0)
   expect gap_from_slices(crystal, 3000) <= 1e-5 * total_volume(crystal)
 }
 
@@ -196,7 +188,7 @@ fn areas(pieces: [Piece], normal: Vector) -> List<(Int, Int, F64)> {
 }
 
 test "faces that are alike have alike sectors" (which: Quarter, steps: Steps) {
-  crystal = played(drawn_minerals[which], steps)
+  crystal = played(drawn_minerals[which], 1.1, steps)
   (faces, divided) = (crystal.shape().faces, crystal.face_sectors())
   for at, face in faces {
     first = faces.find_where(other => other.form == face.form) else at
@@ -236,8 +228,8 @@ fn distance_to(outline: [Vector], point: Vector) -> F64 {
 const slant = vec3(0.31, 0.53, 0.79)
 
 test "one long step gives the same borders as many short ones" (which: Quarter, steps: Steps) {
-  coarse = played(drawn_minerals[which], steps).sector_slice(slant, 0.1).pieces
-  fine = played(drawn_minerals[which], steps, 23).sector_slice(slant, 0.1).pieces
+  coarse = played(drawn_minerals[which], 1.1, steps).sector_slice(slant, 0.1).pieces
+  fine = played(drawn_minerals[which], 1.1, steps, 23).sector_slice(slant, 0.1).pieces
   expect_among(coarse, fine, slant, 1e-6)
   expect_among(fine, coarse, slant, 1e-6)
 }
@@ -261,7 +253,7 @@ test "a slider that moves on every frame leaves no gaps, even if each frame is a
   var crystal = Crystal.new(beveled_box, 1.0, 0)
   for frame in 0..200 {
     rates = [1.0, 1.0 + (F64(frame) / 20.0).sin(), 0.7, 1.5]
-    crystal.advance(Fluid { label: 1, saturation: 2.0, rates }, seconds)
+    crystal.advance(growing(1, rates), seconds)
   }
 
   area = crystal.sector_slice(slant, 0.1).pieces.sum(piece => signed_area(piece.outline, slant))

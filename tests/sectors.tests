@@ -5,29 +5,13 @@ import ../crystal { Crystal }
 import ../geometry/exact { Indices }
 import ../geometry/lattice { Vector }
 import ../growth/fluid { Fluid }
-import ../growth/habit { Mineral }
 import ../view/pieces { Piece, Sector }
-import ./helpers/measures { signed_area, surrounds }
+import ./helpers/crystals { dissolving, growing, grown }
+import ./helpers/measures { signed_area, surrounds, top }
 import ./helpers/minerals { beveled_box, box }
-
-const top = vec3(0.0, 0.0, 1.0)
 
 // This stands for the seed in a list of faces.
 const seed: Indices = [0, 0, 0]
-
-fn Crystal.grow(edit self, rates: [F64], seconds: F64 = 1.0, label: Int = 1) {
-  @advance(Fluid { label, saturation: 2.0, rates }, seconds)
-}
-
-fn Crystal.dissolve(edit self, rates: [F64], seconds: F64 = 1.0) {
-  @advance(Fluid { label: 1, saturation: 0.0, rates }, seconds)
-}
-
-fn grown(mineral: Mineral, radius: F64, rates: [F64], seconds: F64) -> Crystal {
-  var crystal = Crystal.new(mineral, radius, 0)
-  crystal.grow(rates, seconds)
-  crystal
-}
 
 fn Crystal.flat_cut(self) -> List<Piece> { @sector_slice(top, 0.0).pieces }
 
@@ -38,7 +22,7 @@ fn area_for(pieces: [Piece], normal: Vector, face: Indices) -> F64 {
 }
 
 // Expects each face and its mirror images to have this area in all, and no others to have any.
-fn expect_areas(pieces: [Piece], normal: Vector, areas: [(Indices, F64)]) {
+fn expect_sector_areas(pieces: [Piece], normal: Vector, areas: [(Indices, F64)]) {
   var expected = Map<Indices, F64>()
   for ([h, k, l], area) in areas {
     for a in [h, -h] {
@@ -89,7 +73,7 @@ test "each face leaves one sector, however many frames it took" {
   expect cut.size == 5
   expect cut.all(piece => piece.label == if piece.sector is none { 0 } else { 1 })
   expect cut.all(piece => piece.sector?.form == piece.face().find_where(index => index != 0))
-  expect_areas(cut, top, [(seed, 4.0), ([1, 0, 0], 3.0), ([0, 1, 0], 3.0)])
+  expect_sector_areas(cut, top, [(seed, 4.0), ([1, 0, 0], 3.0), ([0, 1, 0], 3.0)])
   expect_outline(cut.first_where(piece => piece.face() == [1, 0, 0]), [
     (1.0, -1.0),
     (2.0, -2.0),
@@ -99,7 +83,7 @@ test "each face leaves one sector, however many frames it took" {
 
   higher = crystal.sector_slice(top, 1.5).pieces
   expect higher.size == 5
-  expect_areas(higher, top, [([0, 0, 1], 9.0), ([1, 0, 0], 1.75), ([0, 1, 0], 1.75)])
+  expect_sector_areas(higher, top, [([0, 0, 1], 9.0), ([1, 0, 0], 1.75), ([0, 1, 0], 1.75)])
 }
 
 test "a cut along a border gives each point to one side" {
@@ -116,7 +100,7 @@ test "a cut along a border gives each point to one side" {
 
 test "a slice by sector has a plain slice's axes and refusals, even once the crystal is gone" {
   var crystal = even_box(false)
-  if each(false, true) { crystal.dissolve([1.0, 1.0, 1.0], 2.0) }
+  if each(false, true) { crystal.advance(dissolving([1.0, 1.0, 1.0]), 2.0) }
 
   normal = each(top, vec3(1.0, -1.0, 0.0), vec3(3e300, 2e300, -1e300))
   (cut, plain) = (crystal.sector_slice(normal, 0.0), crystal.slice(normal, 0.0))
@@ -133,7 +117,12 @@ fn tapered_box() -> Crystal { grown(beveled_box, 3.0, [1.0, 1.0, 1.0, 2.0], 3.0)
 test "the sector of a fast face tapers to a point" {
   cut = tapered_box().flat_cut()
   expect tapered_box().shape().faces.size == 6
-  expect_areas(cut, top, [(seed, 30.0), ([1, 0, 0], 24.0), ([0, 1, 0], 23.0), ([1, 1, 0], 5.0)])
+  expect_sector_areas(cut, top, [
+    (seed, 30.0),
+    ([1, 0, 0], 24.0),
+    ([0, 1, 0], 23.0),
+    ([1, 1, 0], 5.0),
+  ])
   expect_outline(cut.first_where(piece => piece.face() == [1, 1, 0]), [
     (3.0, 1.5),
     (5.0, 5.0),
@@ -143,7 +132,7 @@ test "the sector of a fast face tapers to a point" {
 
 test "a face that comes back starts again from its edge" {
   var crystal = tapered_box()
-  crystal.grow([1.0, 1.0, 1.0, 0.2], label: 2)
+  crystal.advance(growing(2, [1.0, 1.0, 1.0, 0.2]), 1.0)
   cut = crystal.flat_cut()
   expect tapered_box().flat_cut().all(piece => cut.has(piece))
   expect_outline(cut.first_where(piece => piece.face() == [1, 1, 0] and piece.label == 2), [
@@ -156,7 +145,7 @@ test "a face that comes back starts again from its edge" {
 test "a vanished face that just keeps up with its edge has none of a cut along that border" {
   var crystal = tapered_box()
   speed = F64(each(1..10)) / 7.0
-  crystal.grow([speed, speed, speed, 1.4 * speed], label: 2)
+  crystal.advance(growing(2, [speed, speed, speed, 1.4 * speed]), 1.0)
   cut = crystal.sector_slice(vec3(1.0, -1.0, 0.0) * each(1.0, -1.0), 0.0).pieces
   expect cut.count(piece => piece.label == 2) == 4
   expect not cut.any(piece => piece.label == 2 and piece.sector?.form == 3)
@@ -164,9 +153,9 @@ test "a vanished face that just keeps up with its edge has none of a cut along t
 
 test "a border bends where the rates change, even under one label" {
   var crystal = even_box(false)
-  crystal.grow([3.0, 1.0, 1.0])
+  crystal.advance(growing(1, [3.0, 1.0, 1.0]), 1.0)
   cut = crystal.flat_cut()
-  expect_areas(cut, top, [(seed, 4.0), ([1, 0, 0], 18.0), ([0, 1, 0], 10.0)])
+  expect_sector_areas(cut, top, [(seed, 4.0), ([1, 0, 0], 18.0), ([0, 1, 0], 10.0)])
   expect faces_at(cut, 2.2, 1.9) == [[1, 0, 0]]
   for (x, y) in [(1.5, 1.5), (2.3, 2.1), (4.7, 2.9)] {
     expect faces_at(cut, x, y - 1e-6) == [[1, 0, 0]] and faces_at(cut, x, y + 1e-6) == [[0, 1, 0]]
@@ -180,13 +169,13 @@ const front = vec3(1.0, 0.0, 0.0)
 // Its (100) faces have dissolved from 3 mm back to 2.
 fn etched_box() -> Crystal {
   var crystal = grown(box, 1.0, [1.0, 1.0, 1.0], 2.0)
-  crystal.dissolve([1.0, 0.0, 0.0])
+  crystal.advance(dissolving([1.0, 0.0, 0.0]), 1.0)
   crystal
 }
 
 test "a cut in a face shows its sectors from outside, and nothing from inside" {
   cut = etched_box().sector_slice(front, 2.0).pieces
-  expect_areas(cut, front, [([1, 0, 0], 16.0), ([0, 1, 0], 5.0), ([0, 0, 1], 5.0)])
+  expect_sector_areas(cut, front, [([1, 0, 0], 16.0), ([0, 1, 0], 5.0), ([0, 0, 1], 5.0)])
   expect etched_box().sector_slice(-front, -2.0).pieces.is_empty()
 }
 
@@ -194,7 +183,7 @@ test "what grows back belongs to the face that grows it then" {
   expect faces_at(grown(box, 1.0, [1.0, 1.0, 1.0], 2.0).flat_cut(), 2.5, 2.8) == [[0, 1, 0]]
 
   var crystal = etched_box()
-  crystal.grow([1.0, 0.0, 0.0])
+  crystal.advance(growing(1, [1.0, 0.0, 0.0]), 1.0)
   expect faces_at(crystal.flat_cut(), 2.5, 2.8) == [[1, 0, 0]]
 }
 
@@ -205,17 +194,17 @@ fn Crystal.pieces_on(self, face: Indices) -> List<Piece> {
 test "dissolving bares the sectors inside a face, and growing covers them" {
   var crystal = etched_box()
   bared = crystal.pieces_on([1, 0, 0])
-  expect_areas(bared, front, [([1, 0, 0], 16.0), ([0, 1, 0], 5.0), ([0, 0, 1], 5.0)])
+  expect_sector_areas(bared, front, [([1, 0, 0], 16.0), ([0, 1, 0], 5.0), ([0, 0, 1], 5.0)])
 
-  crystal.grow([1.0, 0.0, 0.0])
+  crystal.advance(growing(1, [1.0, 0.0, 0.0]), 1.0)
   expect crystal.pieces_on([1, 0, 0]).size == 1
-  expect_areas(crystal.pieces_on([1, 0, 0]), front, [([1, 0, 0], 36.0)])
+  expect_sector_areas(crystal.pieces_on([1, 0, 0]), front, [([1, 0, 0], 36.0)])
 }
 
 test "a face that's held still shows the seed, and the sectors of its neighbors" {
   still = grown(box, 1.0, [0.0, 1.0, 1.0], 1.0).pieces_on([1, 0, 0])
   expect still.size == 5
-  expect_areas(still, front, [(seed, 4.0), ([0, 1, 0], 3.0), ([0, 0, 1], 3.0)])
+  expect_sector_areas(still, front, [(seed, 4.0), ([0, 1, 0], 3.0), ([0, 0, 1], 3.0)])
 }
 
 test "a growing face is all its own sector, however slow or fast it is" {
@@ -229,18 +218,18 @@ test "a growing face is all its own sector, however slow or fast it is" {
 
 test "a crystal that's gone has no faces to divide, and no volumes" {
   var crystal = even_box(false)
-  crystal.dissolve([1.0, 1.0, 1.0], 2.0)
+  crystal.advance(dissolving([1.0, 1.0, 1.0]), 2.0)
   expect crystal.is_gone() and crystal.face_sectors().is_empty() and crystal.volumes().is_empty()
 }
 
 // Expects just these volumes, in this order. Each has a label and a form.
-fn expect_volumes(crystal: Crystal, seed_volume: F64, grown: [(Int, Size, F64)]) {
+fn expect_volumes(crystal: Crystal, seed_volume: F64, deposits: [(Int, Size, F64)]) {
   found = crystal.volumes()
-  expect found.size == grown.size + 1
+  expect found.size == deposits.size + 1
   expect found[0].label == 0
     and found[0].form is none
     and found[0].volume.is_near(seed_volume, 1e-6)
-  for at, (label, form, volume) in grown {
+  for at, (label, form, volume) in deposits {
     expect found[at + 1].label == label and found[at + 1].form == form
     expect found[at + 1].volume.is_near(volume, 1e-6)
   }
@@ -261,7 +250,7 @@ test "a face has a volume for the time before it vanished, and after it came bac
   ]
   expect_volumes(crystal, 180.0, first)
 
-  crystal.grow([1.0, 1.0, 1.0, 0.2], label: 2)
+  crystal.advance(growing(2, [1.0, 1.0, 1.0, 0.2]), 1.0)
   second: List<(Int, Size, F64)> = [
     (2, 0, 896.0 / 3.0),
     (2, 1, 856.0 / 3.0),
@@ -273,7 +262,7 @@ test "a face has a volume for the time before it vanished, and after it came bac
 
 test "a face lays down no volume while it's vanished, however fast it is" {
   var crystal = tapered_box()
-  crystal.grow([1.0, 1.0, 1.0, each(1.4, 2.0, F64.max_value())], label: 2)
+  crystal.advance(growing(2, [1.0, 1.0, 1.0, each(1.4, 2.0, F64.max_value())]), 1.0)
   second = crystal.volumes().filter(deposit => deposit.label == 2)
   expect second.map(deposit => deposit.form) == [0, 1, 2]
   expect second.all(deposit => deposit.volume.is_near(1016.0 / 3.0, 1e-6))
@@ -281,7 +270,7 @@ test "a face lays down no volume while it's vanished, however fast it is" {
 
 test "the volumes leave out what has dissolved, and count what has grown back" {
   var crystal = etched_box()
-  crystal.grow([1.0, 0.0, 0.0])
+  crystal.advance(growing(1, [1.0, 0.0, 0.0]), 1.0)
   expect_volumes(crystal, 8.0, [(1, 0, 272.0 / 3.0), (1, 1, 176.0 / 3.0), (1, 2, 176.0 / 3.0)])
 }
 
@@ -291,22 +280,22 @@ test "a form that's held still has no volume listed" {
 
 test "the seed is listed on its own, and the rest go by label, whenever they grew" {
   var crystal = Crystal.new(box, 1.0, 0)
-  for label in [5, 0, -3, 5] { crystal.grow([0.0, 0.0, 1.0], label: label) }
+  for label in [5, 0, -3, 5] { crystal.advance(growing(label, [0.0, 0.0, 1.0]), 1.0) }
   expect_volumes(crystal, 8.0, [(-3, 2, 8.0), (0, 2, 8.0), (5, 2, 16.0)])
 }
 
 test "a story that loops keeps nothing of the sectors that it dissolves" {
   var crystal = grown(box, 1.0, [0.0, 0.0, 1.0], 1.0)
   for _ in 0..each(1, 10, 300) {
-    crystal.grow([1.0, 1.0, 0.0])
-    crystal.dissolve([1.0, 0.0, 1.0])
-    crystal.grow([0.0, 0.0, 1.0])
-    crystal.dissolve([0.0, 1.0, 0.0])
+    crystal.advance(growing(1, [1.0, 1.0, 0.0]), 1.0)
+    crystal.advance(dissolving([1.0, 0.0, 1.0]), 1.0)
+    crystal.advance(growing(1, [0.0, 0.0, 1.0]), 1.0)
+    crystal.advance(dissolving([0.0, 1.0, 0.0]), 1.0)
   }
 
   side = vec3(0.0, 1.0, 0.0)
   cut = crystal.sector_slice(side, 0.0).pieces
   expect cut.size == 3
-  expect_areas(cut, side, [(seed, 4.0), ([0, 0, 1], 2.0)])
+  expect_sector_areas(cut, side, [(seed, 4.0), ([0, 0, 1], 2.0)])
   expect_volumes(crystal, 8.0, [(1, 2, 8.0)])
 }

@@ -2,10 +2,12 @@
 
 import random
 import vectors { vec3 }
+import ../../crystal { Crystal }
 import ../../geometry/exact { Indices }
 import ../../geometry/lattice { Cell, Vector }
 import ../../growth/fluid { Fluid }
 import ../../growth/habit { Mineral }
+import ./crystals { play }
 import ./minerals { fluorite, kyanite, quartz, tourmaline }
 
 pub const drawn_minerals = [fluorite, quartz, tourmaline, kyanite]
@@ -25,6 +27,13 @@ pub fn Step.fluid(self, mineral: Mineral) -> Fluid {
     saturation: saturations[@saturation],
     rates: @rates[..mineral.forms.size].map(rate => F64(rate) / 4.0),
   }
+}
+
+// Returns a seed that has spent a second in each step's fluid.
+pub fn played(mineral: Mineral, radius: F64, steps: [Step], frames: Int = 1) -> Crystal {
+  var crystal = Crystal.new(mineral, radius, 0)
+  for step in steps { play(edit crystal, step.fluid(mineral), 1.0, frames) }
+  crystal
 }
 
 pub fn scatter(edit rng: random.Rng, size: F64) -> Vector {

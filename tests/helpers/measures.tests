@@ -1,8 +1,12 @@
 // Measures and checks what the library returns, without using any of its own geometry.
 
+import vectors { vec3 }
 import ../../geometry/lattice { Vector }
 import ../../view/bands { Band }
 import ../../view/shape { Face, Shape }
+
+// The normal of a flat cut, seen from above.
+pub const top = vec3(0.0, 0.0, 1.0)
 
 pub fn counts(shape: Shape) -> (Int, Int, Int) {
   (shape.faces.size, shape.edges.size, shape.corners.size)
@@ -35,10 +39,15 @@ pub fn expect_closed_and_convex(shape: Shape) {
   }
 }
 
-pub fn forms_of(faces: [Face]) -> List<Int> { Set.of(faces.map(face => Int(face.form))).keys() }
+// Returns each form once, so long as its faces are listed together.
+pub fn forms_of(faces: [Face]) -> List<Int> {
+  var forms = faces.map(face => Int(face.form))
+  forms.dedup()
+  forms
+}
 
 // Expects a closed shape with just these forms, whose faces have these areas to four places.
-pub fn expect_areas(shape: Shape, areas: [(Int, F64)]) {
+pub fn expect_face_areas(shape: Shape, areas: [(Int, F64)]) {
   expect_closed_and_convex(shape)
   expect forms_of(shape.faces) == areas.map(each => each.0)
   for (form, area) in areas {

@@ -17,6 +17,15 @@ fn timed<T>(what: &str, work: impl FnOnce() -> T) -> T {
     result
 }
 
+fn step(crystal: &mut Crystal, label: i64, saturation: f64, rates: &[f64], seconds: f64) {
+    let fluid = Fluid {
+        label,
+        saturation,
+        rates: rates.to_vec(),
+    };
+    crystal.advance(&fluid, seconds).unwrap();
+}
+
 /// Grows for `frames` frames, with a new label on each, and then dissolves a little.
 /// Returns the number of faces, and of bands in a slice, from before it dissolves.
 fn run(name: &str, mineral: &Mineral, frames: i64) -> (usize, usize) {
@@ -163,24 +172,16 @@ fn ten_thousand_loops_leave_the_same_sectors_as_ten() {
         symmetry: axes.map(Symmetry::Mirror).to_vec(),
         forms: axes.to_vec(),
     };
-    let step = |crystal: &mut Crystal, saturation, rates: [f64; 3]| {
-        let fluid = Fluid {
-            label: 1,
-            saturation,
-            rates: rates.to_vec(),
-        };
-        crystal.advance(&fluid, 1.0).unwrap();
-    };
     let mut crystal = Crystal::new(&mineral, 1.0, 0).unwrap();
-    step(&mut crystal, 2.0, [0.0, 0.0, 1.0]);
+    step(&mut crystal, 1, 2.0, &[0.0, 0.0, 1.0], 1.0);
 
     let [early, late] = [10, 10_000].map(|loops| {
         timed(&format!("{loops} loops"), || {
             for _ in 0..loops {
-                step(&mut crystal, 2.0, [1.0, 1.0, 0.0]);
-                step(&mut crystal, 0.0, [1.0, 0.0, 1.0]);
-                step(&mut crystal, 2.0, [0.0, 0.0, 1.0]);
-                step(&mut crystal, 0.0, [0.0, 1.0, 0.0]);
+                step(&mut crystal, 1, 2.0, &[1.0, 1.0, 0.0], 1.0);
+                step(&mut crystal, 1, 0.0, &[1.0, 0.0, 1.0], 1.0);
+                step(&mut crystal, 1, 2.0, &[0.0, 0.0, 1.0], 1.0);
+                step(&mut crystal, 1, 0.0, &[0.0, 1.0, 0.0], 1.0);
             }
         });
         timed(&format!("{loops} loops, all three answers"), || {
@@ -199,23 +200,15 @@ fn ten_thousand_loops_leave_the_same_sectors_as_ten() {
 fn a_cube_stays_a_cube_while_its_corners_dissolve_slowly_through_many_bands() {
     let mut mineral = fluorite();
     mineral.forms.truncate(2);
-    let step = |crystal: &mut Crystal, label, saturation, rates: [f64; 2], seconds| {
-        let fluid = Fluid {
-            label,
-            saturation,
-            rates: rates.to_vec(),
-        };
-        crystal.advance(&fluid, seconds).unwrap();
-    };
     let mut crystal = Crystal::new(&mineral, 1.0, 0).unwrap();
     for frame in 0..3600 {
-        step(&mut crystal, 1 + frame % 2, 2.0, [0.1, 0.1], 1.0 / 60.0);
+        step(&mut crystal, 1 + frame % 2, 2.0, &[0.1, 0.1], 1.0 / 60.0);
     }
-    step(&mut crystal, 3, 2.0, [0.0, 10.0], 1.0);
-    step(&mut crystal, -1, 0.0, [1.0, 0.0], 3.0);
+    step(&mut crystal, 3, 2.0, &[0.0, 10.0], 1.0);
+    step(&mut crystal, -1, 0.0, &[1.0, 0.0], 3.0);
 
     for frame in 1..=60_000 {
-        step(&mut crystal, -1, 0.999, [0.1, 0.0], 1.0 / 60.0);
+        step(&mut crystal, -1, 0.999, &[0.1, 0.0], 1.0 / 60.0);
         // This has the shape's faces, without the cost of their bands.
         let faces = crystal.card_model(0.0).unwrap().faces;
         assert_eq!(faces.len(), 6, "on frame {frame}");

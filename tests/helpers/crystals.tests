@@ -1,0 +1,22 @@
+// Grows and dissolves crystals for the tests.
+
+import ../../crystal { Crystal }
+import ../../growth/fluid { Fluid }
+import ../../growth/habit { Mineral }
+
+// In these two fluids, each face moves at just its rate.
+pub fn growing(label: Int, rates: [F64]) -> Fluid { Fluid { label, saturation: 2.0, rates } }
+
+pub fn dissolving(rates: [F64]) -> Fluid { Fluid { label: -1, saturation: 0.0, rates } }
+
+// Divides the time into equal frames, and takes a step for each.
+pub fn play(edit crystal: Crystal, fluid: Fluid, seconds: F64, frames: Int) {
+  for _ in 0..frames { crystal.advance(fluid, seconds / F64(frames)) }
+}
+
+// Returns a seed with the label 0, which has grown a band with the label 1.
+pub fn grown(mineral: Mineral, radius: F64, rates: [F64], seconds: F64) -> Crystal {
+  var crystal = Crystal.new(mineral, radius, 0)
+  crystal.advance(growing(1, rates), seconds)
+  crystal
+}
