@@ -3,13 +3,12 @@ import vectors { vec3 }
 import ./geometry/exact { Indices }
 import ./geometry/lattice { Cell }
 import ./growth/habit { steps_per_mm }
-import ./tests/helpers/crystals { dissolving, growing, grown, play }
+import ./tests/helpers/crystals { dissolving, fluorite_cube, gaps, growing, play }
 import ./tests/helpers/drawn {
-  Eighth, Extras, Quarter, Scale, Step, Steps, Stretch, awkward_mineral, drawn_minerals, played,
-  scatter,
+  Eighth, Extras, Quarter, Scale, Steps, Stretch, awkward_mineral, drawn_minerals, played, scatter,
 }
 import ./tests/helpers/measures {
-  counts, expect_closed_and_convex, forms_of, painted, signed_area, top,
+  counts, distance_of, expect_closed_and_convex, forms_of, painted, signed_area, top,
 }
 import ./tests/helpers/minerals {
   calcite, cube, fluorite, kyanite, pyrite, quartz, sphalerite, tourmaline,
@@ -36,13 +35,6 @@ test "a seed of no size, or of too great a size, is refused" {
   expect Crystal.new(fluorite, radius, 0) fails BadSeed { .. }
 }
 
-fn distance_of(crystal: Crystal, form: Size) -> F64 {
-  crystal.shape().faces.first_where(face => face.form == form)?.distance else F64.nan()
-}
-
-// A cube whose faces are 2 mm from its center.
-fn fluorite_cube() -> Crystal { grown(fluorite, 1.0, [1.0, 9.0], 1.0) }
-
 test "a face moves at its rate times the excess saturation" {
   var crystal = Crystal.new(kyanite, 1.0, 0)
   crystal.advance(Fluid { label: 1, saturation: 1.25, rates: [0.2, 0.4, 0.8, 0.0] }, 2.0)
@@ -56,22 +48,6 @@ test "the fast faces vanish" {
   var crystal = Crystal.new(fluorite, 0.1, 0)
   crystal.advance(growing(1, rates), 10.0)
   expect counts(crystal.shape()) == expected
-}
-
-test "a vanished face comes back as soon as it's slow enough" {
-  var crystal = fluorite_cube()
-  expect forms_of(crystal.shape().faces) == [0]
-  crystal.advance(growing(2, [1.0, 1.75]), 1.0)  // The corners move at the square root of 3.
-  expect forms_of(crystal.shape().faces) == [0]
-  crystal.advance(growing(2, [1.0, 1.7]), 0.001)
-  expect forms_of(crystal.shape().faces) == [0, 1]
-}
-
-test "dissolving takes the corners first" {
-  var crystal = fluorite_cube()
-  crystal.advance(dissolving([1.0, 2.0]), 0.25)
-  expect distance_of(crystal, 0).is_near(1.75, 1e-8)
-  expect distance_of(crystal, 1).is_near(2.0 * 3.0.sqrt() - 0.5, 1e-8)
 }
 
 test "a crystal that has dissolved away stays gone" {
@@ -266,16 +242,6 @@ test "a face that only just bounds the solid is tiny, and the solid is still clo
   var crystal = Crystal.new(fluorite, 1.0, 0)
   crystal.advance(growing(1, [0.0, 3.0.sqrt() - 1.0 - 2e-9]), 1.0)
   expect crystal.shape().faces.count(face => face.form == 1 and 0.0 < face.area < 1e-15) == 8
-  expect_closed_and_convex(crystal.shape())
-}
-
-test "a vanished face stays gone while its corner slides along it" {
-  var rng = random.new(2), crystal = Crystal.new(quartz, 1.0, 0)
-  for rates in [[0.0, 0.0, 0.0, 0.0], [1.0, 0.25, 0.5, 1.25], [0.0, 0.0, 0.25, 0.0]] {
-    crystal.advance(Fluid { label: 1, saturation: 1.5, rates }, 0.5 + rng.float())
-  }
-
-  expect forms_of(crystal.shape().faces) == [0, 1, 2]
   expect_closed_and_convex(crystal.shape())
 }
 
@@ -506,11 +472,8 @@ test "a band dissolves away even if it began between two steps" {
   expect_faces(crystal, 0, 6, 1.25, 1)
 }
 
-// How much of a band is left, in millimeters, and whether that's enough to keep.
-const remnants = [(1e-6, true), (1.2e-8, true), (0.8e-8, false), (2e-9, false), (0.0, false)]
-
 test "dissolving takes what's left of a band within the margin, and no more" {
-  (left, is_kept) = remnants[each(0..remnants.size)]
+  (left, is_kept) = gaps[each(0..gaps.size)]
   frames = each(1, 60)
   mineral = drawn_minerals[each(0..4)]
   var crystal = Crystal.new(mineral, 0.7, 0)
@@ -523,7 +486,7 @@ test "dissolving takes what's left of a band within the margin, and no more" {
 }
 
 test "the same margin holds at the far side of a band, and of the crystal" {
-  (left, is_kept) = remnants[each(0..remnants.size)]
+  (left, is_kept) = gaps[each(0..gaps.size)]
   var crystal = Crystal.new(Mineral { ..kyanite, symmetry: [], forms: box_faces }, 0.7, 0)
   crystal.advance(growing(1, [0.0, 0.0, 0.3, 0.0, 0.0, 0.0]), 1.0)
   from_below = dissolving([0.0, 0.0, 0.0, 0.0, 0.0, 1.0])
@@ -645,7 +608,7 @@ test "a slice tells a face from the band beneath it, on the largest crystal" {
 }
 
 test "a cut within the margin of a face lies in it, and one any farther doesn't" {
-  (gap, is_apart) = remnants[each(0..remnants.size)]
+  (gap, is_apart) = gaps[each(0..gaps.size)]
   seed = Crystal.new(each(pyrite, tourmaline), 1.0, 0)
   for face in seed.shape().faces {
     outside = seed.slice(face.normal * 3.0, face.distance + gap)
@@ -737,75 +700,6 @@ test "any cell makes a crystal that can be sliced, or is refused as flat" (
   (faces, edge_count, corners) = counts(crystal.shape())
   expect corners - edge_count + faces == 2
   expect labels(crystal.slice(scatter(edit rng, 1.0), 0.0).bands) == [0]
-}
-
-test "a cube stays a cube while its fluid runs down to saturation" {
-  var crystal = fluorite_cube(), excess = F64(each(1..6)) / 10.0
-  for _ in 0..300 {
-    crystal.advance(Fluid { label: 1, saturation: 1.0 + excess, rates: [0.2, 0.45] }, 1.0 / 60.0)
-    excess *= 0.9
-  }
-
-  expect counts(crystal.shape()) == (6, 12, 8)
-}
-
-test "a vanished face doesn't flicker back in a fluid that's all but saturated" {
-  // The corners move at 0.35, so they neither catch up with the first nor are caught by the second.
-  (saturation, rate) = each((1.0000001, 0.45), (0.9999999, 0.25))
-  var crystal = fluorite_cube()
-  for _ in 0..60 {
-    crystal.advance(Fluid { label: 1, saturation, rates: [0.2, rate] }, 1.0 / 60.0)
-    expect counts(crystal.shape()) == (6, 12, 8)
-  }
-}
-
-// Whether a form is shown, or would come back if the others that have vanished kept out of its way.
-fn Crystal.may_show(self, form: Size, fluid: Fluid) -> Bool {
-  shown = forms_of(@shape().faces)
-  out_of_the_way = if fluid.saturation > 1.0 { 1000.0 } else { 0.0 }
-  rates = List.filled_by(fluid.rates.size, other => {
-    if other == form or shown.has(other) { fluid.rates[other] } else { out_of_the_way }
-  })
-
-  // It's long enough for a slow face to cut in clearly, and too short for it to vanish again.
-  var later = copy self
-  later.advance(Fluid { ..fluid, rates }, 1e-4)
-  shown.has(form) or forms_of(later.shape().faces).has(form)
-}
-
-test "however short the frames are, a face only comes back if it's slower than its corner" (
-  which: Quarter,
-  steps: Steps,
-  last: Step,
-  scale: Quarter,
-) {
-  var crystal = played(drawn_minerals[which], 1.0, steps)
-  fluid = last.fluid(drawn_minerals[which])
-  allowed = List.filled_by(fluid.rates.size, form => crystal.may_show(form, fluid))
-  for _ in 0..12 {
-    crystal.advance(fluid, 3e-10 * 3.0.powi(scale))
-    expect forms_of(crystal.shape().faces).all(form => allowed[form])
-  }
-}
-
-test "a vanished face that's slow enough comes back in the shortest frames, and loses no time" {
-  (fluid, expected) = each((growing(2, [1.0, 1.5]), 1.5e-6), (dissolving([1.0, 2.0]), -2e-6))
-  var crystal = fluorite_cube()
-  play(edit crystal, fluid, 1e-6, each(1, 5000))
-  expect distance_of(crystal, 1).is_near(2.0 * 3.0.sqrt() + expected, 2e-9)
-}
-
-test "a vanished face that's held clear of its corner comes back just past the margin" {
-  (depth, is_shown) = remnants[each(0..remnants.size)]
-  var crystal = fluorite_cube()
-  play(edit crystal, dissolving([0.0, depth]), 1.0, each(1, 60))
-  expect forms_of(crystal.shape().faces).has(1) == is_shown
-
-  // Wherever that left it, a rate of 0 holds it still.
-  crystal.advance(growing(2, [1.0, 0.0]), 1.0)
-  before = crystal.shape()
-  crystal.advance(each(growing(3, [0.0, 0.0]), dissolving([0.0, 0.0])), 1.0)
-  expect crystal.shape() == before
 }
 
 test "a story that's played over and over keeps none of the bands that it dissolves" {

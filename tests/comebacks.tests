@@ -6,11 +6,79 @@ import ../geometry/lattice { Vector }
 import ../growth/fluid { Fluid }
 import ../growth/habit { Mineral }
 import ../view/shape { Face }
-import ./helpers/crystals { dissolving, growing, grown, play }
-import ./helpers/drawn { Eighth }
-import ./helpers/measures { counts, expect_face_areas, forms_of, slow_corners }
+import ./helpers/crystals { dissolving, fluorite_cube, gaps, growing, grown, play }
+import ./helpers/drawn { Eighth, Quarter, Step, Steps, drawn_minerals, played }
+import ./helpers/measures {
+  counts, distance_of, expect_closed_and_convex, expect_face_areas, forms_of, slow_corners,
+}
 import ./helpers/minerals {
   beveled_box, fluorite, kyanite, plain_quartz, quartz, sphalerite, tourmaline,
+}
+
+test "a vanished face comes back as soon as it's slow enough" {
+  var crystal = fluorite_cube()
+  expect forms_of(crystal.shape().faces) == [0]
+  crystal.advance(growing(2, [1.0, 1.75]), 1.0)  // The corners move at the square root of 3.
+  expect forms_of(crystal.shape().faces) == [0]
+  crystal.advance(growing(2, [1.0, 1.7]), 0.001)
+  expect forms_of(crystal.shape().faces) == [0, 1]
+}
+
+test "dissolving takes the corners first" {
+  var crystal = fluorite_cube()
+  crystal.advance(dissolving([1.0, 2.0]), 0.25)
+  expect distance_of(crystal, 0).is_near(1.75, 1e-8)
+  expect distance_of(crystal, 1).is_near(2.0 * 3.0.sqrt() - 0.5, 1e-8)
+}
+
+test "a vanished face stays gone while its corner slides along it" {
+  var rng = random.new(2), crystal = Crystal.new(quartz, 1.0, 0)
+  for rates in [[0.0, 0.0, 0.0, 0.0], [1.0, 0.25, 0.5, 1.25], [0.0, 0.0, 0.25, 0.0]] {
+    crystal.advance(Fluid { label: 1, saturation: 1.5, rates }, 0.5 + rng.float())
+  }
+
+  expect forms_of(crystal.shape().faces) == [0, 1, 2]
+  expect_closed_and_convex(crystal.shape())
+}
+
+test "a cube stays a cube while its fluid runs down to saturation" {
+  var crystal = fluorite_cube(), excess = F64(each(1..6)) / 10.0
+  for _ in 0..300 {
+    crystal.advance(Fluid { label: 1, saturation: 1.0 + excess, rates: [0.2, 0.45] }, 1.0 / 60.0)
+    excess *= 0.9
+  }
+
+  expect counts(crystal.shape()) == (6, 12, 8)
+}
+
+test "a vanished face doesn't flicker back in a fluid that's all but saturated" {
+  // The corners move at 0.35, so they neither catch up with the first nor are caught by the second.
+  (saturation, rate) = each((1.0000001, 0.45), (0.9999999, 0.25))
+  var crystal = fluorite_cube()
+  for _ in 0..60 {
+    crystal.advance(Fluid { label: 1, saturation, rates: [0.2, rate] }, 1.0 / 60.0)
+    expect counts(crystal.shape()) == (6, 12, 8)
+  }
+}
+
+test "a vanished face that's slow enough comes back in the shortest frames, and loses no time" {
+  (fluid, expected) = each((growing(2, [1.0, 1.5]), 1.5e-6), (dissolving([1.0, 2.0]), -2e-6))
+  var crystal = fluorite_cube()
+  play(edit crystal, fluid, 1e-6, each(1, 5000))
+  expect distance_of(crystal, 1).is_near(2.0 * 3.0.sqrt() + expected, 2e-9)
+}
+
+test "a vanished face that's held clear of its corner comes back just past the margin" {
+  (depth, is_shown) = gaps[each(0..gaps.size)]
+  var crystal = fluorite_cube()
+  play(edit crystal, dissolving([0.0, depth]), 1.0, each(1, 60))
+  expect forms_of(crystal.shape().faces).has(1) == is_shown
+
+  // Wherever that left it, a rate of 0 holds it still.
+  crystal.advance(growing(2, [1.0, 0.0]), 1.0)
+  before = crystal.shape()
+  crystal.advance(each(growing(3, [0.0, 0.0]), dissolving([0.0, 0.0])), 1.0)
+  expect crystal.shape() == before
 }
 
 test "a bevel stays gone when its edge dissolves to where the seed's bevel was" {
@@ -88,6 +156,35 @@ test "a fast bevel stays gone when a side makes up for a film, in the least step
   for _ in 0..5 {
     crystal.advance(fluid, 2e-10)
     expect forms_of(crystal.shape().faces) == [0, 1, 2]
+  }
+}
+
+// Whether a form is shown, or would come back if the others that have vanished kept out of its way.
+fn Crystal.may_show(self, form: Size, fluid: Fluid) -> Bool {
+  shown = forms_of(@shape().faces)
+  out_of_the_way = if fluid.saturation > 1.0 { 1000.0 } else { 0.0 }
+  rates = List.filled_by(fluid.rates.size, other => {
+    if other == form or shown.has(other) { fluid.rates[other] } else { out_of_the_way }
+  })
+
+  // It's long enough for a slow face to cut in clearly, and too short for it to vanish again.
+  var later = copy self
+  later.advance(Fluid { ..fluid, rates }, 1e-4)
+  shown.has(form) or forms_of(later.shape().faces).has(form)
+}
+
+test "however short the frames are, a face only comes back if it's slower than its corner" (
+  which: Quarter,
+  steps: Steps,
+  last: Step,
+  scale: Quarter,
+) {
+  var crystal = played(drawn_minerals[which], 1.0, steps)
+  fluid = last.fluid(drawn_minerals[which])
+  allowed = List.filled_by(fluid.rates.size, form => crystal.may_show(form, fluid))
+  for _ in 0..12 {
+    crystal.advance(fluid, 3e-10 * 3.0.powi(scale))
+    expect forms_of(crystal.shape().faces).all(form => allowed[form])
   }
 }
 

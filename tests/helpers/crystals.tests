@@ -3,6 +3,7 @@
 import ../../crystal { Crystal }
 import ../../growth/fluid { Fluid }
 import ../../growth/habit { Mineral }
+import ./minerals { fluorite }
 
 // In these two fluids, each face moves at just its rate.
 pub fn growing(label: Int, rates: [F64]) -> Fluid { Fluid { label, saturation: 2.0, rates } }
@@ -20,3 +21,9 @@ pub fn grown(mineral: Mineral, radius: F64, rates: [F64], seconds: F64) -> Cryst
   crystal.advance(growing(1, rates), seconds)
   crystal
 }
+
+// A cube whose faces are 2 mm from its center.
+pub fn fluorite_cube() -> Crystal { grown(fluorite, 1.0, [1.0, 9.0], 1.0) }
+
+// Lengths in millimeters, and whether each is more than the margin.
+pub const gaps = [(1e-6, true), (1.2e-8, true), (0.8e-8, false), (2e-9, false), (0.0, false)]

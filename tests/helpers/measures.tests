@@ -1,6 +1,7 @@
 // Measures and checks what the library returns, without using any of its own geometry.
 
 import vectors { vec3 }
+import ../../crystal { Crystal }
 import ../../geometry/lattice { Vector }
 import ../../view/bands { Band }
 import ../../view/shape { Face, Shape }
@@ -111,4 +112,8 @@ pub fn painted(bands: [Band], normal: Vector, point: Vector) -> Int? {
   }
 
   label
+}
+
+pub fn distance_of(crystal: Crystal, form: Size) -> F64 {
+  crystal.shape().faces.first_where(face => face.form == form)?.distance else F64.nan()
 }
