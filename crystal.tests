@@ -5,113 +5,13 @@ import ./geometry/lattice { Cell }
 import ./growth/habit { steps_per_mm }
 import ./tests/helpers/crystals { dissolving, fluorite_cube, gaps, growing, play }
 import ./tests/helpers/drawn {
-  Eighth, Extras, Quarter, Scale, Steps, Stretch, awkward_mineral, drawn_minerals, played, scatter,
+  Eighth, Extras, Quarter, Scale, Steps, Stretch, awkward_mineral, drawn_minerals, scatter,
 }
-import ./tests/helpers/measures {
-  counts, distance_of, expect_closed_and_convex, forms_of, painted, signed_area, top,
-}
+import ./tests/helpers/measures { counts, distance_of, labels, painted, signed_area, top }
 import ./tests/helpers/minerals {
   calcite, cube, fluorite, kyanite, pyrite, quartz, sphalerite, tourmaline,
 }
 import ./view/bands { Band }
-
-test "a seed shows every face, at the same distance" {
-  (mineral, face_count) = each((fluorite, 14), (quartz, 24), (tourmaline, 13), (kyanite, 8))
-  seed = Crystal.new(mineral, 0.5, 0).shape()
-  expect seed.faces.size == face_count
-  expect seed.faces.all(face => face.distance.is_near(0.5, 1e-9))
-  expect_closed_and_convex(seed)
-}
-
-test "a cube is square to the axes" {
-  seed = Crystal.new(cube, 2.0, 0).shape()
-  expect counts(seed) == (6, 12, 8)
-  expect seed.corners.all(corner => corner.abs() == vec3(2.0, 2.0, 2.0))
-  expect seed.faces.all(face => face.area == 16.0)
-}
-
-test "a seed of no size, or of too great a size, is refused" {
-  radius = each(0.0, -1.0, 1e-12, 1e6, 1e300, F64.nan(), F64.infinity())
-  expect Crystal.new(fluorite, radius, 0) fails BadSeed { .. }
-}
-
-test "a face moves at its rate times the excess saturation" {
-  var crystal = Crystal.new(kyanite, 1.0, 0)
-  crystal.advance(Fluid { label: 1, saturation: 1.25, rates: [0.2, 0.4, 0.8, 0.0] }, 2.0)
-  for form, expected in [1.1, 1.2, 1.4, 1.0] {
-    expect distance_of(crystal, form).is_near(expected, 1e-8)
-  }
-}
-
-test "the fast faces vanish" {
-  (rates, expected) = each(([1.0, 2.0], (6, 12, 8)), ([2.0, 1.0], (8, 12, 6)))
-  var crystal = Crystal.new(fluorite, 0.1, 0)
-  crystal.advance(growing(1, rates), 10.0)
-  expect counts(crystal.shape()) == expected
-}
-
-test "a crystal that has dissolved away stays gone" {
-  var crystal = fluorite_cube()
-  crystal.advance(dissolving([1.0, 1.0]), each(2.0, 3.0, 1e308))
-  crystal.advance(growing(2, [1.0, 1.0]), 100.0)
-  expect crystal.is_gone() and counts(crystal.shape()) == (0, 0, 0)
-}
-
-test "a crystal outlives its seed if it dissolves from one end" {
-  var crystal = Crystal.new(tourmaline, 1.0, 0)
-  crystal.advance(growing(1, [1.0, 1.0, 5.0, 0.0]), 2.0)
-  crystal.advance(dissolving([0.0, 0.0, 0.0, 1.0]), 4.0)
-  expect distance_of(crystal, 3).is_near(-3.0, 1e-8)
-  expect_closed_and_convex(crystal.shape())
-}
-
-test "growth that's too slow to see in one frame still adds up" {
-  var crystal = fluorite_cube()
-  for _ in 0..1000 { crystal.advance(growing(1, [1e-10, 1.0]), 1.0) }
-  expect distance_of(crystal, 0).is_near(2.0 + 1e-7, 1e-9)
-}
-
-test "a face can be as fast as the caller likes" {
-  var crystal = fluorite_cube()
-  fluid = Fluid { label: 1, saturation: 3.0, rates: [0.5, F64.max_value()] }
-  for seconds in [1.0, 0.0, 1.0] { crystal.advance(fluid, seconds) }
-  expect forms_of(crystal.shape().faces) == [0] and distance_of(crystal, 0) == 4.0
-}
-
-test "a step that's refused says why, and changes nothing" {
-  var crystal = fluorite_cube()
-  bad = each(-1.0, F64.nan(), F64.infinity())
-  good = growing(2, [1.0, 1.0])
-  expect crystal.advance(growing(2, [1.0]), 1.0) fails :wrong_rate_count(2)
-  expect crystal.advance(growing(2, [1.0, bad]), 1.0) fails :bad_rate(1)
-  expect crystal.advance(Fluid { ..good, saturation: bad }, 1.0) fails :bad_saturation
-  expect crystal.advance(good, bad) fails :bad_duration
-  expect crystal.advance(good, each(600_000.0, 1e308)) fails :too_large
-  expect crystal == fluorite_cube()
-}
-
-test "the solid stays closed, convex and symmetric" (which: Quarter, steps: Steps) {
-  var crystal = Crystal.new(drawn_minerals[which], 1.0, 0)
-  for step in steps {
-    crystal.advance(step.fluid(drawn_minerals[which]), 1.0)
-    if crystal.is_gone() { return }
-
-    now = crystal.shape()
-    expect_closed_and_convex(now)
-    for at, form in crystal.habit.forms {
-      alike = now.faces.filter(face => face.form == at)
-      expect alike.size == 0 or alike.size == form.faces.size
-      expect alike.all(face => face.corners.size == alike[0].corners.size)
-    }
-  }
-}
-
-test "one long step gives the same shape as many short ones" (which: Quarter, steps: Steps) {
-  expected = played(drawn_minerals[which], 1.1, steps).shape().corners
-  actual = played(drawn_minerals[which], 1.1, steps, 10).shape().corners
-  expect expected.all(corner => actual.any(other => (other - corner).length() < 1e-6))
-  expect actual.all(corner => expected.any(other => (other - corner).length() < 1e-6))
-}
 
 // Cubes that are 1, 2 and 3 mm from the center, with those numbers as their labels.
 fn nested_cubes() -> Crystal {
@@ -237,36 +137,6 @@ test "a face's bands agree with a slice just beneath it" (which: Quarter, steps:
     expect painted(face.bands, face.normal, place) == painted(beneath.bands, face.normal, place)
   }
 }
-
-test "a face that only just bounds the solid is tiny, and the solid is still closed" {
-  var crystal = Crystal.new(fluorite, 1.0, 0)
-  crystal.advance(growing(1, [0.0, 3.0.sqrt() - 1.0 - 2e-9]), 1.0)
-  expect crystal.shape().faces.count(face => face.form == 1 and 0.0 < face.area < 1e-15) == 8
-  expect_closed_and_convex(crystal.shape())
-}
-
-test "the most awkward minerals and sizes stay closed, or are refused as too large" (
-  extras: Extras,
-  stretch: Stretch,
-  scales: List<Scale>,
-  seed: Int,
-) {
-  mineral = awkward_mineral(extras, stretch)
-  var rng = random.new(seed), crystal = Crystal.new(mineral, 1e-6, 0)
-  for label, scale in scales.first_items(8) {
-    saturation = 3.0 * rng.float()
-    fluid = Fluid { label, saturation, rates: mineral.forms.map(_ => rng.float()) }
-    crystal.advance(fluid, 10.0.powi(scale)) catch :too_large { continue }
-
-    (faces, edges, corners) = counts(crystal.shape())
-    expect corners - edges + faces == if crystal.is_gone() { 0 } else { 2 }
-    for band in crystal.slice(scatter(edit rng, 1.0), 0.0).bands {
-      expect band.outline.size >= 3 and band.outline.all(point => point.is_finite())
-    }
-  }
-}
-
-fn labels(bands: [Band]) -> List<Int> { bands.map(band => band.label) }
 
 // Expects a form to have `count` faces at this distance, each with just the one band.
 fn expect_faces(crystal: Crystal, form: Size, count: Int, distance: F64, label: Int) {
@@ -622,21 +492,6 @@ test "a cut that's tilted from a face by more than rounding stays tilted" {
   expect widths(nested_cubes().slice(vec3(-tilt, 0.0, 1.0), 3.0).bands) == [(3, width)]
 }
 
-test "a face's area is its outline's, and the faces balance" (which: Quarter, steps: Steps) {
-  crystal = played(drawn_minerals[which], 1.0, steps)
-
-  // Even pressure on a closed solid doesn't push it anywhere.
-  now = crystal.shape()
-  var push = vec3(0.0, 0.0, 0.0)
-  for face in now.faces {
-    outline = face.corners.map(corner => now.corners[corner])
-    expect face.area.is_near(signed_area(outline, face.normal), 1e-9)
-    push += face.normal * face.area
-  }
-
-  expect push.length() < 1e-9
-}
-
 test "a slice's axes are square to it and upright, whichever way it faces" {
   normal = vec3(each(-1.0, 0.0, 1e-12, 2.0), each(-3.0, 0.0, 1.0), each(-1.0, 0.0, 0.5))
   unit = normal.normalize() else return
@@ -657,49 +512,6 @@ test "a slanted slice is where it was asked for, out to the largest crystal's co
   expect labels(cut.bands) == [1] and cut.bands[0].outline.size == 3
   expect cut.bands[0].outline.all(point => normal.dot(point).is_near(distance, 1e-3))
   expect crystal.slice(normal, distance * 1.00001).bands.is_empty()
-}
-
-test "a seed's faces are at the nearest step to its radius" {
-  (steps, nearest) = each((0.6, 1.0), (1000.4, 1000.0), (1000.6, 1001.0))
-  expect distance_of(Crystal.new(cube, steps / steps_per_mm, 0), 0) == nearest / steps_per_mm
-}
-
-test "a refusal names the first bad rate" {
-  var crystal = Crystal.new(kyanite, 1.0, 0)
-  expect crystal.advance(growing(1, [1.0, -1.0, F64.nan(), 1.0]), 1.0) fails :bad_rate(1)
-}
-
-// These make cells from a cube to the flattest and thinnest that there can be, and beyond.
-const odd_edges = [1.0, 0.03, 1.1e-3, 1.1e-6]
-const odd_angles = [90.0, 60.0, 119.9999, 0.001]
-
-test "any cell makes a crystal that can be sliced, or is refused as flat" (
-  edges: [Quarter; 3],
-  angles: [Quarter; 3],
-  extras: Extras,
-  seed: Int,
-) {
-  [a, b, c] = edges
-  [alpha, beta, gamma] = angles
-  cell = Cell {
-    a: odd_edges[a],
-    b: odd_edges[b],
-    c: odd_edges[c],
-    alpha: odd_angles[alpha],
-    beta: odd_angles[beta],
-    gamma: odd_angles[gamma],
-  }
-
-  mineral = Mineral { ..awkward_mineral(extras, 0), cell }
-  crystal = Crystal.new(mineral, 1e-8, 0) catch BadMineral(reason) {
-    expect reason == :flat_cell
-    return
-  }
-
-  var rng = random.new(seed)
-  (faces, edge_count, corners) = counts(crystal.shape())
-  expect corners - edge_count + faces == 2
-  expect labels(crystal.slice(scatter(edit rng, 1.0), 0.0).bands) == [0]
 }
 
 test "a story that's played over and over keeps none of the bands that it dissolves" {

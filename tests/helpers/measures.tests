@@ -117,3 +117,5 @@ pub fn painted(bands: [Band], normal: Vector, point: Vector) -> Int? {
 pub fn distance_of(crystal: Crystal, form: Size) -> F64 {
   crystal.shape().faces.first_where(face => face.form == form)?.distance else F64.nan()
 }
+
+pub fn labels(bands: [Band]) -> List<Int> { bands.map(band => band.label) }
