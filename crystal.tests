@@ -1,142 +1,11 @@
-import random
 import vectors { vec3 }
 import ./geometry/exact { Indices }
 import ./geometry/lattice { Cell }
 import ./growth/habit { steps_per_mm }
 import ./tests/helpers/crystals { dissolving, fluorite_cube, gaps, growing, play }
-import ./tests/helpers/drawn {
-  Eighth, Extras, Quarter, Scale, Steps, Stretch, awkward_mineral, drawn_minerals, scatter,
-}
-import ./tests/helpers/measures { counts, distance_of, labels, painted, signed_area, top }
-import ./tests/helpers/minerals {
-  calcite, cube, fluorite, kyanite, pyrite, quartz, sphalerite, tourmaline,
-}
-import ./view/bands { Band }
-
-// Cubes that are 1, 2 and 3 mm from the center, with those numbers as their labels.
-fn nested_cubes() -> Crystal {
-  var crystal = Crystal.new(cube, 1.0, 1)
-  for label in [2, 2, 3, 3] { crystal.advance(growing(label, [1.0]), 0.5) }
-  crystal
-}
-
-// Returns each band's label, and how far it goes along x.
-fn widths(bands: [Band]) -> List<(Int, F64)> {
-  bands.map(band => (band.label, band.outline.map(point => point.x).max() else F64.nan()))
-}
-
-test "a slice shows the bands that it passes through, from the outside in" {
-  crystal = nested_cubes()
-  expect widths(crystal.slice(top, 0.0).bands) == [(3, 3.0), (2, 2.0), (1, 1.0)]
-  expect widths(crystal.slice(top * each(1.0, 1e-300, 1e300), -1.5).bands) == [(3, 3.0), (2, 2.0)]
-  expect crystal.slice(top, each(3.5, -3.5, 1e300)).bands.is_empty()
-}
-
-test "a slice that lies in a face shows what's behind it" {
-  expect widths(nested_cubes().slice(top, 3.0).bands) == [(3, 3.0)]
-  expect nested_cubes().slice(top, -3.0).bands.is_empty()
-}
-
-test "a cube's diagonal slice is a hexagon, and its axes are upright" {
-  normal = vec3(1.0, 1.0, 1.0)
-  cut = nested_cubes().slice(normal, 0.0)
-  expect cut.bands.map(band => band.outline.size) == [6, 6, 6]
-  expect cut.right.z == 0.0 and cut.up.z > 0.0
-  expect (cut.right.cross(cut.up) - normal / 3.0.sqrt()).length() < 1e-12
-}
-
-test "what grows back over a dissolved band has the new label" {
-  var crystal = nested_cubes()
-  crystal.advance(dissolving([1.0]), 1.5)
-  expect widths(crystal.slice(top, 0.0).bands) == [(2, 1.5), (1, 1.0)]
-  crystal.advance(growing(4, [1.0]), 1.5)
-  expect widths(crystal.slice(top, 0.0).bands) == [(4, 3.0), (2, 1.5), (1, 1.0)]
-}
-
-test "a slice needs a real plane" {
-  crystal = nested_cubes()
-  expect crystal.slice(vec3(0.0, each(0.0, F64.nan(), F64.infinity()), 0.0), 0.0) fails :bad_normal
-  expect crystal.slice(vec3(1.0, F64.nan(), 0.0), 0.0) fails :bad_normal
-  expect crystal.slice(top, each(F64.nan(), F64.infinity())) fails :bad_distance
-}
-
-// A speck of space, which knows nothing of layers. It takes the label of the fluid in which the
-// surface passes over it, and loses it when the surface passes back.
-data Speck { place: Vector, label: Int? = none }
-
-fn Speck.watch(edit self, now: Shape, label: Int) {
-  is_inside = now.faces.size > 0 and now.faces.all(face => face.normal.dot(@place) < face.distance)
-  @label = if is_inside { @label else label } else { none }
-}
-
-test "a slice agrees with specks that watched the crystal grow" (
-  which: Quarter,
-  steps: Steps,
-  seed: Int,
-) {
-  var rng = random.new(seed), crystal = Crystal.new(drawn_minerals[which], 1.0, 0)
-  normal = scatter(edit rng, 1.0).normalize_or_zero()
-  distance = rng.normal()
-
-  var specks = List<Speck>()
-  for _ in 0..60 {
-    place = scatter(edit rng, 1.5)
-    specks.push(Speck { place: place + normal * (distance - normal.dot(place)) })
-  }
-
-  seed_shape = crystal.shape()
-  for edit speck in specks { speck.watch(seed_shape, 0) }
-  for step in steps {
-    crystal.advance(step.fluid(drawn_minerals[which]), 1.0)
-    (now, cut) = (crystal.shape(), crystal.slice(normal, distance))
-    for edit speck in specks {
-      speck.watch(now, step.label)
-      expect painted(cut.bands, normal, speck.place) == speck.label
-    }
-
-    for band in cut.bands {
-      expect band.outline.all(point => normal.dot(point).is_near(distance, 1e-7))
-    }
-  }
-}
-
-fn surface_labels(crystal: Crystal, form: Size) -> List<List<Int>> {
-  faces = crystal.shape().faces.filter(face => face.form == form)
-  Set.of(faces.map(face => face.bands.map(band => band.label))).keys()
-}
-
-test "dissolving lays older bands bare on the faces" {
-  var crystal = fluorite_cube()
-  crystal.advance(growing(2, [1.0, 9.0]), 1.0)
-  expect surface_labels(crystal, 0) == [[2]]
-
-  crystal.advance(dissolving([0.1, 2.5]), 1.0)
-  expect surface_labels(crystal, 0) == [[2]] and surface_labels(crystal, 1) == [[2, 1]]
-}
-
-test "a face's bands agree with a slice just beneath it" (which: Quarter, steps: Steps, seed: Int) {
-  var rng = random.new(seed), crystal = Crystal.new(drawn_minerals[which], 1.0, 0)
-
-  // Uneven times keep one band's face from ending up within rounding of another's.
-  for step in steps {
-    crystal.advance(step.fluid(drawn_minerals[which]), 0.5 + rng.float())
-  }
-
-  now = crystal.shape()
-  for face in now.faces {
-    corners = face.corners.map(corner => now.corners[corner])
-    expect face.bands[0].outline.size == corners.size
-    if face.area < 1e-6 { continue }  // The slice would be deeper than the face is wide.
-
-    // Every corner gets a random weight, since a band's edge often runs along a diagonal.
-    weights = corners.map(_ => 0.01 + rng.float().powi(4))
-    var place = vec3(0.0, 0.0, 0.0)
-    for at, corner in corners { place += corner * (weights[at] / weights.sum()) }
-
-    beneath = crystal.slice(face.normal, face.distance - 1e-7)
-    expect painted(face.bands, face.normal, place) == painted(beneath.bands, face.normal, place)
-  }
-}
+import ./tests/helpers/drawn { Eighth, Quarter, drawn_minerals }
+import ./tests/helpers/measures { counts, distance_of, labels, top }
+import ./tests/helpers/minerals { cube, fluorite, kyanite, quartz, sphalerite }
 
 // Expects a form to have `count` faces at this distance, each with just the one band.
 fn expect_faces(crystal: Crystal, form: Size, count: Int, distance: F64, label: Int) {
@@ -410,108 +279,6 @@ test "a near miss doesn't keep a later band from dissolving" {
   crystal.advance(growing(4, [0.3, 0.1]), 1.0)
   crystal.advance(dissolving([0.3, 0.1]), 1.0)
   expect not crystal.seen_labels().has(4)
-}
-
-test "a slice in a slanted face shows it from outside, and nothing from inside" {
-  (mineral, form, face_count, corner_count, expected_area, places) =
-    each((pyrite, 0, 12, 5, 1.3975, 4), (calcite, 0, 6, 4, 4.384, 3), (quartz, 3, 6, 5, 0.3525, 4))
-
-  seed = Crystal.new(mineral, 1.0, 0)
-  faces = seed.shape().faces.filter(face => face.form == form)
-  expect faces.size == face_count
-  for face in faces {
-    cut = seed.slice(face.normal, face.distance)
-    expect labels(cut.bands) == [0]
-    expect cut.bands[0].outline.size == corner_count
-    expect signed_area(cut.bands[0].outline, face.normal).round_to(places) == expected_area
-    expect seed.slice(-face.normal, -face.distance).bands.is_empty()
-    expect seed.slice(face.normal, face.distance + 1e-6).bands.is_empty()
-    expect labels(seed.slice(face.normal, face.distance - 1e-6).bands) == [0]
-  }
-}
-
-fn expect_each_face_is_a_slice(crystal: Crystal) {
-  for face in crystal.shape().faces {
-    expect crystal.slice(face.normal, face.distance).bands == face.bands
-    expect crystal.slice(-face.normal, -face.distance).bands.is_empty()
-    expect crystal.slice(face.normal, face.distance + 1e-6).bands.is_empty()
-  }
-}
-
-test "a slice in any face has its bands, even once it's been buried" (
-  which: Quarter,
-  steps: Steps,
-) {
-  var crystal = Crystal.new(drawn_minerals[which], 0.7, 0)
-  for step in steps { crystal.advance(step.fluid(drawn_minerals[which]), 0.9) }
-  expect_each_face_is_a_slice(crystal)
-
-  faces = crystal.shape().faces
-  crystal.advance(growing(9, drawn_minerals[which].forms.map(_ => 0.3)), 1.0)
-  for face in faces {
-    cut = crystal.slice(face.normal, face.distance)
-    expect labels(cut.bands) == [9] + labels(face.bands)
-    for at, band in face.bands {
-      buried = signed_area(cut.bands[at + 1].outline, face.normal)
-      expect buried.is_near(signed_area(band.outline, face.normal), 1e-9)
-    }
-
-    expect labels(crystal.slice(-face.normal, -face.distance).bands) == [9]
-  }
-}
-
-test "a slice in any face has its bands, in the most awkward minerals and sizes" (
-  extras: Extras,
-  stretch: Stretch,
-  scale: Scale,
-) {
-  mineral = awkward_mineral(extras, stretch)
-  var crystal = Crystal.new(mineral, 1e-6, 0)
-  crystal.advance(growing(1, mineral.forms.map(_ => 0.07)), 10.0.powi(scale)) catch :too_large {}
-  expect_each_face_is_a_slice(crystal)
-}
-
-test "a slice tells a face from the band beneath it, on the largest crystal" {
-  var crystal = Crystal.new(Mineral { ..fluorite, forms: [[1000, 999, 998]] }, 250_000.0, 0)
-  crystal.advance(growing(1, [each(1e-12, 1e-10, 1e-6)]), 1.0)
-  expect_each_face_is_a_slice(crystal)
-}
-
-test "a cut within the margin of a face lies in it, and one any farther doesn't" {
-  (gap, is_apart) = gaps[each(0..gaps.size)]
-  seed = Crystal.new(each(pyrite, tourmaline), 1.0, 0)
-  for face in seed.shape().faces {
-    outside = seed.slice(face.normal * 3.0, face.distance + gap)
-    expect outside.bands == if is_apart { [] } else { face.bands }
-    expect seed.slice(-face.normal, gap - face.distance).bands.is_empty() == not is_apart
-  }
-}
-
-test "a cut that's tilted from a face by more than rounding stays tilted" {
-  (tilt, width) = each((1e-10, 3.0), (1e-8, 0.0))
-  expect widths(nested_cubes().slice(vec3(-tilt, 0.0, 1.0), 3.0).bands) == [(3, width)]
-}
-
-test "a slice's axes are square to it and upright, whichever way it faces" {
-  normal = vec3(each(-1.0, 0.0, 1e-12, 2.0), each(-3.0, 0.0, 1.0), each(-1.0, 0.0, 0.5))
-  unit = normal.normalize() else return
-  cut = nested_cubes().slice(normal, 0.0)
-  expect cut.right.length().is_near(1.0, 1e-9) and cut.up.length().is_near(1.0, 1e-9)
-  expect (cut.right.cross(cut.up) - unit).length() < 1e-9
-  expect cut.right.z == 0.0 and cut.up.z.is_near(unit.xy().length(), 1e-9)
-}
-
-test "a slanted slice is where it was asked for, out to the largest crystal's corner" {
-  var crystal = Crystal.new(cube, 1.0, 0)
-  crystal.advance(growing(1, [1.0]), 499_999.0)
-  normal = vec3(1.0, 1.1, each(0.9, -1.2)).normalize_or_zero()
-  to_corner = 500_000.0 * (normal.x + normal.y + normal.z.abs())
-  distance = (to_corner - 1.0) * each(1.0, -1.0)
-
-  cut = crystal.slice(normal, distance)
-  expect labels(cut.bands) == [1] and cut.bands[0].outline.size == 3
-  expect cut.bands[0].outline.all(point => normal.dot(point).is_near(distance, 1e-3))
-  expect crystal.slice(normal, distance * 1.00001).bands.is_empty()
 }
 
 test "a story that's played over and over keeps none of the bands that it dissolves" {

@@ -3,7 +3,7 @@
 import ../../crystal { Crystal }
 import ../../growth/fluid { Fluid }
 import ../../growth/habit { Mineral }
-import ./minerals { fluorite }
+import ./minerals { cube, fluorite }
 
 // In these two fluids, each face moves at just its rate.
 pub fn growing(label: Int, rates: [F64]) -> Fluid { Fluid { label, saturation: 2.0, rates } }
@@ -27,3 +27,10 @@ pub fn fluorite_cube() -> Crystal { grown(fluorite, 1.0, [1.0, 9.0], 1.0) }
 
 // Lengths in millimeters, and whether each is more than the margin.
 pub const gaps = [(1e-6, true), (1.2e-8, true), (0.8e-8, false), (2e-9, false), (0.0, false)]
+
+// Cubes that are 1, 2 and 3 mm from the center, with those numbers as their labels.
+pub fn nested_cubes() -> Crystal {
+  var crystal = Crystal.new(cube, 1.0, 1)
+  for label in [2, 2, 3, 3] { crystal.advance(growing(label, [1.0]), 0.5) }
+  crystal
+}

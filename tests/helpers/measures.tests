@@ -97,25 +97,13 @@ pub fn surrounds(outline: [Vector], normal: Vector, point: Vector) -> Bool {
   angle > 3.0
 }
 
-// Returns the label that painting the bands in order leaves at a point in their plane.
-pub fn painted(bands: [Band], normal: Vector, point: Vector) -> Int? {
-  var label: Int? = none
-  for band in bands {
-    // A side that's too short to have a direction in floats is left out.
-    var turns = List<F64>()
-    for at, corner in band.outline {
-      side = band.outline[(at + 1) % band.outline.size] - corner
-      if side.length() > 1e-7 { turns.push(side.cross(point - corner).dot(normal)) }
-    }
-
-    if turns.size >= 3 and turns.all(turn => turn >= 0.0) { label = band.label }
-  }
-
-  label
-}
-
 pub fn distance_of(crystal: Crystal, form: Size) -> F64 {
   crystal.shape().faces.first_where(face => face.form == form)?.distance else F64.nan()
 }
 
 pub fn labels(bands: [Band]) -> List<Int> { bands.map(band => band.label) }
+
+// Returns each band's label, and how far it goes along x.
+pub fn widths(bands: [Band]) -> List<(Int, F64)> {
+  bands.map(band => (band.label, band.outline.map(point => point.x).max() else F64.nan()))
+}
