@@ -12,6 +12,7 @@ import ./minerals { fluorite, kyanite, quartz, tourmaline }
 
 pub const drawn_minerals = [fluorite, quartz, tourmaline, kyanite]
 
+pub type Third = Int where 0 <= it <= 2
 pub type Quarter = Int where 0 <= it <= 3
 pub type Eighth = Int where 0 <= it <= 7
 
@@ -34,6 +35,18 @@ pub fn played(mineral: Mineral, radius: F64, steps: [Step], frames: Int = 1) -> 
   var crystal = Crystal.new(mineral, radius, 0)
   for step in steps { play(edit crystal, step.fluid(mineral), 1.0, frames) }
   crystal
+}
+
+// How many steps a chapter is taken in.
+pub const frame_counts = [1, 7, 60]
+
+// Like a step, but with rates that floats don't hold exactly, and taken in frames.
+pub data Chapter { rates: [Eighth; 4], frames: Third }
+pub type Chapters = List<Chapter> where 1 <= it.size <= 3
+
+pub fn Chapter.play(self, edit crystal: Crystal, mineral: Mineral, label: Int, saturation: F64) {
+  rates = @rates[..mineral.forms.size].map(rate => F64(rate) / 10.0)
+  play(edit crystal, Fluid { label, saturation, rates }, 1.0, frame_counts[@frames])
 }
 
 pub fn scatter(edit rng: random.Rng, size: F64) -> Vector {
