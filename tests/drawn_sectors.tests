@@ -1,4 +1,5 @@
-// Tests the sectors of drawn stories, against a model and against the other calls.
+// Tests the sectors of drawn stories, against a model and against the other calls. sectors.tests
+// has the worked examples.
 
 import random
 import vectors { vec3 }
@@ -9,11 +10,11 @@ import ../growth/habit { Habit }
 import ../view/bands { Band }
 import ../view/pieces { Piece, Sector }
 import ../view/shape { Shape }
-import ./helpers/crystals { dissolving, growing }
+import ./helpers/crystals { growing }
 import ./helpers/drawn {
   Extras, Quarter, Scale, Step, Steps, Stretch, awkward_mineral, drawn_minerals, played, scatter,
 }
-import ./helpers/measures { signed_area, surrounds }
+import ./helpers/measures { signed_area, surrounds, total_volume, volume_of }
 import ./helpers/minerals { beveled_box }
 
 // A speck of space, which knows nothing of spells. When the surface passes over it, it takes the
@@ -136,47 +137,6 @@ test "the pieces tile each face, and each cut along a mirror or an edge" (
     normal = now.faces[edge.left_face].normal - now.faces[edge.right_face].normal
     expect_tiled_cut(crystal, normal, 0.0, 1e-7)
   }
-}
-
-fn volume_of(shape: Shape) -> F64 { shape.faces.sum(face => face.area * face.distance) / 3.0 }
-
-fn total_volume(crystal: Crystal) -> F64 { crystal.volumes().sum(deposit => deposit.volume) }
-
-// Returns the most that any listed volume differs from what a stack of slices has of it.
-fn gap_from_slices(crystal: Crystal, count: Int) -> F64 {
-  normal = vec3(0.36, 0.48, 0.8)
-  heights = crystal.shape().corners.map(corner => normal.dot(corner))
-  low = heights.min() else return 0.0
-  thickness = ((heights.max() else low) - low) / F64(count)
-
-  var left = Map.of(crystal.volumes(), deposit => ((deposit.label, deposit.form), deposit.volume))
-  for level in 0..count {
-    for piece in crystal.sector_slice(normal, low + (F64(level) + 0.5) * thickness).pieces {
-      volume = signed_area(piece.outline, normal) * thickness
-      left.get_or_insert((piece.label, piece.sector?.form), 0.0) -= volume
-    }
-  }
-
-  left.map((_, volume) => volume.abs()).max() else 0.0
-}
-
-test "the volumes total the crystal's, and agree with a stack of slices" (
-  which: Quarter,
-  steps: Steps,
-) {
-  crystal = played(drawn_minerals[which], 1.1, steps)
-  whole = volume_of(crystal.shape())
-  expect total_volume(crystal).is_near(whole, 1e-9)
-
-  // A needle's tip falls between the slices of a coarse stack, so it needs a finer one.
-  expect [60, 600, 6000].any(count => gap_from_slices(crystal, count) <= 0.0005 * whole)
-}
-
-test "the volumes of a needle with a thin cap agree with a fine stack of slices" {
-  var crystal = Crystal.new(drawn_minerals[2], 1.1, 0)
-  crystal.advance(dissolving([0.1875, 0.9375, 0.03125, 0.0]), 1.0)
-  crystal.advance(growing(0, [0.0, 0.0, 0.125, 0.0]), 1.0)
-  expect gap_from_slices(crystal, 3000) <= 1e-5 * total_volume(crystal)
 }
 
 // Returns the area that each form has under each label, in order. Slivers are left out.

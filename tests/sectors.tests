@@ -1,14 +1,13 @@
-// Tests the sectors with worked examples, through the calls that the exhibit makes.
+// Tests the sectors with worked examples, and drawn_sectors.tests does with drawn stories.
 
 import vectors { vec3 }
 import ../crystal { Crystal }
 import ../geometry/exact { Indices }
 import ../geometry/lattice { Vector }
-import ../growth/fluid { Fluid }
 import ../view/pieces { Piece, Sector }
-import ./helpers/crystals { dissolving, growing, grown }
-import ./helpers/measures { signed_area, surrounds, top }
-import ./helpers/minerals { beveled_box, box }
+import ./helpers/crystals { dissolving, etched_box, even_box, growing, grown, tapered_box }
+import ./helpers/measures { expect_volumes, signed_area, surrounds, top }
+import ./helpers/minerals { box }
 
 // This stands for the seed in a list of faces.
 const seed: Indices = [0, 0, 0]
@@ -54,19 +53,6 @@ fn faces_at(pieces: [Piece], x: F64, y: F64) -> List<Indices> {
   pieces.filter(piece => surrounds(piece.outline, top, vec3(x, y, 0.0))).map(piece => piece.face())
 }
 
-// It's grown for a second, in one step or in frames whose saturation goes up and down.
-fn even_box(is_in_frames: Bool) -> Crystal {
-  if not is_in_frames { return grown(box, 1.0, [1.0, 1.0, 1.0], 1.0) }
-
-  var crystal = Crystal.new(box, 1.0, 0)
-  for frame in 0..600 {
-    saturation = if frame % 2 == 0 { 1.5 } else { 2.5 }
-    crystal.advance(Fluid { label: 1, saturation, rates: [1.0, 1.0, 1.0] }, 1.0 / 600.0)
-  }
-
-  crystal
-}
-
 test "each face leaves one sector, however many frames it took" {
   crystal = even_box(each(false, true))
   cut = crystal.flat_cut()
@@ -110,9 +96,6 @@ test "a slice by sector has a plain slice's axes and refusals, even once the cry
   expect crystal.sector_slice(top * each(0.0, F64.nan()), 0.0) fails :bad_normal
   expect crystal.sector_slice(top, F64.infinity()) fails :bad_distance
 }
-
-// Its (110) faces vanished after 2 of its 3 seconds.
-fn tapered_box() -> Crystal { grown(beveled_box, 3.0, [1.0, 1.0, 1.0, 2.0], 3.0) }
 
 test "the sector of a fast face tapers to a point" {
   cut = tapered_box().flat_cut()
@@ -166,13 +149,6 @@ test "a border bends where the rates change, even under one label" {
 
 const front = vec3(1.0, 0.0, 0.0)
 
-// Its (100) faces have dissolved from 3 mm back to 2.
-fn etched_box() -> Crystal {
-  var crystal = grown(box, 1.0, [1.0, 1.0, 1.0], 2.0)
-  crystal.advance(dissolving([1.0, 0.0, 0.0]), 1.0)
-  crystal
-}
-
 test "a cut in a face shows its sectors from outside, and nothing from inside" {
   cut = etched_box().sector_slice(front, 2.0).pieces
   expect_sector_areas(cut, front, [([1, 0, 0], 16.0), ([0, 1, 0], 5.0), ([0, 0, 1], 5.0)])
@@ -220,68 +196,6 @@ test "a crystal that's gone has no faces to divide, and no volumes" {
   var crystal = even_box(false)
   crystal.advance(dissolving([1.0, 1.0, 1.0]), 2.0)
   expect crystal.is_gone() and crystal.face_sectors().is_empty() and crystal.volumes().is_empty()
-}
-
-// Expects just these volumes, in this order. Each has a label and a form.
-fn expect_volumes(crystal: Crystal, seed_volume: F64, deposits: [(Int, Size, F64)]) {
-  found = crystal.volumes()
-  expect found.size == deposits.size + 1
-  expect found[0].label == 0
-    and found[0].form is none
-    and found[0].volume.is_near(seed_volume, 1e-6)
-  for at, (label, form, volume) in deposits {
-    expect found[at + 1].label == label and found[at + 1].form == form
-    expect found[at + 1].volume.is_near(volume, 1e-6)
-  }
-}
-
-test "forms that grow alike lay down the same volume" {
-  third = 56.0 / 3.0
-  expect_volumes(even_box(each(false, true)), 8.0, [(1, 0, third), (1, 1, third), (1, 2, third)])
-}
-
-test "a face has a volume for the time before it vanished, and after it came back" {
-  var crystal = tapered_box()
-  first: List<(Int, Size, F64)> = [
-    (1, 0, 460.0),
-    (1, 1, 1336.0 / 3.0),
-    (1, 2, 496.0),
-    (1, 3, 440.0 / 3.0),
-  ]
-  expect_volumes(crystal, 180.0, first)
-
-  crystal.advance(growing(2, [1.0, 1.0, 1.0, 0.2]), 1.0)
-  second: List<(Int, Size, F64)> = [
-    (2, 0, 896.0 / 3.0),
-    (2, 1, 856.0 / 3.0),
-    (2, 2, 1004.0 / 3.0),
-    (2, 3, 40.0 / 3.0),
-  ]
-  expect_volumes(crystal, 180.0, first + second)
-}
-
-test "a face lays down no volume while it's vanished, however fast it is" {
-  var crystal = tapered_box()
-  crystal.advance(growing(2, [1.0, 1.0, 1.0, each(1.4, 2.0, F64.max_value())]), 1.0)
-  second = crystal.volumes().filter(deposit => deposit.label == 2)
-  expect second.map(deposit => deposit.form) == [0, 1, 2]
-  expect second.all(deposit => deposit.volume.is_near(1016.0 / 3.0, 1e-6))
-}
-
-test "the volumes leave out what has dissolved, and count what has grown back" {
-  var crystal = etched_box()
-  crystal.advance(growing(1, [1.0, 0.0, 0.0]), 1.0)
-  expect_volumes(crystal, 8.0, [(1, 0, 272.0 / 3.0), (1, 1, 176.0 / 3.0), (1, 2, 176.0 / 3.0)])
-}
-
-test "a form that's held still has no volume listed" {
-  expect_volumes(grown(box, 1.0, [0.0, 1.0, 1.0], 1.0), 8.0, [(1, 1, 12.0), (1, 2, 12.0)])
-}
-
-test "the seed is listed on its own, and the rest go by label, whenever they grew" {
-  var crystal = Crystal.new(box, 1.0, 0)
-  for label in [5, 0, -3, 5] { crystal.advance(growing(label, [0.0, 0.0, 1.0]), 1.0) }
-  expect_volumes(crystal, 8.0, [(-3, 2, 8.0), (0, 2, 8.0), (5, 2, 16.0)])
 }
 
 test "a story that loops keeps nothing of the sectors that it dissolves" {

@@ -3,7 +3,7 @@
 import ../../crystal { Crystal }
 import ../../growth/fluid { Fluid }
 import ../../growth/habit { Mineral }
-import ./minerals { cube, fluorite }
+import ./minerals { beveled_box, box, cube, fluorite }
 
 // In these two fluids, each face moves at just its rate.
 pub fn growing(label: Int, rates: [F64]) -> Fluid { Fluid { label, saturation: 2.0, rates } }
@@ -32,5 +32,28 @@ pub const gaps = [(1e-6, true), (1.2e-8, true), (0.8e-8, false), (2e-9, false), 
 pub fn nested_cubes() -> Crystal {
   var crystal = Crystal.new(cube, 1.0, 1)
   for label in [2, 2, 3, 3] { crystal.advance(growing(label, [1.0]), 0.5) }
+  crystal
+}
+
+// It's grown for a second, in one step or in frames whose saturation goes up and down.
+pub fn even_box(is_in_frames: Bool) -> Crystal {
+  if not is_in_frames { return grown(box, 1.0, [1.0, 1.0, 1.0], 1.0) }
+
+  var crystal = Crystal.new(box, 1.0, 0)
+  for frame in 0..600 {
+    saturation = if frame % 2 == 0 { 1.5 } else { 2.5 }
+    crystal.advance(Fluid { label: 1, saturation, rates: [1.0, 1.0, 1.0] }, 1.0 / 600.0)
+  }
+
+  crystal
+}
+
+// Its (110) faces vanished after 2 of its 3 seconds.
+pub fn tapered_box() -> Crystal { grown(beveled_box, 3.0, [1.0, 1.0, 1.0, 2.0], 3.0) }
+
+// Its (100) faces have dissolved from 3 mm back to 2.
+pub fn etched_box() -> Crystal {
+  var crystal = grown(box, 1.0, [1.0, 1.0, 1.0], 2.0)
+  crystal.advance(dissolving([1.0, 0.0, 0.0]), 1.0)
   crystal
 }

@@ -107,3 +107,20 @@ pub fn labels(bands: [Band]) -> List<Int> { bands.map(band => band.label) }
 pub fn widths(bands: [Band]) -> List<(Int, F64)> {
   bands.map(band => (band.label, band.outline.map(point => point.x).max() else F64.nan()))
 }
+
+pub fn volume_of(shape: Shape) -> F64 { shape.faces.sum(face => face.area * face.distance) / 3.0 }
+
+pub fn total_volume(crystal: Crystal) -> F64 { crystal.volumes().sum(deposit => deposit.volume) }
+
+// Expects just these volumes, in this order. Each has a label and a form.
+pub fn expect_volumes(crystal: Crystal, seed_volume: F64, deposits: [(Int, Size, F64)]) {
+  found = crystal.volumes()
+  expect found.size == deposits.size + 1
+  expect found[0].label == 0
+    and found[0].form is none
+    and found[0].volume.is_near(seed_volume, 1e-6)
+  for at, (label, form, volume) in deposits {
+    expect found[at + 1].label == label and found[at + 1].form == form
+    expect found[at + 1].volume.is_near(volume, 1e-6)
+  }
+}
