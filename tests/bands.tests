@@ -6,9 +6,9 @@ import ../crystal { Crystal }
 import ../geometry/lattice { Vector }
 import ../view/bands { Band }
 import ../view/shape { Shape }
-import ./helpers/crystals { dissolving, fluorite_cube, growing, nested_cubes }
+import ./helpers/crystals { capped_box, dissolving, fluorite_cube, growing, nested_cubes }
 import ./helpers/drawn { Quarter, Steps, drawn_minerals, scatter }
-import ./helpers/measures { top, widths }
+import ./helpers/measures { expect_numbers, front, labels, signed_area, top, widths }
 
 test "a slice shows the bands that it passes through, from the outside in" {
   crystal = nested_cubes()
@@ -23,6 +23,16 @@ test "what grows back over a dissolved band has the new label" {
   expect widths(crystal.slice(top, 0.0).bands) == [(2, 1.5), (1, 1.0)]
   crystal.advance(growing(4, [1.0]), 1.5)
   expect widths(crystal.slice(top, 0.0).bands) == [(4, 3.0), (2, 1.5), (1, 1.0)]
+}
+
+test "two bands with the same label are one in a cut that misses the band between them" {
+  upright = capped_box().slice(front, 0.0).bands
+  expect labels(upright) == [1, 2, 1, 0]
+  expect_numbers(upright.map(band => signed_area(band.outline, front)), [48.0, 24.0, 16.0, 4.0])
+
+  flat = capped_box().slice(top, 0.0).bands
+  expect labels(flat) == [1, 0]
+  expect_numbers(flat.map(band => signed_area(band.outline, top)), [36.0, 4.0])
 }
 
 fn surface_labels(crystal: Crystal, form: Size) -> List<List<Int>> {

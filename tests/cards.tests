@@ -13,7 +13,8 @@ import ./helpers/drawn {
   Extras, Quarter, Scale, Steps, Stretch, awkward_mineral, drawn_minerals, played,
 }
 import ./helpers/measures {
-  counts, expect_closed_and_convex, expect_face_areas, forms_of, signed_area, slow_corners,
+  counts, expect_closed_and_convex, expect_face_areas, expect_numbers, forms_of, signed_area,
+  slow_corners,
 }
 import ./helpers/minerals { beveled_box, box, fluorite, plain_quartz, pyrite, quartz, sphalerite }
 
@@ -145,6 +146,24 @@ test "a needle keeps its small ends, but not its bevels" {
   needle = grown(beveled_box, 3.0, [0.0, 0.0, 47.0, 1.0], 1.0)
   expect_face_areas(needle.shape(), [(0, 550.0), (1, 533.3333), (2, 35.8333), (3, 41.6667)])
   expect_face_areas(needle.card_model(50.0), [(0, 600.0), (1, 600.0), (2, 36.0)])
+}
+
+fn height_of(shape: Shape) -> F64 { shape.corners.map(corner => corner.z).max() else F64.nan() }
+
+test "a model reaches far beyond its crystal if the faces that stay meet at a sharp angle" {
+  mineral = Mineral {
+    ..fluorite,
+    symmetry: [fluorite.symmetry[0], :center],
+    forms: [[20, 0, 1], [0, 0, 1]],
+  }
+
+  crystal = grown(mineral, 1.0, [0.0, 1.0], 4.0)
+  expect_face_areas(crystal.shape(), [(0, 8.7734), (1, 2.2575)])
+
+  model = crystal.card_model(5.0)
+  expect counts(model) == (8, 12, 6)
+  expect_face_areas(model, [(0, 20.075)])
+  expect_numbers([height_of(crystal.shape()), height_of(model)], [5.0, 20.025])
 }
 
 test "if every face is too small, the largest that close it stay" {

@@ -4,9 +4,12 @@ import vectors { vec3 }
 import ../crystal { Crystal }
 import ../geometry/exact { Indices }
 import ../geometry/lattice { Vector }
+import ../growth/fluid { Fluid }
 import ../view/pieces { Piece, Sector }
-import ./helpers/crystals { dissolving, etched_box, even_box, growing, grown, tapered_box }
-import ./helpers/measures { expect_volumes, signed_area, surrounds, top }
+import ./helpers/crystals {
+  capped_box, dissolving, etched_box, even_box, growing, grown, tapered_box,
+}
+import ./helpers/measures { expect_numbers, expect_volumes, front, signed_area, surrounds, top }
 import ./helpers/minerals { box }
 
 // This stands for the seed in a list of faces.
@@ -147,7 +150,31 @@ test "a border bends where the rates change, even under one label" {
   expect crystal.slice(top, 0.0).bands.size == 2
 }
 
-const front = vec3(1.0, 0.0, 0.0)
+// Expects a flat cut to have the seed's 4 square millimeters, and other pieces with these areas.
+fn expect_piece_areas(crystal: Crystal, areas: [F64]) {
+  cut = crystal.flat_cut()
+  expect area_for(cut, top, seed).is_near(4.0, 1e-7)
+  others = cut.filter(piece => piece.sector is not none)
+  expect cut.size == others.size + 1
+  expect_numbers(others.map(piece => signed_area(piece.outline, top)).sorted(), areas)
+}
+
+test "pieces with the same face and label aren't joined, even where their bands are" {
+  expect_piece_areas(capped_box(), [3.0, 3.0, 3.0, 3.0, 5.0, 5.0, 5.0, 5.0])
+}
+
+test "rates that are all doubled begin another spell" {
+  var crystal = even_box(false)
+  crystal.advance(growing(1, [2.0, 2.0, 2.0]), 0.5)
+  expect_piece_areas(crystal, [3.0, 3.0, 3.0, 3.0, 5.0, 5.0, 5.0, 5.0])
+}
+
+test "a rest doesn't break a spell, whatever its label and rates, and nor does a stronger fluid" {
+  var crystal = even_box(false)
+  crystal.advance(Fluid { label: 7, saturation: 1.0, rates: [5.0, 0.0, 2.0] }, 1.0)
+  crystal.advance(Fluid { label: 1, saturation: 3.0, rates: [1.0, 1.0, 1.0] }, 0.5)
+  expect_piece_areas(crystal, [8.0, 8.0, 8.0, 8.0])
+}
 
 test "a cut in a face shows its sectors from outside, and nothing from inside" {
   cut = etched_box().sector_slice(front, 2.0).pieces

@@ -5,9 +5,10 @@ import vectors { vec3 }
 import ../crystal { BadSeed, Crystal }
 import ../geometry/lattice { Cell }
 import ../growth/habit { BadMineral, Mineral, steps_per_mm }
+import ./helpers/crystals { grown }
 import ./helpers/drawn { Extras, Quarter, awkward_mineral, scatter }
-import ./helpers/measures { counts, distance_of, expect_closed_and_convex, labels }
-import ./helpers/minerals { cube, fluorite, kyanite, quartz, tourmaline }
+import ./helpers/measures { counts, distance_of, expect_closed_and_convex, expect_numbers, labels }
+import ./helpers/minerals { box, cube, fluorite, kyanite, quartz, tourmaline }
 
 test "a seed shows every face, at the same distance" {
   (mineral, face_count) = each((fluorite, 14), (quartz, 24), (tourmaline, 13), (kyanite, 8))
@@ -32,6 +33,30 @@ test "a seed's faces are at the nearest step to its radius" {
 test "a seed of no size, or of too great a size, is refused" {
   radius = each(0.0, -1.0, 1e-12, 1e6, 1e300, F64.nan(), F64.infinity())
   expect Crystal.new(fluorite, radius, 0) fails BadSeed { .. }
+}
+
+fn refusal(mineral: Mineral, radius: F64) -> Text {
+  _ = Crystal.new(mineral, radius, 0) catch e { return "{e}" }
+  "it was accepted"
+}
+
+test "a refused seed or mineral says why" {
+  expect refusal(box, 0.0) == "a seed can't have a radius of 0 mm"
+  expect refusal(Mineral { ..box, forms: box.forms + [[-2, 0, 0]] }, 1.0)
+    == "forms[3] has the same faces as an earlier form"
+  expect refusal(Mineral { ..box, forms: box.forms[..2] }, 1.0) == "the faces don't enclose a solid"
+}
+
+test "a cell that nearly fits its symmetry is accepted, and alike faces differ by as much" {
+  nearly = Mineral { ..cube, cell: Cell { ..cube.cell, b: 5.4634 } }
+  faces = grown(nearly, 1.0, [1.0], 9.0).shape().faces
+  expect faces.size == 6
+  for face in faces {
+    expect_numbers([face.distance], [if face.indices[1] == 0 { 10.0 } else { 10.0007 }])
+  }
+
+  misfit = Mineral { ..cube, cell: Cell { ..cube.cell, b: 5.464 } }
+  expect refusal(misfit, 1.0) == "symmetry[0] doesn't fit the cell"
 }
 
 // These make cells from a cube to the flattest and thinnest that there can be, and beyond.

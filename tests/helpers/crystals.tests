@@ -57,3 +57,11 @@ pub fn etched_box() -> Crystal {
   crystal.advance(dissolving([1.0, 0.0, 0.0]), 1.0)
   crystal
 }
+
+// Label 2 only grew on its ends, between two bands with label 1.
+pub fn capped_box() -> Crystal {
+  var crystal = even_box(false)
+  crystal.advance(growing(2, [0.0, 0.0, 1.0]), 1.0)
+  crystal.advance(growing(1, [1.0, 1.0, 1.0]), 1.0)
+  crystal
+}

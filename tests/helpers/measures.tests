@@ -6,8 +6,9 @@ import ../../geometry/lattice { Vector }
 import ../../view/bands { Band }
 import ../../view/shape { Face, Shape }
 
-// The normal of a flat cut, seen from above.
+// The normals of cuts that are seen from above, and from along the x axis.
 pub const top = vec3(0.0, 0.0, 1.0)
+pub const front = vec3(1.0, 0.0, 0.0)
 
 pub fn counts(shape: Shape) -> (Int, Int, Int) {
   (shape.faces.size, shape.edges.size, shape.corners.size)
@@ -123,4 +124,10 @@ pub fn expect_volumes(crystal: Crystal, seed_volume: F64, deposits: [(Int, Size,
     expect found[at + 1].label == label and found[at + 1].form == form
     expect found[at + 1].volume.is_near(volume, 1e-6)
   }
+}
+
+// Expects these numbers in this order, to four places.
+pub fn expect_numbers(found: [F64], expected: [F64]) {
+  expect found.size == expected.size
+  for at, number in found { expect number.is_near(expected[at], 0.00005) }
 }
