@@ -12,11 +12,10 @@ import ./growth/fluid { BadStep, Fluid, Progress }
 import ./growth/habit {
   BadMineral, Habit, Mineral, in_both, inside_stays_inside, smaller_reach_is_inside, tight_is_least,
 }
-import ./growth/history { History, Layer, holds }
+import ./growth/history { History, Layer }
+import ./growth/reaches { holds, outermost, overlap, shared }
 import ./growth/sectors { Sectors, Source }
-import ./growth/surface {
-  Travel, is_in_step, is_near, keeps_up, less_margin, leaves_no_film, outermost, overlap, shared,
-}
+import ./growth/surface { Travel, is_in_step, is_near, keeps_up, less_margin, leaves_no_film }
 import ./growth/vanished { hold_clear, stands_for }
 import ./view/bands { shows }
 import ./view/card { BadArea }
@@ -50,7 +49,7 @@ pub type Crystal {
   claim if @history is some(bands) and @sectors is some(laid) { laid.agrees_with(bands) }
 
 // Returns the label of the band that a point is in, or none if it's outside the crystal.
-// growth/history.stet says how a point is described.
+// growth/reaches.stet says how a point is described.
 spec fn Crystal.label_at(self, point: [Int]) -> Int? { (try @history).label_at(point) }
 
 // Returns the seed, or the spell that a point grew in, which says which face it belongs to.

@@ -6,7 +6,7 @@ part proofs/rounding
 
 import ../geometry/exact { Reach, max_reach }
 import ./habit { Form }
-import ./history { holds }
+import ./reaches { holds }
 
 // Each face moves outward at its form's rate times (saturation - 1).
 pub data Fluid {

@@ -13,7 +13,7 @@ import ../geometry/mesh
 import ../geometry/polygon { Polygon }
 import ../geometry/solid { Foothold, encloses }
 import ../geometry/symmetry { Symmetry, Transform, are_alike }
-import ./history { holds }
+import ./reaches { holds }
 
 pub data Mineral {
   cell: Cell,

@@ -1,12 +1,9 @@
 // Remembers which conditions each part of a crystal grew under.
-//
-// A solid is described by its *reach*, which says how far out each form's faces stand. A point can
-// be described in the same way, by the least reach that takes it in. So whether a solid holds a
-// point, or another solid, is a comparison of whole numbers, and nothing here needs geometry.
 
 must only panic explicitly
 
 import ../geometry/exact { Reach }
+import ./reaches { holds, is_held_by }
 
 // The solid as it was when some conditions ended, less whatever has dissolved since. The band that
 // grew under those conditions is the part that no earlier layer holds.
@@ -22,10 +19,6 @@ pub type History<Label: Equal + Copy + Owned = Int> { pub readonly layers: List<
   claim every at in 1..@layers.size {
     @layers[at].reach != @layers[at - 1].reach and @layers[at].label != @layers[at - 1].label
   }
-
-pub spec fn holds(solid: [Reach], point: [Int]) -> Bool {
-  solid.size == point.size and every form in 0..solid.size { point[form] <= solid[form] }
-}
 
 // Returns the label of the band that a point is in, or none if it's outside the crystal.
 pub spec fn History.label_at(self, point: [Int]) -> Label? {
@@ -102,7 +95,7 @@ pub fn History.grow(edit self, take grown: Layer<Label>) {
     }
   }
 
-  if not covers(grown.reach, @reach()) { panic("growth never pulls a face in") }
+  if not is_held_by(@reach(), grown.reach) { panic("growth never pulls a face in") }
   if grown.reach == @reach() { return }
   if @layers[@layers.size - 1].label == grown.label {
     @layers[@layers.size - 1] = grown
@@ -124,7 +117,7 @@ pub fn History.dissolve(edit self, reach: [Reach]) {
   // Only the outer layers are cut. They're put back as if they were growing, which leaves out any
   // that no longer has a band of its own.
   spec before = self
-  inner = @layers.find_last_where(layer => covers(reach, layer.reach)) else 0
+  inner = @layers.find_last_where(layer => is_held_by(layer.reach, reach)) else 0
   outer = @layers.split_off(inner + 1)
   @layers[inner].cut_back(reach)
 
@@ -176,15 +169,4 @@ fn Layer.cut_back(edit self, reach: [Reach]) {
   claim is_cut_from(self, old self, reach)
 
   for form, limit in reach { @reach[form] = min(@reach[form], limit) }
-}
-
-fn covers(outer: [Reach], inner: [Reach]) -> Bool {
-  claim result == holds(outer, inner)
-
-  if outer.size != inner.size { return false }
-  for form in 0..outer.size {
-    if inner[form] > outer[form] { return false }
-  }
-
-  true
 }

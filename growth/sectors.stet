@@ -8,7 +8,8 @@ must only panic explicitly
 
 import ../geometry/exact { Reach }
 import ./fluid { Fluid }
-import ./history { History, Layer, holds, label_between }
+import ./history { History, Layer, label_between }
+import ./reaches { holds }
 
 // A stretch of unbroken growth, with one label and the same rates.
 pub data Spell {
@@ -63,14 +64,10 @@ pub type Sectors {
 // Whether a spell has each point that's beyond its origin, and no farther out than `outer`.
 spec fn has_all_within(sources: History<Source>, spell: Spell, outer: [Int]) -> Bool {
   spell.fits(outer.size) and every point: List<Int> {
-    if is_within(point, outer) and not holds(spell.origin, point) {
+    if holds(outer, point) and not holds(spell.origin, point) {
       sources.label_at(point) == Source.spell(spell)
     }
   }
-}
-
-spec fn is_within(point: [Int], outer: [Int]) -> Bool {
-  point.size == outer.size and every form in 0..outer.size { point[form] <= outer[form] }
 }
 
 // Each spell that's kept has a rate and an origin for every form.

@@ -14,7 +14,8 @@ import ../geometry/exact { Reach, Spot, max_reach }
 import ./habit {
   Habit, hidden_stays_hidden, smaller_reach_is_inside, tight_is_least, tight_is_small,
 }
-import ./history { History, holds, layers_nest }
+import ./history { History, layers_nest }
+import ./reaches { holds, outermost, overlap, shared }
 
 // The faces' progress in one step.
 pub data Travel { from: List<Reach>, to: List<Reach> } where from.size == to.size
@@ -60,11 +61,6 @@ pub spec fn Travel.deepest(self, habit: Habit) -> [Reach] {
 
   range_list(0, @to.size)
     .map(at => if @to[at] < @from[at] { less_margin(habit, @to)[at] } else { @to[at] })
-}
-
-// Returns the reach of the part that two solids share.
-pub spec fn shared(first: [Reach], second: [Reach]) -> [Reach] {
-  range_list(0, min(first.size, second.size)).map(at => min(first[at], second[at]))
 }
 
 // Returns how deep the faces that are still shown may go, while the rest keep clear.
@@ -330,24 +326,4 @@ fn Travel.tighten(self, habit: Habit, reach: [Reach]) -> List<Reach>? {
   claim never panics
 
   if reach == @to { @to } else { habit.tighten(reach) }
-}
-
-// Returns the reach that has each form at the farther of two places.
-pub fn outermost(first: [Reach], second: [Reach]) -> List<Reach> {
-  proved require first.size == second.size
-
-  claim result.size == first.size
-  claim every form in 0..first.size { result[form] == max(first[form], second[form]) }
-  claim never panics
-
-  List.filled_by(first.size, form => max(first[form], second[form]))
-}
-
-pub fn overlap(first: [Reach], second: [Reach]) -> List<Reach> {
-  proved require first.size == second.size
-
-  claim result == shared(first, second)
-  claim never panics
-
-  List.filled_by(first.size, form => min(first[form], second[form]))
 }

@@ -8,8 +8,8 @@ must only panic explicitly
 
 import ../geometry/exact { Reach, max_reach }
 import ./habit { Habit, hidden_stays_hidden }
-import ./history { holds }
-import ./surface { is_in_step, outermost, overlap, shared }
+import ./reaches { holds, outermost, overlap, shared }
+import ./surface { is_in_step }
 
 // Whether faces that have gone from `from` to `moved` may stand here. None is more than the margin
 // farther out. One that's shown is only farther out if it already was, and isn't moving in.

@@ -8,7 +8,8 @@ import ../geometry/exact { Plane, Spot, is_backed, is_bare }
 import ../geometry/lattice { Vector }
 import ../geometry/polygon { Polygon, is_cut_from, is_partly_bare }
 import ../growth/habit { Habit, place_agrees_with_walls }
-import ../growth/history { History, holds, label_between, layers_nest }
+import ../growth/history { History, label_between, layers_nest }
+import ../growth/reaches { holds }
 
 // Material that grew under one label. Bands are listed from the outside in, and each outline holds
 // all those after it, so paint them in order. A band is what the later ones leave showing.
