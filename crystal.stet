@@ -50,10 +50,10 @@ pub type Crystal {
 
 // Returns the label of the band that a point is in, or none if it's outside the crystal.
 // growth/reaches.stet says how a point is described.
-spec fn Crystal.label_at(self, point: [Int]) -> Int? { (try @history).label_at(point) }
+spec fn Crystal.label_at(self, point: [Int]) -> Int? { (try @history).tag_at(point) }
 
 // Returns the seed, or the spell that a point grew in, which says which face it belongs to.
-spec fn Crystal.source_at(self, point: [Int]) -> Source? { (try @sectors).sources.label_at(point) }
+spec fn Crystal.source_at(self, point: [Int]) -> Source? { (try @sectors).sources.tag_at(point) }
 
 // Whether faces that have got to `moved` may stand here.
 spec fn Crystal.lets_stand(self, moved: Progress, standing: [Reach]) -> Bool {
@@ -97,13 +97,13 @@ spec fn Crystal.follows(
 export fn Crystal.new(mineral: Mineral, seed_radius: F64, seed_label: Int) -> Crystal
     fails BadMineral | BadSeed {
   claim if succeeds {
-    result.history is some(bands) and bands.layers.map(layer => layer.label) == [seed_label]
+    result.history is some(bands) and bands.layers.map(layer => layer.tag) == [seed_label]
   }
 
   faces = Habit.new(mineral)
   reach = faces.around_sphere(seed_radius) else fail BadSeed { radius: seed_radius }
   proof smaller_reach_is_inside(faces, less_margin(faces, reach), reach)
-  seed = Layer { label: seed_label, reach }
+  seed = Layer { tag: seed_label, reach }
   Crystal {
     habit: faces,
     history: History.new(seed),
@@ -201,7 +201,7 @@ export fn Crystal.advance(edit self, fluid: Fluid, seconds: F64) fails BadStep {
   travel = Travel { from, to: tight }
   proof travel_is_ready(@habit, bands.reach(), travel, standing)
   if is_growing {
-    bands.grow(Layer { label: fluid.label, reach: travel.grown(@habit, bands.reach()) })
+    bands.grow(Layer { tag: fluid.label, reach: travel.grown(@habit, bands.reach()) })
     laid.grow(fluid, bands.reach())
   } else if travel.dissolved(@habit, bands) is some(reach) {
     bands.dissolve(reach)

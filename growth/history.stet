@@ -7,35 +7,32 @@ import ./reaches { holds, is_held_by }
 
 // The solid as it was when some conditions ended, less whatever has dissolved since. The band that
 // grew under those conditions is the part that no earlier layer holds.
-pub data Layer<Label: Equal = Int> { label: Label, reach: List<Reach> }
+pub data Layer<Tag: Equal = Int> { tag: Tag, reach: List<Reach> }
 
-// The seed comes first, each layer holds those before it, and the last is the whole crystal. A
-// label is whatever tells one set of conditions from the next. For bands, it's the fluid's own.
-pub type History<Label: Equal + Copy + Owned = Int> { pub readonly layers: List<Layer<Label>> }
+// The seed comes first, each layer holds those before it, and the last is the whole crystal. A tag
+// is whatever tells one set of conditions from the next. For bands it's the fluid's label, and for
+// sectors it's a whole spell.
+pub type History<Tag: Equal + Copy + Owned = Int> { pub readonly layers: List<Layer<Tag>> }
   claim @layers.size > 0
   claim every layer in @layers { holds(@layers[@layers.size - 1].reach, layer.reach) }
   claim every at in 1..@layers.size { holds(@layers[at].reach, @layers[at - 1].reach) }
   // Every layer slows a slice, so none is kept that just repeats the one before.
   claim every at in 1..@layers.size {
-    @layers[at].reach != @layers[at - 1].reach and @layers[at].label != @layers[at - 1].label
+    @layers[at].reach != @layers[at - 1].reach and @layers[at].tag != @layers[at - 1].tag
   }
 
-// Returns the label of the band that a point is in, or none if it's outside the crystal.
-pub spec fn History.label_at(self, point: [Int]) -> Label? {
+// Returns the tag of the band that a point is in, or none if it's outside the crystal.
+pub spec fn History.tag_at(self, point: [Int]) -> Tag? {
   at = try @layers.find_where(layer => holds(layer.reach, point))
-  @layers[at].label
+  @layers[at].tag
 }
 
 // A point is in the band of the layer that holds it, if the layer before doesn't.
-pub proof fn label_between<Label: Equal + Copy + Owned>(
-  history: History<Label>,
-  at: Int,
-  point: [Int],
-) {
+pub proof fn tag_between<Tag: Equal + Copy + Owned>(history: History<Tag>, at: Int, point: [Int]) {
   require 0 <= at < history.layers.size, holds(history.layers[at].reach, point)
   require at == 0 or not holds(history.layers[at - 1].reach, point)
 
-  claim history.label_at(point) == history.layers[at].label
+  claim history.tag_at(point) == history.layers[at].tag
 
   prove every inner in 0..at {
     holds(history.layers[at - 1].reach, history.layers[inner].reach)
@@ -51,7 +48,7 @@ pub proof fn layers_nest(history: History, inner: Int, outer: Int) {
   if inner < outer { layers_nest(history, inner, outer - 1) }
 }
 
-pub fn History.new(seed: Layer<Label>) -> History<Label> {
+pub fn History.new(seed: Layer<Tag>) -> History<Tag> {
   claim result.layers == [seed]
 
   History { layers: [seed] }
@@ -82,22 +79,22 @@ pub inline fn Layer.reach_of(self, form: Size) -> Reach {
   @reach.get(form) else panic("each form has a reach")
 }
 
-// Extends the crystal to a new reach, with material of one label.
-pub fn History.grow(edit self, take grown: Layer<Label>) {
+// Extends the crystal to a new reach, with material of one tag.
+pub fn History.grow(edit self, take grown: Layer<Tag>) {
   proved require holds(grown.reach, @reach())
 
   claim never panics
   claim @reach() == grown.reach
   claim every point: List<Int> {
-    @label_at(point) == match (old self).label_at(point) {
-      some(label) => some(label)
-      none => if holds(grown.reach, point) { some(grown.label) } else { none }
+    @tag_at(point) == match (old self).tag_at(point) {
+      some(tag) => some(tag)
+      none => if holds(grown.reach, point) { some(grown.tag) } else { none }
     }
   }
 
   if not is_held_by(@reach(), grown.reach) { panic("growth never pulls a face in") }
   if grown.reach == @reach() { return }
-  if @layers[@layers.size - 1].label == grown.label {
+  if @layers[@layers.size - 1].tag == grown.tag {
     @layers[@layers.size - 1] = grown
   } else {
     @layers.push(grown)
@@ -111,7 +108,7 @@ pub fn History.dissolve(edit self, reach: [Reach]) {
   claim never panics
   claim @reach() == reach
   claim every point: List<Int> {
-    @label_at(point) == if holds(reach, point) { (old self).label_at(point) } else { none }
+    @tag_at(point) == if holds(reach, point) { (old self).tag_at(point) } else { none }
   }
 
   // Only the outer layers are cut. They're put back as if they were growing, which leaves out any
@@ -121,11 +118,11 @@ pub fn History.dissolve(edit self, reach: [Reach]) {
   outer = @layers.split_off(inner + 1)
   @layers[inner].cut_back(reach)
 
-  // That only changed it if it's the seed, so the inner layers still give the labels that they did.
+  // That only changed it if it's the seed, so the inner layers still give the tags that they did.
   prove inner == 0 or @layers[inner] == before.layers[inner]
   prove every at in 0..inner + 1 { holds(@reach(), @layers[at].reach) }
   prove every point: List<Int> {
-    @label_at(point) == if holds(@reach(), point) { before.label_at(point) } else { none }
+    @tag_at(point) == if holds(@reach(), point) { before.tag_at(point) } else { none }
   }
 
   for done, layer in take outer {
@@ -134,10 +131,10 @@ pub fn History.dissolve(edit self, reach: [Reach]) {
     var cut = layer
     cut.cut_back(reach)
     prove every point: List<Int> {
-      if holds(cut.reach, point) { before.label_at(point) == (@label_at(point) else cut.label) }
+      if holds(cut.reach, point) { before.tag_at(point) == (@tag_at(point) else cut.tag) }
     } by {
       if holds(cut.reach, point) and not holds(@reach(), point) {
-        label_between(before, inner + done + 1, point)
+        tag_between(before, inner + done + 1, point)
       }
     }
 
@@ -146,18 +143,17 @@ pub fn History.dissolve(edit self, reach: [Reach]) {
 }
 
 // Whether this is what a reach leaves of another history, as far as one of its layers.
-spec fn History.is_cut_from(self, whole: History<Label>, last: Int, reach: [Reach]) -> Bool {
+spec fn History.is_cut_from(self, whole: History<Tag>, last: Int, reach: [Reach]) -> Bool {
   require 0 <= last < whole.layers.size
 
   layer = whole.layers[last]
-  is_cut_from(Layer { label: layer.label, reach: @reach() }, layer, reach)
-    and every point: List<Int> {
-      @label_at(point) == if holds(@reach(), point) { whole.label_at(point) } else { none }
-    }
+  is_cut_from(Layer { tag: layer.tag, reach: @reach() }, layer, reach) and every point: List<Int> {
+    @tag_at(point) == if holds(@reach(), point) { whole.tag_at(point) } else { none }
+  }
 }
 
-spec fn is_cut_from<Label: Equal>(cut: Layer<Label>, whole: Layer<Label>, reach: [Reach]) -> Bool {
-  cut.label == whole.label
+spec fn is_cut_from<Tag: Equal>(cut: Layer<Tag>, whole: Layer<Tag>, reach: [Reach]) -> Bool {
+  cut.tag == whole.tag
     and cut.reach.size == reach.size
     and whole.reach.size == reach.size
     and every form in 0..reach.size { cut.reach[form] == min(whole.reach[form], reach[form]) }

@@ -1,4 +1,4 @@
-fn layer(label: Int, x: Reach, y: Reach) -> Layer { Layer { label, reach: [x, y] } }
+fn layer(tag: Int, x: Reach, y: Reach) -> Layer { Layer { tag, reach: [x, y] } }
 
 fn three_bands() -> History {
   var history = History.new(layer(1, 2, 2))
@@ -7,7 +7,7 @@ fn three_bands() -> History {
   history
 }
 
-test "growth under the same label widens the outer band" {
+test "growth under the same tag widens the outer band" {
   var history = three_bands()
   history.grow(layer(3, 9, 8))
   expect history.layers == [layer(1, 2, 2), layer(2, 4, 6), layer(3, 9, 8)]
@@ -32,11 +32,10 @@ test "a band that has dissolved is forgotten" {
   expect history.layers == [layer(1, 2, 2), layer(2, 4, 5), layer(4, 8, 8)]
 }
 
-test "a label can be any value that can be compared" {
-  var history = History.new(Layer { label: (0, false), reach: [2] })
-  history.grow(Layer { label: (0, true), reach: [4] })
-  history.grow(Layer { label: (0, true), reach: [6] })
+test "a tag can be any value that can be compared" {
+  var history = History.new(Layer { tag: (0, false), reach: [2] })
+  history.grow(Layer { tag: (0, true), reach: [4] })
+  history.grow(Layer { tag: (0, true), reach: [6] })
   history.dissolve([5])
-  expect history.layers.map(each => (each.label, each.reach[0]))
-    == [((0, false), 2), ((0, true), 5)]
+  expect history.layers.map(each => (each.tag, each.reach[0])) == [((0, false), 2), ((0, true), 5)]
 }

@@ -8,7 +8,7 @@ must only panic explicitly
 
 import ../geometry/exact { Reach }
 import ./fluid { Fluid }
-import ./history { History, Layer, label_between }
+import ./history { History, Layer, tag_between }
 import ./reaches { holds }
 
 // A stretch of unbroken growth, with one label and the same rates.
@@ -53,7 +53,7 @@ pub type Sectors {
   // However it has been cut, a spell has all that's between its origin and any point of its own.
   // So it can be told from what's inside it by its origin alone.
   claim every point: List<Int> {
-    if @sources.label_at(point) is some(:spell(spell)) {
+    if @sources.tag_at(point) is some(:spell(spell)) {
       not holds(spell.origin, point) and has_all_within(@sources, spell, point)
     }
   }
@@ -65,7 +65,7 @@ pub type Sectors {
 spec fn has_all_within(sources: History<Source>, spell: Spell, outer: [Int]) -> Bool {
   spell.fits(outer.size) and every point: List<Int> {
     if holds(outer, point) and not holds(spell.origin, point) {
-      sources.label_at(point) == Source.spell(spell)
+      sources.tag_at(point) == Source.spell(spell)
     }
   }
 }
@@ -77,15 +77,15 @@ pub proof fn spell_fits(sectors: Sectors, at: Int) {
   spec layer = sectors.sources.layers[at]
 
   claim layer.reach.size == sectors.sources.reach().size
-  claim if layer.label is :spell(spell) { spell.fits(layer.reach.size) }
+  claim if layer.tag is :spell(spell) { spell.fits(layer.reach.size) }
 
-  label_between(sectors.sources, at, layer.reach)
+  tag_between(sectors.sources, at, layer.reach)
 }
 
 // Whether these fill the same solid as the bands, and give each point the same label.
 pub spec fn Sectors.agrees_with(self, bands: History) -> Bool {
   @sources.reach() == bands.reach()
-    and every point: List<Int> { bands.label_at(point) == @sources.label_at(point)?.label() }
+    and every point: List<Int> { bands.tag_at(point) == @sources.tag_at(point)?.label() }
 }
 
 // Whether this is the spell that growth in a fluid belongs to. It's the one that's under way if the
@@ -100,10 +100,10 @@ pub spec fn Sectors.leads_to(self, fluid: Fluid, spell: Spell) -> Bool {
 }
 
 pub fn Sectors.new(seed: Layer) -> Sectors {
-  claim result.sources.layers == [Layer { label: Source.seed(seed.label), reach: seed.reach }]
+  claim result.sources.layers == [Layer { tag: Source.seed(seed.tag), reach: seed.reach }]
   claim result.current is none
 
-  first = Layer { label: Source.seed(seed.label), reach: seed.reach }
+  first = Layer { tag: Source.seed(seed.tag), reach: seed.reach }
   Sectors { sources: History.new(first), current: none }
 }
 
@@ -113,7 +113,7 @@ pub fn Sectors.grow(edit self, fluid: Fluid, reach: [Reach]) {
 
   claim @sources.reach() == reach
   claim @current is some(spell) and (old self).leads_to(fluid, spell) and every point: List<Int> {
-    @sources.label_at(point) == match (old @sources).label_at(point) {
+    @sources.tag_at(point) == match (old @sources).tag_at(point) {
       some(source) => some(source)
       none => if holds(reach, point) { some(Source.spell(spell)) } else { none }
     }
@@ -122,7 +122,7 @@ pub fn Sectors.grow(edit self, fluid: Fluid, reach: [Reach]) {
   claim never panics
 
   spell = @spell_in(fluid)
-  @sources.grow(Layer { label: Source.spell(spell), reach })
+  @sources.grow(Layer { tag: Source.spell(spell), reach })
   @current = spell
 }
 
@@ -139,8 +139,7 @@ pub fn Sectors.dissolve(edit self, reach: [Reach]) {
 
   claim @sources.reach() == reach and @current is none
   claim every point: List<Int> {
-    @sources.label_at(point)
-      == if holds(reach, point) { (old @sources).label_at(point) } else { none }
+    @sources.tag_at(point) == if holds(reach, point) { (old @sources).tag_at(point) } else { none }
   }
 
   claim never panics

@@ -1,7 +1,7 @@
 fn fluid(label: Int, rates: [F64]) -> Fluid { Fluid { label, saturation: 2.0, rates } }
 
 fn one_spell() -> Sectors {
-  var sectors = Sectors.new(Layer { label: 0, reach: [2, 2] })
+  var sectors = Sectors.new(Layer { tag: 0, reach: [2, 2] })
   sectors.grow(fluid(1, [1.0, 0.0]), [4, 2])
   sectors
 }
@@ -9,7 +9,7 @@ fn one_spell() -> Sectors {
 // Returns where each spell began, and how far it reaches now.
 fn Sectors.spans(self) -> List<(List<Reach>, List<Reach>)> {
   @sources.layers.filter_map(layer => {
-    if layer.label is :spell(spell) { (spell.origin, layer.reach) } else { none }
+    if layer.tag is :spell(spell) { (spell.origin, layer.reach) } else { none }
   })
 }
 

@@ -8,7 +8,7 @@ import ../geometry/exact { Plane, Spot, is_backed, is_bare }
 import ../geometry/lattice { Vector }
 import ../geometry/polygon { Polygon, is_cut_from, is_partly_bare }
 import ../growth/habit { Habit, place_agrees_with_walls }
-import ../growth/history { History, label_between, layers_nest }
+import ../growth/history { History, tag_between, layers_nest }
 import ../growth/reaches { holds }
 
 // Material that grew under one label. Bands are listed from the outside in, and each outline holds
@@ -36,7 +36,7 @@ pub spec data View { habit: Habit, history: History, plane: Plane }
 
 // Returns the label that the history has for the material just behind a spot.
 pub spec fn View.label_at(self, spot: Spot) -> Int? {
-  @history.label_at(@habit.place_behind(@plane, spot))
+  @history.tag_at(@habit.place_behind(@plane, spot))
 }
 
 // Whether a spot is in the plane, and not on a line where the wall of some layer crosses it.
@@ -93,8 +93,8 @@ pub fn across(take region: Polygon, habit: Habit, history: History) -> List<Band
     spec (outer, earlier, earlier_outlines) = (region, bands, outlines)
     points = region.points()
     is_showing = at == 0 or region.clip_all(habit.walls(history.layers[at - 1].reach))
-    if is_showing and bands.last()?.label != layer.label {
-      bands.push(Band { label: layer.label, outline: points.map(point => habit.position(point)) })
+    if is_showing and bands.last()?.label != layer.tag {
+      bands.push(Band { label: layer.tag, outline: points.map(point => habit.position(point)) })
       spec outlines = outlines + [outer]
     }
 

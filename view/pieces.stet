@@ -68,7 +68,7 @@ pub fn across(take region: Polygon, habit: Habit, sectors: Sectors) -> List<Piec
     if region.is_empty() { break }
 
     proof spell_fits(sectors, at)
-    match layer.label {
+    match layer.tag {
       :seed(label) => {
         outline = in_space(habit, ramp.rounded(region.points()))
         pieces.push(Piece { label, sector: none, outline })

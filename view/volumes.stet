@@ -30,7 +30,7 @@ pub fn measure(habit: Habit, sectors: Sectors) -> List<Deposit> {
   var deposits = List<Deposit>(), grown = Map<(Int, Size), F64>()
   for at, layer in sectors.sources.layers {
     proof spell_fits(sectors, at)
-    match layer.label {
+    match layer.tag {
       :seed(label) => {
         volume = volume_within(copy bounds, habit, layer.reach) * cubic_step
         deposits.push(Deposit { label, form: none, volume })

@@ -53,10 +53,10 @@ proof fn layer_has_label(view: View, at: Int) {
 
   claim every spot: Spot {
     if view.is_in_layer(at, spot) and not view.is_in_layer(at - 1, spot) {
-      view.label_at(spot) == view.history.layers[at].label
+      view.label_at(spot) == view.history.layers[at].tag
     }
   } by {
-    label_between(view.history, at, view.habit.place_behind(view.plane, spot))
+    tag_between(view.history, at, view.habit.place_behind(view.plane, spot))
   }
 
   claim every spot: Spot {
@@ -87,10 +87,10 @@ proof fn paints_layer(
       and if is_showing { is_partly_bare(outer, walls) } else { inner == outer }
   }
 
-  require if is_showing and earlier.last()?.label != view.history.layers[at].label {
+  require if is_showing and earlier.last()?.label != view.history.layers[at].tag {
     bands.size == earlier.size + 1
       and identical(bands[..earlier.size], earlier)
-      and bands[earlier.size].label == view.history.layers[at].label
+      and bands[earlier.size].label == view.history.layers[at].tag
       and identical(
         bands[earlier.size].outline,
         outer.outline().map(point => view.habit.position(point)),
