@@ -17,7 +17,7 @@ import ./growth/reaches { holds, outermost, overlap, shared }
 import ./growth/sectors { Sectors, Source }
 import ./growth/surface { Travel, is_in_step, is_near, keeps_up, less_margin, leaves_no_film }
 import ./growth/vanished { hold_clear, stands_for }
-import ./view/bands { shows }
+import ./view/bands { is_picture_of }
 import ./view/card { BadArea }
 import ./view/pieces { FaceSectors }
 import ./view/shape { Shape }
@@ -222,7 +222,11 @@ export fn Crystal.is_gone(self) -> Bool { @history is none }
 // Returns the corners, edges and faces that the crystal has now.
 export fn Crystal.shape(self) -> Shape {
   // It's closed and convex, and has just the faces that bound it, with the history's bands on them.
-  claim if @history is some(grown) { result.shows(@habit, grown) } else { result == Shape {} }
+  claim if @history is some(grown) {
+    result.is_picture_of(@habit, grown)
+  } else {
+    result == Shape {}
+  }
 
   shape.build(@habit, @history else return Shape {})
 }
@@ -254,7 +258,7 @@ export fn Crystal.slice(self, normal: Vector, distance: F64) -> Slice fails BadP
   // Painting its bands in order gives each point the label that `advance` speaks of.
   claim if succeeds {
     if @history is some(grown) and slice.plane_of(@habit, grown, normal, distance) is some(plane) {
-      shows(result.bands, @habit, grown, plane)
+      is_picture_of(result.bands, @habit, grown, plane)
     } else {
       result.bands.is_empty()
     }

@@ -20,7 +20,7 @@ pub data Band {
 }
 
 // Whether the bands are a true picture of a plane through the crystal, but for rounding to floats.
-pub spec fn shows(bands: [Band], habit: Habit, history: History, plane: Plane) -> Bool {
+pub spec fn is_picture_of(bands: [Band], habit: Habit, history: History, plane: Plane) -> Bool {
   opaque
 
   view = View { habit, history, plane }
@@ -78,7 +78,7 @@ pub fn across(take region: Polygon, habit: Habit, history: History) -> List<Band
   proved require history.reach().size == habit.forms.size
   proved require region.is_section(region.plane, habit.walls_at(history.reach()))
 
-  claim shows(result, habit, history, region.plane)
+  claim is_picture_of(result, habit, history, region.plane)
 
   spec view = View { habit, history, plane: region.plane }
   spec var outlines: List<Polygon> = []

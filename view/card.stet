@@ -112,20 +112,20 @@ pub fn build(habit: Habit, reach: [Reach], least_area: F64) -> Shape {
     }
   })
 
-  spec source = Source { habit, walls, whole, panels }
+  spec original = Original { habit, walls, whole, panels }
   proof inside_is_kept(walls, walls_of(panels))
   kept = without_small(panels, least_area)
 
   // Building it again without the vanished faces could number its corners another way.
   if kept.size == panels.size {
-    proof today_is_a_model(source, least_area, today)
+    proof today_is_a_model(original, least_area, today)
     return today
   }
 
   kept_walls = walls_of(kept)
   simpler = mesh.build(kept_walls)
   model = shape.blank(habit, kept_walls, simpler)
-  proof simpler_is_a_model(source, least_area, kept, simpler, model)
+  proof simpler_is_a_model(original, least_area, kept, simpler, model)
   model
 }
 

@@ -32,11 +32,11 @@ pub data Face {
 pub data Shape { corners: List<Vector> = [], edges: List<Edge> = [], faces: List<Face> = [] }
 
 // Whether the shape is the crystal's exact surface, but for rounding to floats.
-pub spec fn Shape.shows(self, habit: Habit, history: History) -> Bool {
+pub spec fn Shape.is_picture_of(self, habit: Habit, history: History) -> Bool {
   walls = habit.walls_at(history.reach())
   any solid: Mesh {
     solid.is_surface_of(walls) and @rounds(solid, walls, habit) and every at, face in @faces {
-      bands.shows(face.bands, habit, history, walls[solid.facets[at].wall].plane())
+      bands.is_picture_of(face.bands, habit, history, walls[solid.facets[at].wall].plane())
     }
   }
 }
@@ -68,7 +68,7 @@ pub fn build(habit: Habit, history: History) -> Shape {
 
   spec all = habit.walls(history.reach())
 
-  claim result.shows(habit, history)
+  claim result.is_picture_of(habit, history)
   claim result.rounds(mesh.build(all), all, habit)
 
   walls = habit.walls(history.reach())

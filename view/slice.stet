@@ -48,7 +48,7 @@ pub fn cut(habit: Habit, history: History?, normal: Vector, distance: F64) -> Sl
   claim succeeds == (unit_along(normal) is not none and distance.is_finite())
   claim if succeeds {
     if history is some(grown) and plane_of(habit, grown, normal, distance) is some(plane) {
-      bands.shows(result.bands, habit, grown, plane)
+      bands.is_picture_of(result.bands, habit, grown, plane)
     } else {
       result.bands.is_empty()
     }

@@ -64,9 +64,9 @@ proof fn leaving_out(panels: [Panel], kept: [Panel], rest: [Panel], form: Int) {
 }
 
 // Today's exact solid, and the panels that were made from it.
-spec data Source { habit: Habit, walls: List<Wall>, whole: Mesh, panels: List<Panel> }
+spec data Original { habit: Habit, walls: List<Wall>, whole: Mesh, panels: List<Panel> }
 
-spec fn Source.is_real(self) -> Bool {
+spec fn Original.is_real(self) -> Bool {
   is_bounded(@walls)
     and @whole.is_surface_of(@walls)
     and @panels.size == @whole.facets.size
@@ -77,53 +77,56 @@ spec fn Source.is_real(self) -> Bool {
     }
 }
 
-proof fn today_is_a_model(source: Source, least_area: F64, model: Shape) {
-  require source.is_real(), is_choice(source.panels, source.panels, least_area)
-  require model.rounds(source.whole, source.walls, source.habit)
+proof fn today_is_a_model(original: Original, least_area: F64, model: Shape) {
+  require original.is_real(), is_choice(original.panels, original.panels, least_area)
+  require model.rounds(original.whole, original.walls, original.habit)
   require every face in model.faces { face.bands.is_empty() }
 
   claim every today: Shape {
-    if today.rounds(source.whole, source.walls, source.habit) {
-      is_model_of(model, today, least_area, source.habit)
+    if today.rounds(original.whole, original.walls, original.habit) {
+      is_model_of(model, today, least_area, original.habit)
     }
   } by {
-    exact = Exact { walls: source.walls, surface: source.whole }
+    exact = Exact { walls: original.walls, surface: original.whole }
     prove is_blank_copy(model, today)
     prove every at, face in model.faces {
       if is_small(today, face.form, least_area) { exact.needs(model, face.form) }
     } by {
-      prove are_small(source.panels, face.form, least_area)
-      prove is_needed(source.panels, source.panels[at].form)
+      prove are_small(original.panels, face.form, least_area)
+      prove is_needed(original.panels, original.panels[at].form)
     }
   }
 }
 
 proof fn simpler_is_a_model(
-  source: Source,
+  original: Original,
   least_area: F64,
   kept: [Panel],
   surface: Mesh,
   model: Shape,
 ) {
-  require source.is_real(), is_choice(kept, source.panels, least_area), is_bounded(walls_of(kept))
-  require any panel in source.panels { is_too_small(panel.area, least_area) }
-  require surface.is_surface_of(walls_of(kept)), model.rounds(surface, walls_of(kept), source.habit)
+  require original.is_real(),
+    is_choice(kept, original.panels, least_area),
+    is_bounded(walls_of(kept))
+  require any panel in original.panels { is_too_small(panel.area, least_area) }
+  require surface.is_surface_of(walls_of(kept)),
+    model.rounds(surface, walls_of(kept), original.habit)
   require every face in model.faces { face.bands.is_empty() }
 
   claim every today: Shape {
-    if today.rounds(source.whole, source.walls, source.habit) {
-      is_model_of(model, today, least_area, source.habit)
+    if today.rounds(original.whole, original.walls, original.habit) {
+      is_model_of(model, today, least_area, original.habit)
     }
   } by {
     exact = Exact { walls: walls_of(kept), surface }
-    prove exact.is_solid_of(model, source.habit)
-    each_panel_shows(source, kept, surface, model)
-    large_faces_stay(source, least_area, kept, model, today)
+    prove exact.is_solid_of(model, original.habit)
+    each_panel_shows(original, kept, surface, model)
+    large_faces_stay(original, least_area, kept, model, today)
     prove any face in today.faces { is_too_small(face.area, least_area) }
     prove every at, face in model.faces {
       if is_small(today, face.form, least_area) { exact.needs(model, face.form) }
     } by {
-      prove are_small(source.panels, face.form, least_area)
+      prove are_small(original.panels, face.form, least_area)
       prove every k, other in model.faces { other.form == kept[surface.facets[k].wall].form }
       prove is_needed(kept, kept[surface.facets[at].wall].form)
     }
@@ -141,34 +144,36 @@ spec fn is_made_of(model: Shape, panels: [Panel], habit: Habit) -> Bool {
 }
 
 proof fn large_faces_stay(
-  source: Source,
+  original: Original,
   least_area: F64,
   kept: [Panel],
   model: Shape,
   today: Shape,
 ) {
-  require source.is_real(), has_whole_forms(kept, source.panels, least_area)
-  require is_made_of(model, kept, source.habit), every face in model.faces { face.bands.is_empty() }
-  require today.rounds(source.whole, source.walls, source.habit)
+  require original.is_real(), has_whole_forms(kept, original.panels, least_area)
+  require is_made_of(model, kept, original.habit),
+    every face in model.faces { face.bands.is_empty() }
+  require today.rounds(original.whole, original.walls, original.habit)
 
   claim has_large_faces(model, today, least_area)
 
   prove every at, face in today.faces {
-    panel = source.panels[at]
-    face.lies_in(panel.wall, source.habit)
+    panel = original.panels[at]
+    face.lies_in(panel.wall, original.habit)
       and face.form == panel.form
       and identical(face.area, panel.area)
   }
 }
 
-proof fn each_panel_shows(source: Source, kept: [Panel], surface: Mesh, model: Shape) {
-  require source.is_real(), are_among(kept, source.panels)
-  require surface.is_surface_of(walls_of(kept)), model.rounds(surface, walls_of(kept), source.habit)
+proof fn each_panel_shows(original: Original, kept: [Panel], surface: Mesh, model: Shape) {
+  require original.is_real(), are_among(kept, original.panels)
+  require surface.is_surface_of(walls_of(kept)),
+    model.rounds(surface, walls_of(kept), original.habit)
 
-  claim is_made_of(model, kept, source.habit)
+  claim is_made_of(model, kept, original.habit)
 
-  prove every at, panel in source.panels { mesh.has_area(panel.wall, walls_of(kept)) } by {
-    keeps_area(source.whole.facets[at], source.whole.corners, source.walls, walls_of(kept))
+  prove every at, panel in original.panels { mesh.has_area(panel.wall, walls_of(kept)) } by {
+    keeps_area(original.whole.facets[at], original.whole.corners, original.walls, walls_of(kept))
   }
 }
 
