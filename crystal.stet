@@ -8,13 +8,14 @@ part proofs/steps
 import ./geometry/exact { Reach, Spot }
 import ./geometry/lattice { Vector }
 import ./geometry/solid { encloses, limits, reaches_limit }
+import ./growth/body { Body }
 import ./growth/fluid { BadStep, Fluid, Progress }
 import ./growth/habit {
   BadMineral, Habit, Mineral, in_both, inside_stays_inside, smaller_reach_is_inside, tight_is_least,
 }
-import ./growth/history { History, Layer }
+import ./growth/history { Layer }
 import ./growth/reaches { holds, outermost, overlap, shared }
-import ./growth/sectors { Sectors, Source }
+import ./growth/sectors { Source }
 import ./growth/surface { Travel, is_in_step, is_near, keeps_up, less_margin, leaves_no_film }
 import ./growth/vanished { hold_clear, stands_for }
 import ./view/bands { is_picture_of }
@@ -34,32 +35,30 @@ BadSeed is Shown {
 // One crystal, with all of its bands and sectors.
 pub type Crystal {
   habit: Habit,
-  // These two are none once the whole crystal has dissolved.
-  history: History?,
-  sectors: Sectors?,
-  // This is a little outside the history's surface where the last film of a band has been taken,
+  // This is none once the whole crystal has dissolved.
+  body: Body?,
+  // This is a little outside the body's surface where the last film of a band has been taken,
   // and a little inside it where a vanished face has been held clear of its corner.
   progress: Progress,
 }
   claim @progress.fits(@habit.forms.size)
   // The surface is tight, so a larger solid never has a smaller reach.
-  claim if @history is some(bands) { is_in_step(@habit, bands.reach(), @progress.reach) }
-  // The sectors fill the same solid as the bands, and give each point the same label.
-  claim (@sectors is none) == (@history is none)
-  claim if @history is some(bands) and @sectors is some(laid) { laid.agrees_with(bands) }
+  claim if @body is some(body) { is_in_step(@habit, body.surface(), @progress.reach) }
 
 // Returns the label of the band that a point is in, or none if it's outside the crystal.
 // growth/reaches.stet says how a point is described.
-spec fn Crystal.label_at(self, point: [Int]) -> Int? { (try @history).tag_at(point) }
+spec fn Crystal.label_at(self, point: [Int]) -> Int? { (try @body).history.tag_at(point) }
 
 // Returns the seed, or the spell that a point grew in, which says which face it belongs to.
-spec fn Crystal.source_at(self, point: [Int]) -> Source? { (try @sectors).sources.tag_at(point) }
+spec fn Crystal.source_at(self, point: [Int]) -> Source? {
+  (try @body).sectors.sources.tag_at(point)
+}
 
 // Whether faces that have got to `moved` may stand here.
 spec fn Crystal.lets_stand(self, moved: Progress, standing: [Reach]) -> Bool {
-  @history is some(bands)
+  @body is some(body)
     and moved.fits(@habit.forms.size)
-    and stands_for(@habit, bands.reach(), @progress.reach, moved.reach, standing)
+    and stands_for(@habit, body.surface(), @progress.reach, moved.reach, standing)
 }
 
 // Whether this is what an earlier crystal becomes when its faces are pushed to `moved`.
@@ -72,19 +71,24 @@ spec fn Crystal.follows(
 ) -> Bool {
   require identical(@habit, earlier.habit)
 
-  was = earlier.history else return false
+  history = earlier.body?.history else return false
   if not earlier.lets_stand(moved, standing) { return false }
   if not @habit.has_inside(standing) { return @is_gone() }
 
   any to: List<Reach> {
-    to.size == @habit.forms.size and @habit.is_tightened(standing, to) and match @history {
+    to.size == @habit.forms.size and @habit.is_tightened(standing, to) and match @body {
       none => not @habit.has_inside(less_margin(@habit, to))
-      some(bands) => {
-        surface = bands.reach()
-        travel = Travel { from: outermost(earlier.progress.reach, was.reach()), to }
+      some(body) => {
+        surface = body.surface()
+        travel = Travel { from: outermost(earlier.progress.reach, history.reach()), to }
         is_near(@habit, surface, to)
           and (not is_dissolving
-            or leaves_no_film(@habit, was, travel.deepest_shown(@habit, was.reach()), surface))
+            or leaves_no_film(
+              @habit,
+              history,
+              travel.deepest_shown(@habit, history.reach()),
+              surface,
+            ))
           and @progress.reach == shared(moved.reach, to)
           and identical(@progress.leftover, moved.leftover)
       }
@@ -97,7 +101,7 @@ spec fn Crystal.follows(
 export fn Crystal.new(mineral: Mineral, seed_radius: F64, seed_label: Int) -> Crystal
     fails BadMineral | BadSeed {
   claim if succeeds {
-    result.history is some(bands) and bands.layers.map(layer => layer.tag) == [seed_label]
+    result.body is some(body) and body.history.layers.map(layer => layer.tag) == [seed_label]
   }
 
   faces = Habit.new(mineral)
@@ -106,8 +110,7 @@ export fn Crystal.new(mineral: Mineral, seed_radius: F64, seed_label: Int) -> Cr
   seed = Layer { tag: seed_label, reach }
   Crystal {
     habit: faces,
-    history: History.new(seed),
-    sectors: Sectors.new(seed),
+    body: Body.new(seed),
     progress: Progress { reach, leftover: List.filled(reach.size, 0.0) },
   }
 }
@@ -139,9 +142,9 @@ export fn Crystal.advance(edit self, fluid: Fluid, seconds: F64) fails BadStep {
   // Whatever is added is divided by this fluid's rates, even where some other face once grew.
   claim every point: List<Int> {
     if (old self).label_at(point) is none and @label_at(point) is not none {
-      old @sectors is some(laid)
+      old @body is some(body)
         and @source_at(point) is some(:spell(spell))
-        and laid.leads_to(fluid, spell)
+        and body.sectors.leads_to(fluid, spell)
     }
   }
 
@@ -182,53 +185,49 @@ export fn Crystal.advance(edit self, fluid: Fluid, seconds: F64) fails BadStep {
   fluid.check(@habit.forms.size, seconds)
   if seconds == 0.0 or fluid.saturation == 1.0 { return }
 
-  edit bands = @history else return
-  edit laid = @sectors else panic("the sectors last as long as the bands")
+  edit body = @body else return
   moved = fluid.push(@habit.forms, @progress, seconds)
   is_growing = fluid.saturation > 1.0
-  standing = hold_clear(@habit, bands.reach(), @progress.reach, moved.reach, is_growing)
+  standing = hold_clear(@habit, body.surface(), @progress.reach, moved.reach, is_growing)
   if is_growing and not @habit.is_within_limits(standing) { fail :too_large }
 
-  from = outermost(@progress.reach, bands.reach())
-  proof moved_is_bounded(@habit, bands.reach(), from, standing)
+  from = outermost(@progress.reach, body.surface())
+  proof moved_is_bounded(@habit, body.surface(), from, standing)
   tight = @habit.tighten(standing) else {
     if is_growing { panic("a solid that grows keeps its volume") }
-    @history = none
-    @sectors = none
+    @body = none
     return
   }
 
   travel = Travel { from, to: tight }
-  proof travel_is_ready(@habit, bands.reach(), travel, standing)
+  proof travel_is_ready(@habit, body.surface(), travel, standing)
   if is_growing {
-    bands.grow(Layer { tag: fluid.label, reach: travel.grown(@habit, bands.reach()) })
-    laid.grow(fluid, bands.reach())
-  } else if travel.dissolved(@habit, bands) is some(reach) {
-    bands.dissolve(reach)
-    laid.dissolve(reach)
+    body.grow(fluid, travel.grown(@habit, body.surface()))
+  } else if travel.dissolved(@habit, body.history) is some(reach) {
+    body.dissolve(reach)
   } else {
-    @history = none
-    @sectors = none
+    @body = none
     return
   }
 
   @progress = Progress { reach: overlap(moved.reach, travel.to), leftover: moved.leftover }
-  proof next_is_ready(@habit, bands.reach(), @progress.reach, travel.to)
+  proof next_is_ready(@habit, body.surface(), @progress.reach, travel.to)
 }
 
 // Returns whether the whole crystal has dissolved. Nothing grows after that.
-export fn Crystal.is_gone(self) -> Bool { @history is none }
+export fn Crystal.is_gone(self) -> Bool { @body is none }
 
 // Returns the corners, edges and faces that the crystal has now.
 export fn Crystal.shape(self) -> Shape {
   // It's closed and convex, and has just the faces that bound it, with the history's bands on them.
-  claim if @history is some(grown) {
-    result.is_picture_of(@habit, grown)
+  claim if @body is some(body) {
+    result.is_picture_of(@habit, body.history)
   } else {
     result == Shape {}
   }
 
-  shape.build(@habit, @history else return Shape {})
+  body = @body else return Shape {}
+  shape.build(@habit, body.history)
 }
 
 // Returns a simpler shape to fold from card, with no bands. Faces that have less than `least_area`
@@ -247,8 +246,8 @@ export fn Crystal.card_model(self, least_area: F64) -> Shape fails BadArea {
 
   if least_area < 0.0 or not least_area.is_finite() { fail BadArea { area: least_area } }
 
-  grown = @history else return Shape {}
-  card.build(@habit, grown.reach(), least_area)
+  body = @body else return Shape {}
+  card.build(@habit, body.surface(), least_area)
 }
 
 // Cuts along the plane that's `distance` from the seed's center in the direction of `normal`, whose
@@ -257,30 +256,33 @@ export fn Crystal.card_model(self, least_area: F64) -> Shape fails BadArea {
 export fn Crystal.slice(self, normal: Vector, distance: F64) -> Slice fails BadPlane {
   // Painting its bands in order gives each point the label that `advance` speaks of.
   claim if succeeds {
-    if @history is some(grown) and slice.plane_of(@habit, grown, normal, distance) is some(plane) {
-      is_picture_of(result.bands, @habit, grown, plane)
+    if @body is some(body)
+        and slice.plane_of(@habit, body.history, normal, distance) is some(plane) {
+      is_picture_of(result.bands, @habit, body.history, plane)
     } else {
       result.bands.is_empty()
     }
   }
 
-  slice.cut(@habit, @history, normal, distance)
+  slice.cut(@habit, @body, normal, distance)
 }
 
 // Cuts as `slice` does, and divides the cut into convex pieces by the face that grew each part.
 // Unbroken growth with one label and the same rates gives at most one piece for each face.
 export fn Crystal.sector_slice(self, normal: Vector, distance: F64) -> SectorSlice fails BadPlane {
-  slice.cut_sectors(@habit, @history, @sectors, normal, distance)
+  slice.cut_sectors(@habit, @body, normal, distance)
 }
 
 // Returns the pieces on each of the shape's faces, in the same order. They're what `sector_slice`
 // gives at that face's normal and distance.
 export fn Crystal.face_sectors(self) -> List<FaceSectors> {
-  pieces.on_faces(@habit, @sectors else return [])
+  body = @body else return []
+  pieces.on_faces(@habit, body.sectors)
 }
 
 // Returns how much each form has laid down under each label and is still there. The seed comes
 // first, on its own, and the rest go by label and then form. Those with nothing are left out.
 export fn Crystal.volumes(self) -> List<Deposit> {
-  volumes.measure(@habit, @sectors else return [])
+  body = @body else return []
+  volumes.measure(@habit, body.sectors)
 }

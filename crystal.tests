@@ -17,10 +17,10 @@ test "a story that's played over and over keeps none of the bands that it dissol
   }
 
   // This cut crosses both forms' faces, so it shows every band.
-  expect crystal.history?.layers.size == crystal.slice(vec3(1.0, -1.0, 0.0), 0.0).bands.size
+  expect crystal.body?.history.layers.size == crystal.slice(vec3(1.0, -1.0, 0.0), 0.0).bands.size
 }
 
-fn Crystal.spell_count(self) -> Int { (@sectors?.sources.layers.size else 1) - 1 }
+fn Crystal.spell_count(self) -> Int { (@body?.sectors.sources.layers.size else 1) - 1 }
 
 test "more frames and a changing saturation take no more memory" {
   var crystal = Crystal.new(quartz, 1.0, 0)

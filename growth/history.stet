@@ -80,24 +80,24 @@ pub inline fn Layer.reach_of(self, form: Size) -> Reach {
 }
 
 // Extends the crystal to a new reach, with material of one tag.
-pub fn History.grow(edit self, take grown: Layer<Tag>) {
-  proved require holds(grown.reach, @reach())
+pub fn History.grow(edit self, take added: Layer<Tag>) {
+  proved require holds(added.reach, @reach())
 
   claim never panics
-  claim @reach() == grown.reach
+  claim @reach() == added.reach
   claim every point: List<Int> {
     @tag_at(point) == match (old self).tag_at(point) {
       some(tag) => some(tag)
-      none => if holds(grown.reach, point) { some(grown.tag) } else { none }
+      none => if holds(added.reach, point) { some(added.tag) } else { none }
     }
   }
 
-  if not is_held_by(@reach(), grown.reach) { panic("growth never pulls a face in") }
-  if grown.reach == @reach() { return }
-  if @layers[@layers.size - 1].tag == grown.tag {
-    @layers[@layers.size - 1] = grown
+  if not is_held_by(@reach(), added.reach) { panic("growth never pulls a face in") }
+  if added.reach == @reach() { return }
+  if @layers[@layers.size - 1].tag == added.tag {
+    @layers[@layers.size - 1] = added
   } else {
-    @layers.push(grown)
+    @layers.push(added)
   }
 }
 

@@ -83,9 +83,9 @@ pub proof fn spell_fits(sectors: Sectors, at: Int) {
 }
 
 // Whether these fill the same solid as the bands, and give each point the same label.
-pub spec fn Sectors.agrees_with(self, bands: History) -> Bool {
-  @sources.reach() == bands.reach()
-    and every point: List<Int> { bands.tag_at(point) == @sources.tag_at(point)?.label() }
+pub spec fn Sectors.agrees_with(self, history: History) -> Bool {
+  @sources.reach() == history.reach()
+    and every point: List<Int> { history.tag_at(point) == @sources.tag_at(point)?.label() }
 }
 
 // Whether this is the spell that growth in a fluid belongs to. It's the one that's under way if the

@@ -6,9 +6,9 @@ import vectors { vec3 }
 import ../geometry/exact { Component, Indices, Plane, Wall, max_coordinate, max_normal, max_reach }
 import ../geometry/lattice { Lattice, Vector }
 import ../geometry/polygon
+import ../growth/body { Body }
 import ../growth/habit { Habit, margin, steps_per_mm }
 import ../growth/history { History }
-import ../growth/sectors { Sectors }
 import ./bands { Band }
 import ./pieces { Piece }
 
@@ -42,13 +42,13 @@ pub BadPlane is Shown {
   }
 }
 
-pub fn cut(habit: Habit, history: History?, normal: Vector, distance: F64) -> Slice fails BadPlane {
-  proved require if history is some(grown) { grown.reach().size == habit.forms.size }
+pub fn cut(habit: Habit, body: Body?, normal: Vector, distance: F64) -> Slice fails BadPlane {
+  proved require if body is some(present) { present.surface().size == habit.forms.size }
 
   claim succeeds == (unit_along(normal) is not none and distance.is_finite())
   claim if succeeds {
-    if history is some(grown) and plane_of(habit, grown, normal, distance) is some(plane) {
-      bands.is_picture_of(result.bands, habit, grown, plane)
+    if body is some(present) and plane_of(habit, present.history, normal, distance) is some(plane) {
+      bands.is_picture_of(result.bands, habit, present.history, plane)
     } else {
       result.bands.is_empty()
     }
@@ -56,32 +56,26 @@ pub fn cut(habit: Habit, history: History?, normal: Vector, distance: F64) -> Sl
 
   (right, up) = axes(normal, distance)
   var slice = Slice { right, up, bands: [] }
-  if history is some(grown) and plane_of(habit, grown, normal, distance) is some(plane) {
-    slice.bands = bands.across(polygon.section(plane, habit.walls(grown.reach())), habit, grown)
+  if body is some(present) and plane_of(habit, present.history, normal, distance) is some(plane) {
+    region = polygon.section(plane, habit.walls(present.surface()))
+    slice.bands = bands.across(region, habit, present.history)
   }
 
   slice
 }
 
 // The bands choose the exact plane, so that it's the very one that a plain slice has.
-pub fn cut_sectors(
-  habit: Habit,
-  history: History?,
-  sectors: Sectors?,
-  normal: Vector,
-  distance: F64,
-) -> SectorSlice fails BadPlane {
-  proved require if history is some(grown) { grown.reach().size == habit.forms.size }
-  proved require if sectors is some(laid) { laid.sources.reach().size == habit.forms.size }
+pub fn cut_sectors(habit: Habit, body: Body?, normal: Vector, distance: F64) -> SectorSlice
+    fails BadPlane {
+  proved require if body is some(present) { present.surface().size == habit.forms.size }
 
   claim succeeds == (unit_along(normal) is not none and distance.is_finite())
 
   (right, up) = axes(normal, distance)
   var slice = SectorSlice { right, up, pieces: [] }
-  if history is some(grown)
-      and sectors is some(laid)
-      and plane_of(habit, grown, normal, distance) is some(plane) {
-    slice.pieces = pieces.across(polygon.section(plane, habit.walls(grown.reach())), habit, laid)
+  if body is some(present) and plane_of(habit, present.history, normal, distance) is some(plane) {
+    region = polygon.section(plane, habit.walls(present.surface()))
+    slice.pieces = pieces.across(region, habit, present.sectors)
   }
 
   slice
