@@ -16,8 +16,10 @@ import ./growth/habit {
 import ./growth/history { Layer }
 import ./growth/reaches { holds, outermost, overlap, shared }
 import ./growth/sectors { Source }
-import ./growth/surface { Travel, is_in_step, is_near, keeps_up, less_margin, leaves_no_film }
-import ./growth/vanished { hold_clear, stands_for }
+import ./growth/surface {
+  Travel, is_just_inside, keep_vanished_clear, leaves_no_film, less_margin, stands_for,
+  tracks_progress,
+}
 import ./view/bands { is_picture_of }
 import ./view/card { BadArea }
 import ./view/pieces { FaceSectors }
@@ -43,7 +45,7 @@ pub type Crystal {
 }
   claim @progress.fits(@habit.forms.size)
   // The surface is tight, so a larger solid never has a smaller reach.
-  claim if @body is some(body) { is_in_step(@habit, body.surface(), @progress.reach) }
+  claim if @body is some(body) { tracks_progress(@habit, body.surface(), @progress.reach) }
 
 // Returns the label of the band that a point is in, or none if it's outside the crystal.
 // growth/reaches.stet says how a point is described.
@@ -81,7 +83,7 @@ spec fn Crystal.follows(
       some(body) => {
         surface = body.surface()
         travel = Travel { from: outermost(earlier.progress.reach, history.reach()), to }
-        is_near(@habit, surface, to)
+        is_just_inside(@habit, surface, to)
           and (not is_dissolving
             or leaves_no_film(
               @habit,
@@ -188,11 +190,11 @@ export fn Crystal.advance(edit self, fluid: Fluid, seconds: F64) fails BadStep {
   edit body = @body else return
   moved = fluid.push(@habit.forms, @progress, seconds)
   is_growing = fluid.saturation > 1.0
-  standing = hold_clear(@habit, body.surface(), @progress.reach, moved.reach, is_growing)
+  standing = keep_vanished_clear(@habit, body.surface(), @progress.reach, moved.reach, is_growing)
   if is_growing and not @habit.is_within_limits(standing) { fail :too_large }
 
   from = outermost(@progress.reach, body.surface())
-  proof moved_is_bounded(@habit, body.surface(), from, standing)
+  proof moved_is_bounded(@habit, body.surface(), @progress.reach, standing)
   tight = @habit.tighten(standing) else {
     if is_growing { panic("a solid that grows keeps its volume") }
     @body = none
@@ -202,7 +204,7 @@ export fn Crystal.advance(edit self, fluid: Fluid, seconds: F64) fails BadStep {
   travel = Travel { from, to: tight }
   proof travel_is_ready(@habit, body.surface(), travel, standing)
   if is_growing {
-    body.grow(fluid, travel.grown(@habit, body.surface()))
+    body.grow(fluid, travel.keep_films_off(@habit, body.surface()))
   } else if travel.dissolved(@habit, body.history) is some(reach) {
     body.dissolve(reach)
   } else {

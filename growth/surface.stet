@@ -1,14 +1,24 @@
-// Puts the crystal's surface where its faces have got to, less any trace of a dissolved band.
+// Decides where the crystal's surface stands, once the rates have moved its faces.
 //
-// Times and rates are floats, so a face that should stop just where a band ends can stop a step
-// short, and the film that's left would color all of it. So dissolving also takes what's left of a
-// band within the margin. The faces' progress is counted without that, so slow changes add up.
+// Times and rates are floats, and faces stand at whole steps, so rounding could do two kinds of
+// harm. A face that should stop just where a band ends could stop short, and leave a *film* of that
+// band to color all of it. And a corner could get ahead of a faster face that has vanished and
+// waits there, which would bring that face back. The rule against both is this:
 //
-// Only faces that are shown take a film. One that has vanished is never pushed into its corner.
+//   A miss within the margin is a tie. The faces that are shown go on to take a film, and those
+//   that have vanished stay clear of their corners. Neither counts toward a face's progress, so
+//   slow changes still add up.
+//
+// A step applies it in these passes.
+//
+//   Either way   `keep_vanished_clear`  Rounding mustn't bring back a vanished face.
+//   Growing      `keep_films_off`       A face that stands still mustn't regrow a film that it lost.
+//   Dissolving   `find_films`           Works out what has to go, without moving any face.
+//                `take_films`           Moves the faces that are shown until it has gone.
 
 must only panic explicitly
 
-part proofs/films
+part margins, proofs/films
 
 import ../geometry/exact { Reach, Spot, max_reach }
 import ./habit {
@@ -17,82 +27,119 @@ import ./habit {
 import ./history { History, layers_nest }
 import ./reaches { holds, outermost, overlap, shared }
 
-// The faces' progress in one step.
+// How the faces go in one step, as if no film had ever been taken. Comparing the two ends tells
+// which faces are moving in, and which stand still.
 pub data Travel { from: List<Reach>, to: List<Reach> } where from.size == to.size
 
-// Whether the surface is tight, and at the faces' progress or within the margin behind it. A face
-// that has vanished may be farther behind, since a sharp corner moves farther than its faces do.
-pub spec fn keeps_up(habit: Habit, surface: [Reach], progress: [Reach]) -> Bool {
-  habit.is_tight(surface)
-    and surface.size == habit.forms.size
-    and progress.size == surface.size
-    and is_near(habit, surface, progress)
-}
+// How far faces have to go on to take a corner, or a layer's far side, depends on their angles. So
+// it's found by trying a tenth of the margin at a time. That's a picometer, which is about as
+// finely as faces are placed. Going the whole margin at once would take more than the film.
+type Tenths = Int where 0 <= it <= whole_margin
 
-// Whether the surface is tight, and within the margin of the faces' progress on either side.
-pub spec fn is_in_step(habit: Habit, surface: [Reach], progress: [Reach]) -> Bool {
-  progress.size == surface.size
-    and keeps_up(habit, surface, outermost(progress, surface))
-    and habit.is_bounded(outermost(progress, surface))
-    and every at, form in habit.forms { surface[at] <= progress[at] + form.margin_steps }
-}
+const whole_margin = 10
 
-pub spec fn Travel.starts_at(self, habit: Habit, surface: [Reach]) -> Bool {
-  keeps_up(habit, surface, @from) and habit.is_tight(@to) and @to.size == surface.size
-}
+// Returns the tight reach of the surface after a step in a weak fluid, or none if nothing is left.
+pub fn Travel.dissolved(self, habit: Habit, history: History) -> List<Reach>? {
+  spec spared = shared(history.reach(), @deepest(habit))
 
-// Returns the reach that's the margin farther in.
-pub spec fn less_margin(habit: Habit, reach: [Reach]) -> [Reach] {
-  require reach.size == habit.forms.size
+  proved require @starts_at(habit, history.reach())
 
-  range_list(0, reach.size).map(at => max(reach[at] - habit.forms[at].margin_steps, -max_reach))
-}
-
-// Whether the surface is nowhere outside a solid, and nowhere more than the margin inside it.
-pub spec fn is_near(habit: Habit, surface: [Reach], solid: [Reach]) -> Bool {
-  require solid.size == habit.forms.size
-
-  holds(solid, surface) and habit.covers(surface, less_margin(habit, solid))
-}
-
-// Returns how deep dissolving may go. That's the margin farther in, for the faces that moved in.
-pub spec fn Travel.deepest(self, habit: Habit) -> [Reach] {
-  require @to.size == habit.forms.size
-
-  range_list(0, @to.size)
-    .map(at => if @to[at] < @from[at] { less_margin(habit, @to)[at] } else { @to[at] })
-}
-
-// Returns how deep the faces that are still shown may go, while the rest keep clear.
-pub spec fn Travel.deepest_shown(self, habit: Habit, surface: [Reach]) -> [Reach] {
-  require @to.size == habit.forms.size, surface.size == @to.size
-
-  range_list(0, @to.size)
-    .map(at => if habit.has_face(shared(surface, @to), at) { @deepest(habit)[at] } else { @to[at] })
-}
-
-// Whether dissolving to `surface` leaves no film of any layer. No face could get to where a band
-// began by going on to `deepest`, and each layer that's left at all goes deeper than that.
-pub spec fn leaves_no_film(
-  habit: Habit,
-  history: History,
-  deepest: [Reach],
-  surface: [Reach],
-) -> Bool {
-  require deepest.size == surface.size, history.reach().size == surface.size
-
-  every layer in history.layers {
-    (every at in 0..surface.size { not (deepest[at] <= layer.reach[at] < surface[at]) })
-      and (habit.has_inside(shared(layer.reach, deepest))
-        or not habit.has_inside(shared(layer.reach, surface)))
+  // It goes as far as the faces did, and no more than the margin farther.
+  claim result is not none or not habit.has_inside(spared)
+  claim if result is some(surface) {
+    habit.is_tight(surface)
+      and holds(history.reach(), surface)
+      and holds(@to, surface)
+      and habit.covers(surface, spared)
+      and leaves_no_film(habit, history, @deepest_shown(habit, history.reach()), surface)
   }
+
+  claim never panics
+
+  wanted = @find_films(habit, history)
+  reach = @take_films(habit, history.reach(), wanted)
+  proof {
+    smaller_reach_is_inside(habit, reach, history.reach())
+    smaller_reach_is_inside(habit, spared, reach)
+  }
+
+  surface = @tighten(habit, reach)
+  proof if surface is some(tight) {
+    spec shown = @deepest_shown(habit, history.reach())
+    if holds(wanted, reach) {
+      less_leaves_no_film(habit, history, @deepest(habit), wanted, shown, tight)
+    } else {
+      deepest_leaves_no_film(habit, history, shown, tight)
+    }
+  }
+
+  surface
 }
 
-// Returns the tight reach of the surface after a step in a strong fluid.
-pub fn Travel.grown(self, habit: Habit, surface: [Reach]) -> List<Reach> {
+// Returns where the faces stand once their progress has gone from `from` to `moved`. One that has
+// vanished is held out by up to the margin, until it has fallen behind its corner by more than
+// that.
+pub fn keep_vanished_clear(
+  habit: Habit,
+  surface: [Reach],
+  from: [Reach],
+  moved: [Reach],
+  is_growing: Bool,
+) -> List<Reach> {
+  proved require tracks_progress(habit, surface, from)
+  proved require if is_growing { holds(moved, from) } else { holds(from, moved) }
+
+  claim stands_for(habit, surface, from, moved, result)
+  claim if is_growing {
+    holds(result, outermost(from, surface))
+  } else {
+    holds(outermost(from, surface), result)
+  }
+
+  claim never panics
+
+  // A face that was held ahead of its progress stays there, unless it's moving in.
+  due: List<Reach> = List.filled_by(moved.size, form => {
+    if moved[form] < from[form] { moved[form] } else { max(moved[form], surface[form]) }
+  })
+
+  held: List<Reach> = List.filled_by(moved.size, form => {
+    farthest = if is_growing { max_reach } else { max(from[form], surface[form]) }
+    clear = min(moved[form] + habit.forms[form].margin_steps, farthest)
+    if habit.shows(surface, form) { due[form] } else { clear }
+  })
+
+  // One that shows even when it's held has really come back. Dissolving can't show it on a film
+  // that has already been taken.
+  left = if is_growing { copy held } else { overlap(held, surface) }
+  standing: List<Reach> = List.filled_by(moved.size, form => {
+    if held[form] == due[form] or habit.shows(left, form) { due[form] } else { held[form] }
+  })
+
+  spec after = if holds(from, moved) { shared(standing, surface) } else { standing }
+  prove every form in 0..moved.size {
+    standing[form] == due[form] or not habit.has_face(after, form)
+  } by {
+    if standing[form] != due[form] {
+      hidden_stays_hidden(
+        habit,
+        after,
+        if is_growing and holds(from, moved) { surface } else { left },
+        form,
+      )
+    }
+  }
+
+  standing
+}
+
+// Returns the tight reach of the surface after a step in a strong fluid. A face that moves makes up
+// for any film that it lost, and one that's shown and stands still doesn't. One that has vanished
+// always has to, or its corner would get ahead of it when the others do.
+pub fn Travel.keep_films_off(self, habit: Habit, surface: [Reach]) -> List<Reach> {
   proved require @starts_at(habit, surface), holds(@to, surface)
 
-  claim habit.is_tight(result) and holds(result, surface) and is_near(habit, result, @to)
+  claim habit.is_tight(result) and holds(result, surface) and is_just_inside(habit, result, @to)
   claim if surface == @from { result == @to }
   claim every at in 0..surface.size {
     if @to[at] <= @from[at]
@@ -104,8 +151,6 @@ pub fn Travel.grown(self, habit: Habit, surface: [Reach]) -> List<Reach> {
 
   claim never panics
 
-  // A face that stands still doesn't make up for a film that it lost. One that has vanished has to,
-  // or its corner would leave it behind when the others do.
   reach: List<Reach> = List.filled_by(@to.size, form => {
     has_lost_film = surface[form] < @to[form] <= surface[form] + habit.forms[form].margin_steps
     is_still = @to[form] <= @from[form]
@@ -127,48 +172,22 @@ pub fn Travel.grown(self, habit: Habit, surface: [Reach]) -> List<Reach> {
   tight
 }
 
-// Returns the tight reach of the surface after a step in a weak fluid, or none if nothing is left.
-pub fn Travel.dissolved(self, habit: Habit, history: History) -> List<Reach>? {
-  spec spared = shared(history.reach(), @deepest(habit))
-
+// Returns the solid that's wanted, which is what the step leaves less any films. A band can end
+// against any form, so this may be cut along one that has vanished. It isn't where the faces go.
+fn Travel.find_films(self, habit: Habit, history: History) -> List<Reach> {
   proved require @starts_at(habit, history.reach())
 
-  // It goes as far as the faces did, and no more than the margin farther.
-  claim result is not none or not habit.has_inside(spared)
-  claim if result is some(surface) {
-    habit.is_tight(surface)
-      and holds(history.reach(), surface)
-      and holds(@to, surface)
-      and habit.covers(surface, spared)
-      and leaves_no_film(habit, history, @deepest_shown(habit, history.reach()), surface)
-  }
-
+  claim holds(shared(history.reach(), @to), result)
+    and holds(result, shared(history.reach(), @deepest(habit)))
+  claim leaves_no_film(habit, history, @deepest(habit), result)
   claim never panics
 
-  deepest = @overshoot(habit, 10)
-  near = @past_near_sides(deepest, history)
-  far = @past_far_sides(habit, deepest, history, near)
-  reach = @clear_of_vanished(habit, history.reach(), far)
-  proof {
-    smaller_reach_is_inside(habit, reach, history.reach())
-    smaller_reach_is_inside(habit, spared, reach)
-  }
-
-  surface = @tighten(habit, reach)
-  proof if surface is some(tight) {
-    spec shown = @deepest_shown(habit, history.reach())
-    if holds(far, reach) {
-      less_leaves_no_film(habit, history, deepest, far, shown, tight)
-    } else {
-      deepest_leaves_no_film(habit, history, shown, tight)
-    }
-  }
-
-  surface
+  deepest = @overshoot(habit, whole_margin)
+  @without_far_films(habit, deepest, history, @without_near_films(deepest, history))
 }
 
-// A face that has nearly come back to where a band began goes the rest of the way.
-fn Travel.past_near_sides(self, deepest: [Reach], history: History) -> List<Reach> {
+// A near film is what's left of a band just outside where it began, along the same form.
+fn Travel.without_near_films(self, deepest: [Reach], history: History) -> List<Reach> {
   proved require holds(@to, deepest), history.reach().size == @to.size
 
   claim holds(shared(history.reach(), @to), result)
@@ -187,9 +206,9 @@ fn Travel.past_near_sides(self, deepest: [Reach], history: History) -> List<Reac
   reach
 }
 
-// A face can also come to the far side of a layer, or of the whole crystal. Then it goes on by as
-// few tenths of the margin as will leave nothing of that layer.
-fn Travel.past_far_sides(
+// A far film is the last of a layer, or of the whole crystal, that's dissolving from its other
+// side. The layers are nested, so cutting off the outermost of those takes the rest.
+fn Travel.without_far_films(
   self,
   habit: Habit,
   deepest: [Reach],
@@ -211,8 +230,8 @@ fn Travel.past_far_sides(
   layers = history.layers
   lost = count_lost(habit, history, deepest)
   if lost > 0 {
-    for tenths in 1..11 {
-      invariant tenths <= 10 or holds(deepest, reach)
+    for tenths in 1..whole_margin + 1 {
+      invariant tenths <= whole_margin or holds(deepest, reach)
 
       proof shares_are_nested(habit, history, reach)
       if not habit.has_volume(overlap(layers[lost - 1].reach, reach)) { break }
@@ -224,47 +243,6 @@ fn Travel.past_far_sides(
         less_shares_less(habit, layers[lost - 1].reach, reach, deepest)
       }
     }
-  }
-
-  reach
-}
-
-// Taking a film mustn't bring back a face that has vanished. So the faces that are shown go on by
-// as few tenths of the margin as will take each corner that `wanted` would have cut off.
-fn Travel.clear_of_vanished(self, habit: Habit, surface: [Reach], wanted: [Reach]) -> List<Reach> {
-  spec spared = shared(surface, @deepest(habit))
-
-  proved require @starts_at(habit, surface)
-  proved require holds(shared(surface, @to), wanted), holds(wanted, spared)
-
-  claim holds(shared(surface, @to), result) and holds(result, spared)
-  claim holds(wanted, result) or holds(@deepest_shown(habit, surface), result)
-  claim every form in 0..surface.size {
-    if not habit.has_face(shared(surface, @to), form) { not habit.has_face(result, form) }
-  }
-
-  claim never panics
-
-  // Nearly every step takes no film.
-  exact = overlap(surface, @to)
-  if wanted == exact { return exact }
-
-  proof smaller_reach_is_inside(habit, exact, @to)
-  count = exact.size
-  is_shown = List.filled_by(count, form => habit.shows(exact, form))
-  for tenths in 0..11 {
-    ahead = overlap(wanted, @overshoot(habit, tenths))
-    reach: List<Reach> =
-      List.filled_by(count, form => if is_shown[form] { ahead[form] } else { wanted[form] })
-    if every form in 0..count { is_shown[form] or not habit.shows(reach, form) } { return reach }
-  }
-
-  // Some corner is more than the margin from being taken, so it stays for now.
-  deepest = overlap(exact, @overshoot(habit, 10))
-  reach: List<Reach> =
-    List.filled_by(count, form => if is_shown[form] { deepest[form] } else { exact[form] })
-  prove every form in 0..count { is_shown[form] or not habit.has_face(reach, form) } by {
-    if not is_shown[form] { hidden_stays_hidden(habit, reach, exact, form) }
   }
 
   reach
@@ -302,17 +280,58 @@ fn count_lost(habit: Habit, history: History, reach: [Reach]) -> Size {
   low
 }
 
+// Returns where the faces go to leave no more than `wanted`. Those that are shown go on by as few
+// tenths of the margin as will leave nothing for a vanished one to cut off, so corners stay sharp.
+fn Travel.take_films(self, habit: Habit, surface: [Reach], wanted: [Reach]) -> List<Reach> {
+  spec spared = shared(surface, @deepest(habit))
+
+  proved require @starts_at(habit, surface)
+  proved require holds(shared(surface, @to), wanted), holds(wanted, spared)
+
+  claim holds(shared(surface, @to), result) and holds(result, spared)
+  claim holds(wanted, result) or holds(@deepest_shown(habit, surface), result)
+  claim every form in 0..surface.size {
+    if not habit.has_face(shared(surface, @to), form) { not habit.has_face(result, form) }
+  }
+
+  claim never panics
+
+  // Nearly every step takes no film.
+  exact = overlap(surface, @to)
+  if wanted == exact { return exact }
+
+  proof smaller_reach_is_inside(habit, exact, @to)
+  count = exact.size
+  is_shown = List.filled_by(count, form => habit.shows(exact, form))
+  for tenths in 0..whole_margin + 1 {
+    ahead = overlap(wanted, @overshoot(habit, tenths))
+    reach: List<Reach> =
+      List.filled_by(count, form => if is_shown[form] { ahead[form] } else { wanted[form] })
+    if every form in 0..count { is_shown[form] or not habit.shows(reach, form) } { return reach }
+  }
+
+  // Some corner is more than the margin from being taken, so it stays for now.
+  deepest = overlap(exact, @overshoot(habit, whole_margin))
+  reach: List<Reach> =
+    List.filled_by(count, form => if is_shown[form] { deepest[form] } else { exact[form] })
+  prove every form in 0..count { is_shown[form] or not habit.has_face(reach, form) } by {
+    if not is_shown[form] { hidden_stays_hidden(habit, reach, exact, form) }
+  }
+
+  reach
+}
+
 // Returns where the faces that moved in would be if they went on by some tenths of the margin.
-fn Travel.overshoot(self, habit: Habit, tenths: Int) -> List<Reach> {
-  proved require habit.is_tight(@to), @to.size == habit.forms.size, 0 <= tenths <= 10
+fn Travel.overshoot(self, habit: Habit, tenths: Tenths) -> List<Reach> {
+  proved require habit.is_tight(@to), @to.size == habit.forms.size
 
   claim holds(@to, result) and holds(result, @deepest(habit))
-  claim if tenths == 10 { result == @deepest(habit) }
+  claim if tenths == whole_margin { result == @deepest(habit) }
   claim never panics
 
   proof tight_is_small(habit, @to)
   List.filled_by(@to.size, form => {
-    extra = habit.forms[form].margin_steps * tenths / 10
+    extra = habit.forms[form].margin_steps * tenths / whole_margin
     if @to[form] < @from[form] { @to[form] - extra } else { @to[form] }
   })
 }

@@ -3,8 +3,10 @@
 part of crystal
 
 // A solid that has grown still has the old one's inside, which was clear of the limits.
-proof fn moved_is_bounded(habit: Habit, surface: [Reach], from: [Reach], moved: [Reach]) {
-  require keeps_up(habit, surface, from), habit.is_bounded(from)
+proof fn moved_is_bounded(habit: Habit, surface: [Reach], progress: [Reach], moved: [Reach]) {
+  require tracks_progress(habit, surface, progress)
+
+  spec from = outermost(progress, surface)
 
   claim if holds(from, moved) { habit.is_bounded(moved) }
   claim if holds(moved, from) {
@@ -26,7 +28,8 @@ proof fn moved_is_bounded(habit: Habit, surface: [Reach], from: [Reach], moved: 
 }
 
 proof fn travel_is_ready(habit: Habit, surface: [Reach], travel: Travel, moved: [Reach]) {
-  require keeps_up(habit, surface, travel.from), habit.is_tightened(moved, travel.to)
+  require habit.is_tight(surface), habit.is_bounded(travel.from)
+  require is_just_inside(habit, surface, travel.from), habit.is_tightened(moved, travel.to)
 
   spec spared = shared(surface, travel.deepest(habit))
 
@@ -53,12 +56,12 @@ proof fn travel_is_ready(habit: Habit, surface: [Reach], travel: Travel, moved: 
 proof fn next_is_ready(habit: Habit, surface: [Reach], progress: [Reach], to: [Reach]) {
   require habit.is_bounded(to),
     habit.is_tight(surface),
-    is_near(habit, surface, to),
+    is_just_inside(habit, surface, to),
     holds(to, progress)
 
   spec from = outermost(progress, surface)
 
-  claim keeps_up(habit, surface, from) and habit.is_bounded(from)
+  claim is_just_inside(habit, surface, from) and habit.is_bounded(from)
 
   smaller_reach_is_inside(habit, from, to)
   smaller_reach_is_inside(habit, less_margin(habit, from), less_margin(habit, to))
