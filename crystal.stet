@@ -3,23 +3,13 @@
 
 must only panic explicitly
 
-part proofs/steps
-
-import ./geometry/exact { Reach, Spot }
 import ./geometry/lattice { Vector }
-import ./geometry/solid { encloses, limits, reaches_limit }
 import ./growth/body { Body }
 import ./growth/fluid { BadStep, Fluid, Progress }
-import ./growth/habit {
-  BadMineral, Habit, Mineral, in_both, inside_stays_inside, smaller_reach_is_inside, tight_is_least,
-}
+import ./growth/habit { BadMineral, Habit, Mineral, smaller_reach_is_inside }
 import ./growth/history { Layer }
-import ./growth/reaches { holds, outermost, overlap, shared }
 import ./growth/sectors { Source }
-import ./growth/surface {
-  Travel, is_just_inside, keep_vanished_clear, leaves_no_film, less_margin, stands_for,
-  tracks_progress,
-}
+import ./growth/surface { Push, after_dissolving, after_growing, less_margin, tracks_progress }
 import ./view/bands { is_picture_of }
 import ./view/card { BadArea }
 import ./view/pieces { FaceSectors }
@@ -39,8 +29,9 @@ pub type Crystal {
   habit: Habit,
   // This is none once the whole crystal has dissolved.
   body: Body?,
-  // This is a little outside the body's surface where the last film of a band has been taken,
-  // and a little inside it where a vanished face has been held clear of its corner.
+  // Where the faces would stand with no margin. That's a little outside the body's surface where
+  // the last film of a band has been taken, and a little inside it where a vanished face has been
+  // held clear of its corner.
   progress: Progress,
 }
   claim @progress.fits(@habit.forms.size)
@@ -56,46 +47,18 @@ spec fn Crystal.source_at(self, point: [Int]) -> Source? {
   (try @body).sectors.sources.tag_at(point)
 }
 
-// Whether faces that have got to `moved` may stand here.
-spec fn Crystal.lets_stand(self, moved: Progress, standing: [Reach]) -> Bool {
-  @body is some(body)
-    and moved.fits(@habit.forms.size)
-    and stands_for(@habit, body.surface(), @progress.reach, moved.reach, standing)
+// Returns this crystal with its faces pushed to `moved`, or none if it's gone.
+spec fn Crystal.pushed_to(self, moved: Progress) -> Push? {
+  history = (try @body).history
+  Push { habit: @habit, history, progress: @progress.reach, moved: moved.reach }
 }
 
 // Whether this is what an earlier crystal becomes when its faces are pushed to `moved`.
-spec fn Crystal.follows(
-  self,
-  earlier: Crystal,
-  moved: Progress,
-  standing: [Reach],
-  is_dissolving: Bool,
-) -> Bool {
-  require identical(@habit, earlier.habit)
-
-  history = earlier.body?.history else return false
-  if not earlier.lets_stand(moved, standing) { return false }
-  if not @habit.has_inside(standing) { return @is_gone() }
-
-  any to: List<Reach> {
-    to.size == @habit.forms.size and @habit.is_tightened(standing, to) and match @body {
-      none => not @habit.has_inside(less_margin(@habit, to))
-      some(body) => {
-        surface = body.surface()
-        travel = Travel { from: outermost(earlier.progress.reach, history.reach()), to }
-        is_just_inside(@habit, surface, to)
-          and (not is_dissolving
-            or leaves_no_film(
-              @habit,
-              history,
-              travel.deepest_shown(@habit, history.reach()),
-              surface,
-            ))
-          and @progress.reach == shared(moved.reach, to)
-          and identical(@progress.leftover, moved.leftover)
-      }
-    }
-  }
+spec fn Crystal.follows(self, earlier: Crystal, moved: Progress, is_dissolving: Bool) -> Bool {
+  push = earlier.pushed_to(moved) else return false
+  body = @body else return push.may_leave_nothing()
+  push.may_end_at(body.surface(), @progress.reach, is_dissolving)
+    and identical(@progress.leftover, moved.leftover)
 }
 
 // Starts a crystal from a seed whose faces are all `seed_radius` from its center. The seed is the
@@ -106,12 +69,12 @@ export fn Crystal.new(mineral: Mineral, seed_radius: F64, seed_label: Int) -> Cr
     result.body is some(body) and body.history.layers.map(layer => layer.tag) == [seed_label]
   }
 
-  faces = Habit.new(mineral)
-  reach = faces.around_sphere(seed_radius) else fail BadSeed { radius: seed_radius }
-  proof smaller_reach_is_inside(faces, less_margin(faces, reach), reach)
+  habit = Habit.new(mineral)
+  reach = habit.around_sphere(seed_radius) else fail BadSeed { radius: seed_radius }
+  proof smaller_reach_is_inside(habit, less_margin(habit, reach), reach)
   seed = Layer { tag: seed_label, reach }
   Crystal {
-    habit: faces,
+    habit,
     body: Body.new(seed),
     progress: Progress { reach, leftover: List.filled(reach.size, 0.0) },
   }
@@ -161,17 +124,16 @@ export fn Crystal.advance(edit self, fluid: Fluid, seconds: F64) fails BadStep {
   // more than the margin, and a weak fluid leaves no film.
   claim if succeeds and not (old self).is_gone() and seconds != 0.0 and fluid.saturation != 1.0 {
     any moved: Progress {
-      fluid.has_pushed(@habit.forms, old @progress, moved, seconds) and any standing: List<Reach> {
-        @follows(old self, moved, standing, fluid.saturation < 1.0)
-      }
+      fluid.has_pushed(@habit.forms, old @progress, moved, seconds)
+        and @follows(old self, moved, fluid.saturation < 1.0)
     }
   }
 
   claim if fails :too_large {
     any moved: Progress {
-      fluid.has_pushed(@habit.forms, old @progress, moved, seconds) and any standing: List<Reach> {
-        (old self).lets_stand(moved, standing) and reaches_limit(@habit.walls_at(standing))
-      }
+      fluid.has_pushed(@habit.forms, old @progress, moved, seconds)
+        and (old self).pushed_to(moved) is some(push)
+        and push.goes_too_far()
     }
   }
 
@@ -187,33 +149,19 @@ export fn Crystal.advance(edit self, fluid: Fluid, seconds: F64) fails BadStep {
   fluid.check(@habit.forms.size, seconds)
   if seconds == 0.0 or fluid.saturation == 1.0 { return }
 
+  // The rates move each face, and growth/surface.stet decides what the margin makes of that.
   edit body = @body else return
   moved = fluid.push(@habit.forms, @progress, seconds)
-  is_growing = fluid.saturation > 1.0
-  standing = keep_vanished_clear(@habit, body.surface(), @progress.reach, moved.reach, is_growing)
-  if is_growing and not @habit.is_within_limits(standing) { fail :too_large }
-
-  from = outermost(@progress.reach, body.surface())
-  proof moved_is_bounded(@habit, body.surface(), @progress.reach, standing)
-  tight = @habit.tighten(standing) else {
-    if is_growing { panic("a solid that grows keeps its volume") }
-    @body = none
-    return
-  }
-
-  travel = Travel { from, to: tight }
-  proof travel_is_ready(@habit, body.surface(), travel, standing)
-  if is_growing {
-    body.grow(fluid, travel.keep_films_off(@habit, body.surface()))
-  } else if travel.dissolved(@habit, body.history) is some(reach) {
-    body.dissolve(reach)
+  if fluid.saturation > 1.0 {
+    next = after_growing(@habit, body.history, @progress.reach, moved.reach)
+    body.grow(fluid, next.surface)
+    @progress = Progress { reach: next.progress, leftover: moved.leftover }
+  } else if after_dissolving(@habit, body.history, @progress.reach, moved.reach) is some(next) {
+    body.dissolve(next.surface)
+    @progress = Progress { reach: next.progress, leftover: moved.leftover }
   } else {
     @body = none
-    return
   }
-
-  @progress = Progress { reach: overlap(moved.reach, travel.to), leftover: moved.leftover }
-  proof next_is_ready(@habit, body.surface(), @progress.reach, travel.to)
 }
 
 // Returns whether the whole crystal has dissolved. Nothing grows after that.

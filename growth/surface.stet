@@ -12,24 +12,38 @@
 // A step applies it in these passes.
 //
 //   Either way   `keep_vanished_clear`  Rounding mustn't bring back a vanished face.
-//   Growing      `keep_films_off`       A face that stands still mustn't regrow a film that it lost.
-//   Dissolving   `find_films`           Works out what has to go, without moving any face.
-//                `take_films`           Moves the faces that are shown until it has gone.
+//   Growing      `keep_films_off`       A still face mustn't grow back a film that it lost.
+//   Dissolving   `find_films`           A film can be at a band's near side or its far one.
+//                `take_films`           Only faces that are shown may move to take those.
+//
+// On the way, each face has these places.
+//
+//   `surface`    Where it really stands. One that has vanished touches its corner or edge.
+//   `progress`   Where it would stand if there were no margin.
+//   `moved`      Its progress, once this step's rates have been added.
+//   `standing`   The same as `moved`, but held out from its corner if it has vanished.
 
 must only panic explicitly
 
-part margins, proofs/films
+part margins, proofs/films, proofs/steps
 
 import ../geometry/exact { Reach, Spot, max_reach }
+import ../geometry/solid { encloses, limits, reaches_limit }
+import ./fluid { BadStep }
 import ./habit {
-  Habit, hidden_stays_hidden, smaller_reach_is_inside, tight_is_least, tight_is_small,
+  Habit, hidden_stays_hidden, in_both, inside_stays_inside, smaller_reach_is_inside, tight_is_least,
+  tight_is_small,
 }
 import ./history { History, layers_nest }
 import ./reaches { holds, outermost, overlap, shared }
 
-// How the faces go in one step, as if no film had ever been taken. Comparing the two ends tells
-// which faces are moving in, and which stand still.
-pub data Travel { from: List<Reach>, to: List<Reach> } where from.size == to.size
+// Where a step leaves the faces.
+pub data Outcome { surface: List<Reach>, progress: List<Reach> }
+
+// How the faces go in one step, as if no film had ever been taken. `from` is the farther out of the
+// progress and the surface, and `to` is `standing` with each vanished face pulled in to its corner.
+// Comparing them tells which faces are moving in, and which stand still.
+data Travel { from: List<Reach>, to: List<Reach> } where from.size == to.size
 
 // How far faces have to go on to take a corner, or a layer's far side, depends on their angles. So
 // it's found by trying a tenth of the margin at a time. That's a picometer, which is about as
@@ -38,8 +52,172 @@ type Tenths = Int where 0 <= it <= whole_margin
 
 const whole_margin = 10
 
+// Returns where a step in a strong fluid leaves the faces.
+pub fn after_growing(habit: Habit, history: History, progress: [Reach], moved: [Reach]) -> Outcome
+    fails BadStep {
+  spec push = Push { habit, history, progress, moved }
+
+  proved require tracks_progress(habit, history.reach(), progress), holds(moved, progress)
+
+  claim if succeeds {
+    holds(result.surface, history.reach())
+      and tracks_progress(habit, result.surface, result.progress)
+      and push.may_end_at(result.surface, result.progress, is_dissolving: false)
+  } else {
+    fails :too_large and push.goes_too_far()
+  }
+
+  claim never panics
+
+  surface = history.reach()
+  standing = keep_vanished_clear(habit, surface, progress, moved, is_growing: true)
+  if not habit.is_within_limits(standing) { fail :too_large }
+
+  proof moved_is_bounded(habit, surface, progress, standing)
+  to = habit.tighten(standing) else panic("a solid that grows keeps its volume")
+  travel = Travel { from: outermost(progress, surface), to }
+  proof travel_is_ready(habit, surface, travel, standing)
+  next = Outcome {
+    surface: travel.keep_films_off(habit, surface),
+    progress: overlap(moved, travel.to),
+  }
+
+  proof next_is_ready(habit, next.surface, next.progress, travel.to)
+  next
+}
+
+// Returns where a step in a weak fluid leaves the faces, or none if nothing is left.
+pub fn after_dissolving(
+  habit: Habit,
+  history: History,
+  progress: [Reach],
+  moved: [Reach],
+) -> Outcome? {
+  spec push = Push { habit, history, progress, moved }
+
+  proved require tracks_progress(habit, history.reach(), progress), holds(progress, moved)
+
+  claim if result is some(next) {
+    holds(history.reach(), next.surface)
+      and tracks_progress(habit, next.surface, next.progress)
+      and push.may_end_at(next.surface, next.progress, is_dissolving: true)
+  } else {
+    push.may_leave_nothing()
+  }
+
+  claim never panics
+
+  surface = history.reach()
+  standing = keep_vanished_clear(habit, surface, progress, moved, is_growing: false)
+  proof moved_is_bounded(habit, surface, progress, standing)
+  travel = Travel { from: outermost(progress, surface), to: try habit.tighten(standing) }
+  proof travel_is_ready(habit, surface, travel, standing)
+  next = Outcome {
+    surface: try travel.dissolved(habit, history),
+    progress: overlap(moved, travel.to),
+  }
+
+  proof next_is_ready(habit, next.surface, next.progress, travel.to)
+  next
+}
+
+// Returns where the faces stand once they've moved. One that has vanished is held out by up to the
+// margin, until it has fallen behind its corner by more than that.
+fn keep_vanished_clear(
+  habit: Habit,
+  surface: [Reach],
+  progress: [Reach],
+  moved: [Reach],
+  is_growing: Bool,
+) -> List<Reach> {
+  proved require tracks_progress(habit, surface, progress)
+  proved require if is_growing { holds(moved, progress) } else { holds(progress, moved) }
+
+  claim stands_for(habit, surface, progress, moved, result)
+  claim if is_growing {
+    holds(result, outermost(progress, surface))
+  } else {
+    holds(outermost(progress, surface), result)
+  }
+
+  claim never panics
+
+  // A face that was held ahead of its progress stays there, unless it's moving in.
+  due: List<Reach> = List.filled_by(moved.size, form => {
+    if moved[form] < progress[form] { moved[form] } else { max(moved[form], surface[form]) }
+  })
+
+  held: List<Reach> = List.filled_by(moved.size, form => {
+    farthest = if is_growing { max_reach } else { max(progress[form], surface[form]) }
+    clear = min(moved[form] + habit.forms[form].margin_steps, farthest)
+    if habit.shows(surface, form) { due[form] } else { clear }
+  })
+
+  // One that shows even when it's held has really come back. Dissolving can't show it on a film
+  // that has already been taken.
+  left = if is_growing { copy held } else { overlap(held, surface) }
+  standing: List<Reach> = List.filled_by(moved.size, form => {
+    if held[form] == due[form] or habit.shows(left, form) { due[form] } else { held[form] }
+  })
+
+  spec after = if holds(progress, moved) { shared(standing, surface) } else { standing }
+  prove every form in 0..moved.size {
+    standing[form] == due[form] or not habit.has_face(after, form)
+  } by {
+    if standing[form] != due[form] {
+      hidden_stays_hidden(
+        habit,
+        after,
+        if is_growing and holds(progress, moved) { surface } else { left },
+        form,
+      )
+    }
+  }
+
+  standing
+}
+
+// Returns the tight reach of the surface after a step in a strong fluid. A face that moves makes up
+// for any film that it lost, and one that's shown and stands still doesn't. One that has vanished
+// always has to, or its corner would get ahead of it when the others do.
+fn Travel.keep_films_off(self, habit: Habit, surface: [Reach]) -> List<Reach> {
+  proved require @starts_at(habit, surface), holds(@to, surface)
+
+  claim habit.is_tight(result) and holds(result, surface) and is_just_inside(habit, result, @to)
+  claim if surface == @from { result == @to }
+  claim every at in 0..surface.size {
+    if @to[at] <= @from[at]
+        and @to[at] <= surface[at] + habit.forms[at].margin_steps
+        and habit.has_face(surface, at) {
+      result[at] == surface[at]
+    }
+  }
+
+  claim never panics
+
+  reach: List<Reach> = List.filled_by(@to.size, form => {
+    has_lost_film = surface[form] < @to[form] <= surface[form] + habit.forms[form].margin_steps
+    is_still = @to[form] <= @from[form]
+    if has_lost_film and is_still and habit.shows(surface, form) {
+      surface[form]
+    } else {
+      @to[form]
+    }
+  })
+
+  proof {
+    smaller_reach_is_inside(habit, surface, reach)
+    smaller_reach_is_inside(habit, reach, @to)
+    smaller_reach_is_inside(habit, less_margin(habit, @to), reach)
+  }
+
+  tight = @tighten(habit, reach) else panic("a solid that grows keeps its volume")
+  proof tight_is_least(habit, surface, tight)
+  tight
+}
+
 // Returns the tight reach of the surface after a step in a weak fluid, or none if nothing is left.
-pub fn Travel.dissolved(self, habit: Habit, history: History) -> List<Reach>? {
+fn Travel.dissolved(self, habit: Habit, history: History) -> List<Reach>? {
   spec spared = shared(history.reach(), @deepest(habit))
 
   proved require @starts_at(habit, history.reach())
@@ -74,102 +252,6 @@ pub fn Travel.dissolved(self, habit: Habit, history: History) -> List<Reach>? {
   }
 
   surface
-}
-
-// Returns where the faces stand once their progress has gone from `from` to `moved`. One that has
-// vanished is held out by up to the margin, until it has fallen behind its corner by more than
-// that.
-pub fn keep_vanished_clear(
-  habit: Habit,
-  surface: [Reach],
-  from: [Reach],
-  moved: [Reach],
-  is_growing: Bool,
-) -> List<Reach> {
-  proved require tracks_progress(habit, surface, from)
-  proved require if is_growing { holds(moved, from) } else { holds(from, moved) }
-
-  claim stands_for(habit, surface, from, moved, result)
-  claim if is_growing {
-    holds(result, outermost(from, surface))
-  } else {
-    holds(outermost(from, surface), result)
-  }
-
-  claim never panics
-
-  // A face that was held ahead of its progress stays there, unless it's moving in.
-  due: List<Reach> = List.filled_by(moved.size, form => {
-    if moved[form] < from[form] { moved[form] } else { max(moved[form], surface[form]) }
-  })
-
-  held: List<Reach> = List.filled_by(moved.size, form => {
-    farthest = if is_growing { max_reach } else { max(from[form], surface[form]) }
-    clear = min(moved[form] + habit.forms[form].margin_steps, farthest)
-    if habit.shows(surface, form) { due[form] } else { clear }
-  })
-
-  // One that shows even when it's held has really come back. Dissolving can't show it on a film
-  // that has already been taken.
-  left = if is_growing { copy held } else { overlap(held, surface) }
-  standing: List<Reach> = List.filled_by(moved.size, form => {
-    if held[form] == due[form] or habit.shows(left, form) { due[form] } else { held[form] }
-  })
-
-  spec after = if holds(from, moved) { shared(standing, surface) } else { standing }
-  prove every form in 0..moved.size {
-    standing[form] == due[form] or not habit.has_face(after, form)
-  } by {
-    if standing[form] != due[form] {
-      hidden_stays_hidden(
-        habit,
-        after,
-        if is_growing and holds(from, moved) { surface } else { left },
-        form,
-      )
-    }
-  }
-
-  standing
-}
-
-// Returns the tight reach of the surface after a step in a strong fluid. A face that moves makes up
-// for any film that it lost, and one that's shown and stands still doesn't. One that has vanished
-// always has to, or its corner would get ahead of it when the others do.
-pub fn Travel.keep_films_off(self, habit: Habit, surface: [Reach]) -> List<Reach> {
-  proved require @starts_at(habit, surface), holds(@to, surface)
-
-  claim habit.is_tight(result) and holds(result, surface) and is_just_inside(habit, result, @to)
-  claim if surface == @from { result == @to }
-  claim every at in 0..surface.size {
-    if @to[at] <= @from[at]
-        and @to[at] <= surface[at] + habit.forms[at].margin_steps
-        and habit.has_face(surface, at) {
-      result[at] == surface[at]
-    }
-  }
-
-  claim never panics
-
-  reach: List<Reach> = List.filled_by(@to.size, form => {
-    has_lost_film = surface[form] < @to[form] <= surface[form] + habit.forms[form].margin_steps
-    is_still = @to[form] <= @from[form]
-    if has_lost_film and is_still and habit.shows(surface, form) {
-      surface[form]
-    } else {
-      @to[form]
-    }
-  })
-
-  proof {
-    smaller_reach_is_inside(habit, surface, reach)
-    smaller_reach_is_inside(habit, reach, @to)
-    smaller_reach_is_inside(habit, less_margin(habit, @to), reach)
-  }
-
-  tight = @tighten(habit, reach) else panic("a solid that grows keeps its volume")
-  proof tight_is_least(habit, surface, tight)
-  tight
 }
 
 // Returns the solid that's wanted, which is what the step leaves less any films. A band can end
@@ -304,6 +386,7 @@ fn Travel.take_films(self, habit: Habit, surface: [Reach], wanted: [Reach]) -> L
   count = exact.size
   is_shown = List.filled_by(count, form => habit.shows(exact, form))
   for tenths in 0..whole_margin + 1 {
+    // A vanished face is only set where it's wanted to see that it would cut nothing off there.
     ahead = overlap(wanted, @overshoot(habit, tenths))
     reach: List<Reach> =
       List.filled_by(count, form => if is_shown[form] { ahead[form] } else { wanted[form] })

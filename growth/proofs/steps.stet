@@ -1,6 +1,6 @@
 // Why each part of a step gets what it needs from the part before.
 
-part of crystal
+part of surface
 
 // A solid that has grown still has the old one's inside, which was clear of the limits.
 proof fn moved_is_bounded(habit: Habit, surface: [Reach], progress: [Reach], moved: [Reach]) {
