@@ -20,21 +20,24 @@ pub BadArea is Shown {
 // A face of today's shape, with its exact wall.
 data Panel { wall: Wall, form: Size, area: F64 }
 
+// A form that's to be left out, if the model can do without it.
+data SmallForm { form: Size, smallest_area: F64 }
+
 // Whether two areas differ by no more than a millionth of the larger.
 spec fn are_equal(a: F64, b: F64) -> Bool { max(a, b) - min(a, b) <= max(a, b) / 1_000_000.0 }
 
-spec fn is_too_small(area: F64, least_area: F64) -> Bool {
+spec fn falls_short(area: F64, least_area: F64) -> Bool {
   area < least_area and not are_equal(area, least_area)
 }
 
 // Whether a model is today's shape, less the small forms that it can do without.
 pub spec fn is_model_of(model: Shape, today: Shape, least_area: F64, habit: Habit) -> Bool {
   has_large_faces(model, today, least_area)
-    and ((any face in today.faces { is_too_small(face.area, least_area) })
+    and ((any face in today.faces { falls_short(face.area, least_area) })
       or is_blank_copy(model, today))
     and any exact: Exact {
       exact.is_solid_of(model, habit) and every face in model.faces {
-        not is_small(today, face.form, least_area) or exact.needs(model, face.form)
+        not is_small_form(today, face.form, least_area) or exact.needs(model, face.form)
       }
     }
 }
@@ -46,7 +49,7 @@ spec fn has_large_faces(model: Shape, today: Shape, least_area: F64) -> Bool {
   }
 
   has_no_others and every face in today.faces {
-    if not is_too_small(face.area, least_area)
+    if not falls_short(face.area, least_area)
         or any kept in model.faces { kept.form == face.form } {
       any kept in model.faces { are_same(kept, face) }
     }
@@ -67,8 +70,8 @@ spec fn are_same(a: Face, b: Face) -> Bool {
     and identical(a.distance, b.distance)
 }
 
-spec fn is_small(today: Shape, form: Int, least_area: F64) -> Bool {
-  every face in today.faces { face.form != form or is_too_small(face.area, least_area) }
+spec fn is_small_form(today: Shape, form: Int, least_area: F64) -> Bool {
+  every face in today.faces { face.form != form or falls_short(face.area, least_area) }
 }
 
 // A model before it's rounded.
@@ -137,10 +140,10 @@ fn without_small(panels: [Panel], least_area: F64) -> List<Panel> {
 
   claim is_choice(result, panels, least_area)
   claim identical(result, panels) or (result.size < panels.size and is_bounded(walls_of(result)))
-  claim identical(result, panels) or any panel in panels { is_too_small(panel.area, least_area) }
+  claim identical(result, panels) or any panel in panels { falls_short(panel.area, least_area) }
 
   var kept = copy panels
-  forms = small_forms(panels, least_area)
+  forms = leaving_order(small_forms(panels, least_area))
   for done, form in forms {
     // Only whole small forms have gone, and each that was tried and is still here is needed.
     invariant has_whole_forms(kept, panels, least_area)
@@ -156,49 +159,56 @@ fn without_small(panels: [Panel], least_area: F64) -> List<Panel> {
   kept
 }
 
-// Returns the forms whose faces are all too small, in the order that they're to go. Alike faces can
-// differ by rounding, so none is judged alone.
-fn small_forms(panels: [Panel], least_area: F64) -> List<Size> {
-  claim every form in result { are_small(panels, form, least_area) }
+// Alike faces can differ by rounding. A form is judged by its largest face, so it's only small if
+// all of them are, but it's ranked by its smallest.
+fn small_forms(panels: [Panel], least_area: F64) -> List<SmallForm> {
+  claim every each in result { every_panel_falls_short(panels, each.form, least_area) }
   claim every panel in panels {
-    result.has(panel.form) or not are_small(panels, panel.form, least_area)
+    result.any(each => each.form == panel.form)
+      or not every_panel_falls_short(panels, panel.form, least_area)
   }
 
-  var forms = List<Size>(), areas = List<F64>()
-  sorted = panels.sorted_by(panel => panel.area)
-  for done, panel in sorted {
-    invariant every seen in sorted[..done] {
-      forms.has(seen.form) or not are_small(panels, seen.form, least_area)
+  var small = List<SmallForm>()
+  for done, panel in panels {
+    invariant every seen in panels[..done] {
+      small.any(each => each.form == seen.form)
+        or not every_panel_falls_short(panels, seen.form, least_area)
     }
 
-    if not forms.has(panel.form)
-        and panels.all(other => other.form != panel.form or is_less(other.area, least_area)) {
-      forms.push(panel.form)
-      areas.push(panel.area)
+    if small.any(each => each.form == panel.form) { continue }
+    if panels.all(other => other.form != panel.form or is_really_less(other.area, least_area)) {
+      small.push(SmallForm { form: panel.form, smallest_area: smallest_alike(panel, panels) })
     }
   }
 
-  smallest_first(forms, areas)
+  small
 }
 
-// Sorts forms by how many are smaller, so equal ones tie. Of those, the later in the mineral's list
-// comes first.
-fn smallest_first(forms: [Size], areas: [F64]) -> List<Size> {
-  proved require areas.size == forms.size
+fn smallest_alike(panel: Panel, panels: [Panel]) -> F64 {
+  var smallest = panel.area
+  for other in panels {
+    if other.form == panel.form { smallest = min(smallest, other.area) }
+  }
 
-  claim every form in result { forms.has(form) }
-  claim every form in forms { result.has(form) }
+  smallest
+}
 
-  ranked = List.filled_by(forms.size, at => {
-    (areas.count(other => is_less(other, areas[at])), forms[at])
+// Returns the small forms in the order that they're to go. That's by how many of them are really
+// smaller, so that equal ones tie, and then the later in the mineral's list comes first.
+fn leaving_order(small: [SmallForm]) -> List<Size> {
+  claim every form in result { small.any(each => each.form == form) }
+  claim every each in small { result.has(each.form) }
+
+  ranked = small.map(each => {
+    (small.count(other => is_really_less(other.smallest_area, each.smallest_area)), each.form)
   })
 
   ranked.sorted_by(((rank, form)) => (rank, -form)).map(((_, form)) => form)
 }
 
 // Areas count as equal if they differ by no more than a millionth of the larger.
-fn is_less(area: F64, other: F64) -> Bool {
-  claim result == is_too_small(area, other)
+fn is_really_less(area: F64, other: F64) -> Bool {
+  claim result == falls_short(area, other)
 
   area < other and other - area > other / 1e6
 }

@@ -8,15 +8,15 @@ spec fn are_among(panels: [Panel], others: [Panel]) -> Bool {
   }
 }
 
-spec fn are_small(panels: [Panel], form: Int, least_area: F64) -> Bool {
-  every panel in panels { panel.form != form or is_too_small(panel.area, least_area) }
+spec fn every_panel_falls_short(panels: [Panel], form: Int, least_area: F64) -> Bool {
+  every panel in panels { panel.form != form or falls_short(panel.area, least_area) }
 }
 
 // Whether all that's been left out is whole forms that are too small.
 spec fn has_whole_forms(kept: [Panel], panels: [Panel], least_area: F64) -> Bool {
   are_among(kept, panels) and every panel in panels {
     (any other in kept { identical(panel, other) })
-      or (are_small(panels, panel.form, least_area)
+      or (every_panel_falls_short(panels, panel.form, least_area)
         and every other in kept { other.form != panel.form })
   }
 }
@@ -32,7 +32,7 @@ spec fn is_needed(panels: [Panel], form: Int) -> Bool {
 // Whether just the small forms that aren't needed have been left out.
 spec fn is_choice(kept: [Panel], panels: [Panel], least_area: F64) -> Bool {
   has_whole_forms(kept, panels, least_area) and every panel in kept {
-    not are_small(panels, panel.form, least_area) or is_needed(kept, panel.form)
+    not every_panel_falls_short(panels, panel.form, least_area) or is_needed(kept, panel.form)
   }
 }
 
@@ -90,9 +90,9 @@ proof fn today_is_a_model(original: Original, least_area: F64, model: Shape) {
     exact = Exact { walls: original.walls, surface: original.whole }
     prove is_blank_copy(model, today)
     prove every at, face in model.faces {
-      if is_small(today, face.form, least_area) { exact.needs(model, face.form) }
+      if is_small_form(today, face.form, least_area) { exact.needs(model, face.form) }
     } by {
-      prove are_small(original.panels, face.form, least_area)
+      prove every_panel_falls_short(original.panels, face.form, least_area)
       prove is_needed(original.panels, original.panels[at].form)
     }
   }
@@ -108,7 +108,7 @@ proof fn simpler_is_a_model(
   require original.is_real(),
     is_choice(kept, original.panels, least_area),
     is_bounded(walls_of(kept))
-  require any panel in original.panels { is_too_small(panel.area, least_area) }
+  require any panel in original.panels { falls_short(panel.area, least_area) }
   require surface.is_surface_of(walls_of(kept)),
     model.rounds(surface, walls_of(kept), original.habit)
   require every face in model.faces { face.bands.is_empty() }
@@ -122,11 +122,11 @@ proof fn simpler_is_a_model(
     prove exact.is_solid_of(model, original.habit)
     each_panel_shows(original, kept, surface, model)
     large_faces_stay(original, least_area, kept, model, today)
-    prove any face in today.faces { is_too_small(face.area, least_area) }
+    prove any face in today.faces { falls_short(face.area, least_area) }
     prove every at, face in model.faces {
-      if is_small(today, face.form, least_area) { exact.needs(model, face.form) }
+      if is_small_form(today, face.form, least_area) { exact.needs(model, face.form) }
     } by {
-      prove are_small(original.panels, face.form, least_area)
+      prove every_panel_falls_short(original.panels, face.form, least_area)
       prove every k, other in model.faces { other.form == kept[surface.facets[k].wall].form }
       prove is_needed(kept, kept[surface.facets[at].wall].form)
     }
