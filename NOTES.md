@@ -40,9 +40,6 @@ There are no open questions about the spec. README.md explains the words that ar
 - A face is shown however small it is. One that's on the point of vanishing may be picometers wide,
   so a list of faces for visitors should go by `area`. A band, a piece or a volume may be such a
   sliver too.
-- A crystal that travels, by growing at one end and dissolving at the other, keeps the bands and
-  sectors that it has left behind. They're never shown, but each 100,000 bands or spells add about
-  4 ms to a dissolving step. They slow `volumes` too, which takes about 130 ms after 36,000 spells.
 - A rate of 0 holds a face still. No rate is negative, so one step never both grows and dissolves.
 - A band has one label all the way round. Neighboring bands with the same label are shown as one,
   but pieces aren't joined like that, so one face may have several with the same label.
