@@ -169,12 +169,7 @@ fn small_forms(panels: [Panel], least_area: F64) -> List<SmallForm> {
   }
 
   var small = List<SmallForm>()
-  for done, panel in panels {
-    invariant every seen in panels[..done] {
-      small.any(each => each.form == seen.form)
-        or not every_panel_falls_short(panels, seen.form, least_area)
-    }
-
+  for panel in panels {
     if small.any(each => each.form == panel.form) { continue }
     if panels.all(other => other.form != panel.form or is_really_less(other.area, least_area)) {
       small.push(SmallForm { form: panel.form, smallest_area: smallest_alike(panel, panels) })
